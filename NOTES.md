@@ -1,0 +1,20 @@
+# Notes
+
+## Open questions
+- **Is every copy a whole copy?** The spec speaks of "the only verified copy" of a job, so any one
+  verified copy is taken to be enough, whatever its size. If a shop splits a job over several disks,
+  it has to record each part as a job.
+- **May a wipe destroy the only copy of an active job, if it's unverified?** The spec only protects
+  verified ones. This takes the safer way: the job needs a verified copy elsewhere first.
+- **Can an erasure be called off?** Not here. From then on, any wipe may destroy the job's copies.
+- **Can a copy that was recorded by mistake be struck out?** Not here, since that would also be a way
+  to get a statement without a wipe. It can be reported unusable, and stays until its disk is wiped.
+
+## Rules that must always hold
+1. No wipe is approved that would destroy the only verified copy of my active job. A copy on a disk
+   whose own wipe has been approved doesn't count as another.
+2. No disk is given more than it has room for, counting the moves that have been confirmed.
+3. I get a statement of disposal only after every disk that held my job has been wiped, including
+   those that it was moved off.
+4. Nothing is moved or wiped unless a manager has confirmed it.
+5. No other customer sees my jobs or my statements, or has my jobs erased.
