@@ -1,0 +1,28 @@
+// The tables, and the rules that the database checks before each commit.
+import server/db
+import server/idempotency_sql
+import server/jobs_sql
+
+pub type Migrations {}
+
+// At startup the server runs any of these that it hasn't run before. To change a table, add a step
+// at the end, and never edit one that has run.
+pub Migrations is db.Schema {
+  steps = [
+    // Another app has another id, so neither starts on the other's database.
+    db.app_id("fbfb4050f465d27f"),
+    idempotency_sql.create_table,
+    jobs_sql.create_calls_table,
+    db.step(
+      "create_account",
+      """
+        create table account (
+          id bigserial primary key,
+          name text not null,
+          role text not null check (role in ('customer', 'technician', 'manager')),
+          token_hash bytea unique);
+        insert into account (name, role) values ('admin', 'manager')
+        """,
+    ),
+  ]
+}
