@@ -6,6 +6,7 @@ import keys
 import sql { Row }
 import server/auth
 import server/http { MaybeStaff, SignedIn, Staff }
+import server/row_ids
 import server/tables
 
 // ## Callers
@@ -51,3 +52,17 @@ pub fn managed_accounts(staff: Staff<Text>) -> sql.Writable<Accounts, sql.Everyo
   accounts = Accounts.whole().for_staff(staff)
   if staff.role == Int(Role.manager) { accounts } else { accounts.restrict_to("role = 'customer'") }
 }
+
+pub type Disks {}
+
+Disks is tables.Shared {
+  name = "disk"
+  fixed = ["label", "capacity_bytes"]
+}
+
+pub Disks is row_ids.Table {
+  Key = Int
+  fn column() -> row_ids.Column { Disks.whole().ids_in("id") }
+}
+
+pub fn disks(_: Staff<Text>) -> sql.Writable<Disks, sql.Everyone> { Disks.rows() }

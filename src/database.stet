@@ -24,5 +24,16 @@ pub Migrations is db.Schema {
         insert into account (name, role) values ('admin', 'manager')
         """,
     ),
+    db.step(
+      "create_disk",
+      """
+        create table disk (
+          id bigserial primary key,
+          label text not null,
+          shelf text not null,
+          capacity_bytes bigint not null check (capacity_bytes > 0));
+        create unique index disk_label on disk (lower(label))
+        """,
+    ),
   ]
 }

@@ -34,3 +34,10 @@ pub fn add_person(name: Str, role: Str) -> Person {
   token = manager().post("/accounts/{id}/token", "").text_at("token")
   Person { id, client: with_token(name, token) }
 }
+
+pub fn post_disk(label: Str, capacity: Int) -> Reply {
+  body = json.object().put("label", label).put("shelf", "A").put("capacity_bytes", capacity)
+  manager().post("/disks", body.finish())
+}
+
+pub fn add_disk(label: Str, capacity: Int) -> Int { post_disk(label, capacity).int_at("id") }

@@ -1,0 +1,50 @@
+// The shared disks, and the shelves that they're on.
+import error
+import json { Json }
+import sql { Row }
+import server/db { Page, Tx }
+import server/http { Created, Staff }
+import server/owned
+import server/row_ids { Id }
+import server/verbs { Verbs }
+import ./access { Disks }
+import ./shelves { ByteCount }
+
+pub fn add_routes(edit router: http.Router<Text>) {
+  router.change("POST /disks", record_disk)
+  router.read("GET /disks", list_disks)
+  router.query("GET /disks/:id", show_disk)
+  router.change("PUT /disks/:id/shelf", reshelve)
+}
+
+data Disk is Json, Row { id: Id<Disks>, label: Text, shelf: Text, capacity_bytes: Int }
+
+fn list_disks(staff: Staff<Text>, paging: owned.Wanted<100>) -> Page<Disk> {
+  db.page<Disk>(access.disks(staff), "id", paging.page())
+}
+
+fn show_disk(staff: Staff<Text>, edit tx: Tx, id: Int) -> Disk {
+  error.found(tx.find<Disk>(access.disks(staff), id))
+}
+
+type Label = Text where 1 <= it.char_count() <= 100
+
+data NewDisk is Json { label: Label, shelf: Label, capacity_bytes: ByteCount }
+
+fn record_disk(staff: Staff<Text>, edit tx: Tx, new: NewDisk) -> Created<Disk> {
+  id = tx.execute_one<Int>("""
+    insert into {access.disks(staff)} (label, shelf, capacity_bytes)
+    values ({new.label}, {new.shelf}, {new.capacity_bytes})
+    on conflict do nothing returning id
+    """)
+    else fail error.conflict("Another disk has that label.", code: "label_taken")
+
+  Created(show_disk(staff, edit tx, id))
+}
+
+data NewShelf is Json { shelf: Label }
+
+fn reshelve(staff: Staff<Text>, edit tx: Tx, id: Int, new: NewShelf) -> Disk {
+  tx.must_change("update {access.disks(staff)} set shelf = {new.shelf} where id = {id}")
+  show_disk(staff, edit tx, id)
+}
