@@ -8,6 +8,7 @@ import server/auth
 import server/http { MaybeStaff, SignedIn, Staff }
 import server/row_ids
 import server/tables
+import server/verbs
 
 // ## Callers
 // A handler's first parameter says who may call it. Technicians and managers are both Staff.
@@ -16,6 +17,16 @@ import server/tables
 pub type Role = customer | technician | manager
 pub Role is Json
 pub Role is Row
+
+pub check Manager { pub readonly staff: Staff<Text> }
+
+pub Manager is verbs.Caller<Text> {
+  checks = ["manager"]
+  role = Int(Role.manager)
+  fn admit(take by: Staff<Text>, _given: (), edit _tx: verbs.NoDatabase) -> Manager {
+    Manager { staff: by }
+  }
+}
 
 // The first migration adds this account, which is a manager.
 const admin_id: Str = "1"
@@ -66,3 +77,25 @@ pub Disks is row_ids.Table {
 }
 
 pub fn disks(_: Staff<Text>) -> sql.Writable<Disks, sql.Everyone> { Disks.rows() }
+
+pub type Jobs {}
+
+Jobs is tables.OfMember {
+  name = "job"
+  member_column = "customer_id"
+}
+
+pub Jobs is row_ids.Table {
+  Key = Int
+  fn column() -> row_ids.Column { Jobs.whole().ids_in("id") }
+}
+
+pub fn jobs(staff: Staff<Text>) -> sql.Writable<Jobs, sql.Everyone> {
+  Jobs.whole().for_staff(staff)
+}
+
+// Staff see every job, and a customer only their own.
+pub fn visible_jobs(user: MaybeStaff<Text>) -> sql.Rows<Jobs> {
+  if user.staff is some(staff) { return jobs(staff).read_only() }
+  Jobs.readable(user.caller.owner())
+}

@@ -35,5 +35,16 @@ pub Migrations is db.Schema {
         create unique index disk_label on disk (lower(label))
         """,
     ),
+    db.step(
+      "create_job",
+      """
+        create table job (
+          id bigserial primary key,
+          customer_id bigint not null references account,
+          title text not null,
+          retain_until timestamptz not null);
+        create index job_by_customer on job (customer_id, id)
+        """,
+    ),
   ]
 }

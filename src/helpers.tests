@@ -41,3 +41,11 @@ pub fn post_disk(label: Str, capacity: Int) -> Reply {
 }
 
 pub fn add_disk(label: Str, capacity: Int) -> Int { post_disk(label, capacity).int_at("id") }
+
+// A scene begins on 2027-03-01.
+pub fn post_job(customer_id: Int, retain_until: Str = "2030-01-01T00:00:00Z") -> Reply {
+  body = json.object().put("customer_id", customer_id).put("title", "Laptop")
+  manager().post("/jobs", body.put("retain_until", retain_until).finish())
+}
+
+pub fn add_job(customer: Person) -> Int { post_job(customer.id).int_at("id") }

@@ -1,0 +1,62 @@
+// Customers' jobs, and how long their files are kept.
+import error
+import json { Json }
+import sql { Row }
+import server/db { Page, Tx }
+import server/http { Created, MaybeStaff, Staff }
+import server/owned
+import server/row
+import server/row_ids { Id }
+import server/verbs { Verbs }
+import ./access { Jobs, Manager }
+
+pub fn add_routes(edit router: http.Router<Text>) {
+  router.change("POST /jobs", record_job)
+  router.read("GET /jobs", list_jobs)
+  router.query("GET /jobs/:id", show_job)
+  router.change("PUT /jobs/:id/retention", set_retention)
+}
+
+pub data Job is Json, Row { id: Id<Jobs>, customer_id: Int, title: Text, retain_until: Moment }
+
+fn list_jobs(user: MaybeStaff<Text>, paging: owned.Wanted<100>) -> Page<Job> {
+  db.page<Job>(access.visible_jobs(user), "id", paging.page())
+}
+
+fn show_job(user: MaybeStaff<Text>, edit tx: Tx, id: Int) -> Job {
+  error.found(tx.find<Job>(access.visible_jobs(user), id))
+}
+
+pub fn find(staff: Staff<Text>, edit tx: Tx, id: Int) -> Job {
+  error.found(tx.find<Job>(access.jobs(staff), id))
+}
+
+type Title = Text where 1 <= it.char_count() <= 200
+
+data NewJob is Json { customer_id: Int, title: Title, retain_until: Moment }
+
+fn record_job(staff: Staff<Text>, edit tx: Tx, new: NewJob) -> Created<Job> {
+  check_retention(edit tx, new.retain_until)
+  customers = access.managed_accounts(staff).where("role = 'customer'")
+  customer_id = error.found(tx.one<Int>("select id from {customers} where id = {new.customer_id}"))
+  Created(row.required(tx.execute_one<Job>("""
+    insert into {access.jobs(staff)} (customer_id, title, retain_until)
+    values ({customer_id}, {new.title}, {new.retain_until}) returning *
+    """)))
+}
+
+data NewRetention is Json { retain_until: Moment }
+
+fn set_retention(manager: Manager, edit tx: Tx, id: Int, new: NewRetention) -> Job {
+  check_retention(edit tx, new.retain_until)
+  jobs = access.jobs(manager.staff)
+  tx.must_change("update {jobs} set retain_until = {new.retain_until} where id = {id}")
+  find(manager.staff, edit tx, id)
+}
+
+// A time in the past is likely a slip, and would start an erasure that can't be called off.
+fn check_retention(edit tx: Tx, retain_until: Moment) {
+  if retain_until <= row.required(tx.one<Moment>("select now()")) {
+    fail error.bad_request("retain_until has to be in the future.", code: "retention_in_past")
+  }
+}

@@ -1,0 +1,36 @@
+import keys
+import server/scenarios
+import ./helpers { add_job, add_person, manager, post_job, server_keys, with_server }
+
+with scenarios
+with Keys, keys.KeyChecks = server_keys()
+
+test "staff see every job, and a customer only their own" {
+  with_server(() => {
+    (ann, bo) = (add_person("ann", "customer"), add_person("bo", "customer"))
+    id = add_job(ann)
+    expect add_person("tom", "technician").client.get("/jobs").int_at("items.size") == 1
+    expect ann.client.get("/jobs/{id}").int_at("customer_id") == ann.id
+    expect bo.client.get("/jobs").int_at("items.size") == 0
+    expect bo.client.get("/jobs/{id}").status() == 404
+  })
+}
+
+test "a job needs a customer, and a retention period that hasn't ended" {
+  with_server(() => {
+    (ann, tom) = (add_person("ann", "customer"), add_person("tom", "technician"))
+    expect post_job(tom.id).status() == 404 and post_job(99).status() == 404
+    expect post_job(ann.id, "2026-06-01T00:00:00Z").text_at("code") == "retention_in_past"
+    expect post_job(ann.id, "9999-12-31T23:59:59Z").status() == 201
+  })
+}
+
+test "only a manager changes a retention period" {
+  with_server(() => {
+    (ann, tom) = (add_person("ann", "customer"), add_person("tom", "technician"))
+    (path, body) = ("/jobs/{add_job(ann)}/retention", `{"retain_until":"2031-01-01T00:00:00Z"}`)
+    expect ann.client.put(path, body).status() == 403 and tom.client.put(path, body).status() == 403
+    expect manager().put(path, body).text_at("retain_until").starts_with("2031-01-01")
+    expect manager().put(path, `{"retain_until":"2026-01-01T00:00:00Z"}`).status() == 400
+  })
+}
