@@ -94,6 +94,13 @@ pub fn jobs(staff: Staff<Text>) -> sql.Writable<Jobs, sql.Everyone> {
   Jobs.whole().for_staff(staff)
 }
 
+pub fn own_jobs(customer: SignedIn<Text>) -> sql.Writable<Jobs> { Jobs.writable(customer.owner()) }
+
+// Every customer's, with no caller. package.stet lets only erasure.stet call this.
+pub fn jobs_past_retention() -> sql.Writable<Jobs, sql.Everyone> {
+  Jobs.whole().shared().where("retain_until <= now()")
+}
+
 // Staff see every job, and a customer only their own.
 pub fn visible_jobs(user: MaybeStaff<Text>) -> sql.Rows<Jobs> {
   if user.staff is some(staff) { return jobs(staff).read_only() }

@@ -46,5 +46,18 @@ pub Migrations is db.Schema {
         create index job_by_customer on job (customer_id, id)
         """,
     ),
+    db.step(
+      "add_job_erasure",
+      """
+        alter table job
+          add state text not null default 'active' check (state in ('active', 'erasing', 'disposed')),
+          add erasure_reason text check (erasure_reason in ('requested', 'retention_ended')),
+          add erasure_started_at timestamptz,
+          add check ((state = 'active') = (erasure_reason is null)),
+          add check ((state = 'active') = (erasure_started_at is null));
+        create index job_by_state on job (state, id);
+        create index job_by_retention on job (retain_until) where state = 'active'
+        """,
+    ),
   ]
 }

@@ -49,3 +49,7 @@ pub fn post_job(customer_id: Int, retain_until: Str = "2030-01-01T00:00:00Z") ->
 }
 
 pub fn add_job(customer: Person) -> Int { post_job(customer.id).int_at("id") }
+
+pub fn erase(job: Int) {
+  expect manager().post("/jobs/{job}/erasure", "").status() == 200
+}

@@ -17,10 +17,30 @@ pub fn add_routes(edit router: http.Router<Text>) {
   router.change("PUT /jobs/:id/retention", set_retention)
 }
 
-pub data Job is Json, Row { id: Id<Jobs>, customer_id: Int, title: Text, retain_until: Moment }
+pub type State = active | erasing | disposed
+pub State is Json
+pub State is Row
 
-fn list_jobs(user: MaybeStaff<Text>, paging: owned.Wanted<100>) -> Page<Job> {
-  db.page<Job>(access.visible_jobs(user), "id", paging.page())
+pub type Reason = requested | retention_ended
+pub Reason is Json
+pub Reason is Row
+
+pub data Job is Json, Row {
+  id: Id<Jobs>,
+  customer_id: Int,
+  title: Text,
+  retain_until: Moment,
+  state: State,
+  erasure_reason: Reason?,
+  erasure_started_at: Moment?,
+}
+
+data Filter is http.Query { state: State? = none }
+
+fn list_jobs(user: MaybeStaff<Text>, filter: Filter, paging: owned.Wanted<100>) -> Page<Job> {
+  var rows = access.visible_jobs(user)
+  if filter.state is some(state) { rows = rows.where("state = {state}") }
+  db.page<Job>(rows, "id", paging.page())
 }
 
 fn show_job(user: MaybeStaff<Text>, edit tx: Tx, id: Int) -> Job {
@@ -49,6 +69,10 @@ data NewRetention is Json { retain_until: Moment }
 
 fn set_retention(manager: Manager, edit tx: Tx, id: Int, new: NewRetention) -> Job {
   check_retention(edit tx, new.retain_until)
+  if find(manager.staff, edit tx, id).state != :active {
+    fail error.conflict("The job's erasure has already started.", code: "job_not_active")
+  }
+
   jobs = access.jobs(manager.staff)
   tx.must_change("update {jobs} set retain_until = {new.retain_until} where id = {id}")
   find(manager.staff, edit tx, id)

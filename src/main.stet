@@ -12,12 +12,14 @@ import ./access { Role }
 import ./accounts
 import ./database
 import ./disks
+import ./erasure
 import ./jobs
 
 fn add_routes(edit router: http.Router<Text>) {
   accounts.add_routes(edit router)
   disks.add_routes(edit router)
   jobs.add_routes(edit router)
+  erasure.add_routes(edit router)
   router.health("/healthz", () => true)
 }
 

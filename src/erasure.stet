@@ -1,0 +1,38 @@
+// An erasure starts when the customer asks for it, or when the job's retention period ends.
+import error
+import sql
+import server/db { Tx }
+import server/http { MaybeStaff }
+import server/jobs_sql
+import server/verbs { Verbs }
+import ./access { Jobs }
+import ./jobs { Job, Reason }
+
+pub fn add_routes(edit router: http.Router<Text>) {
+  router.change("POST /jobs/:id/erasure", request_erasure)
+  router.background(watch_retention)
+}
+
+// Staff may pass on a request that came by phone or by letter. A second request changes nothing.
+fn request_erasure(user: MaybeStaff<Text>, edit tx: Tx, id: Int) -> Job {
+  if user.staff is some(staff) {
+    begin(edit tx, access.jobs(staff).where("id = {id}"), :requested)
+  } else {
+    begin(edit tx, access.own_jobs(user.caller).where("id = {id}"), :requested)
+  }
+
+  error.found(tx.find<Job>(access.visible_jobs(user), id))
+}
+
+fn watch_retention() {
+  jobs_sql.every("end retention periods", 1m, tx => {
+    begin(edit tx, access.jobs_past_retention(), :retention_ended)
+  })
+}
+
+fn begin<W: sql.Ownership>(edit tx: Tx, wanted: sql.Writable<Jobs, W>, reason: Reason) {
+  tx.execute("""
+    update {wanted} set state = 'erasing', erasure_reason = {reason}, erasure_started_at = now()
+    where state = 'active'
+    """)
+}
