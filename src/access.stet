@@ -28,6 +28,10 @@ pub Manager is verbs.Caller<Text> {
   }
 }
 
+pub fn account_id(staff: Staff<Text>) -> Int {
+  staff.id.to_int() else panic("sign_in names a caller by their account's id")
+}
+
 // The first migration adds this account, which is a manager.
 const admin_id: Str = "1"
 
@@ -106,3 +110,12 @@ pub fn visible_jobs(user: MaybeStaff<Text>) -> sql.Rows<Jobs> {
   if user.staff is some(staff) { return jobs(staff).read_only() }
   Jobs.readable(user.caller.owner())
 }
+
+pub type Copies {}
+
+Copies is tables.Shared {
+  name = "job_copy"
+  fixed = ["job_id", "disk_id", "bytes"]
+}
+
+pub fn copies(_: Staff<Text>) -> sql.Writable<Copies, sql.Everyone> { Copies.rows() }

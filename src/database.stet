@@ -1,5 +1,6 @@
 // The tables, and the rules that the database checks before each commit.
 import server/db
+import server/db_rules
 import server/idempotency_sql
 import server/jobs_sql
 
@@ -57,6 +58,30 @@ pub Migrations is db.Schema {
           add check ((state = 'active') = (erasure_started_at is null));
         create index job_by_state on job (state, id);
         create index job_by_retention on job (retain_until) where state = 'active'
+        """,
+    ),
+    db.step(
+      "create_job_copy",
+      """
+        create table job_copy (
+          id bigserial primary key,
+          job_id bigint not null references job,
+          disk_id bigint not null references disk,
+          bytes bigint not null check (bytes > 0),
+          condition text not null check (condition in ('unverified', 'verified', 'unusable')),
+          recorded_by bigint not null references account,
+          recorded_at timestamptz not null default now(),
+          checked_by bigint references account,
+          checked_at timestamptz);
+        create index copy_by_job on job_copy (job_id, id);
+        create index copy_by_disk on job_copy (disk_id, id)
+        """,
+    ),
+    db_rules.always(
+      "copies_fit_their_disk",
+      "disk",
+      """
+        capacity_bytes >= (select coalesce(sum(bytes), 0) from job_copy where disk_id = disk.id)
         """,
     ),
   ]

@@ -17,14 +17,29 @@ pub fn add_routes(edit router: http.Router<Text>) {
   router.change("PUT /disks/:id/shelf", reshelve)
 }
 
-data Disk is Json, Row { id: Id<Disks>, label: Text, shelf: Text, capacity_bytes: Int }
+data Disk is Json, Row {
+  id: Id<Disks>,
+  label: Text,
+  shelf: Text,
+  capacity_bytes: Int,
+  used_bytes: Int,
+}
+
+fn with_use(staff: Staff<Text>) -> sql.Rows<Disk> {
+  """
+    select disk.*,
+      (select coalesce(sum(bytes), 0) from {access.copies(staff)} where disk_id = disk.id)::bigint
+        as used_bytes
+    from {access.disks(staff)}
+    """
+}
 
 fn list_disks(staff: Staff<Text>, paging: owned.Wanted<100>) -> Page<Disk> {
-  db.page<Disk>(access.disks(staff), "id", paging.page())
+  db.page<Disk>(with_use(staff), "id", paging.page())
 }
 
 fn show_disk(staff: Staff<Text>, edit tx: Tx, id: Int) -> Disk {
-  error.found(tx.find<Disk>(access.disks(staff), id))
+  error.found(tx.find<Disk>(with_use(staff), id))
 }
 
 type Label = Text where 1 <= it.char_count() <= 100

@@ -53,3 +53,17 @@ pub fn add_job(customer: Person) -> Int { post_job(customer.id).int_at("id") }
 pub fn erase(job: Int) {
   expect manager().post("/jobs/{job}/erasure", "").status() == 200
 }
+
+pub fn post_copy(job: Int, disk: Int, bytes: Int) -> Reply {
+  body = json.object().put("job_id", job).put("disk_id", disk).put("bytes", bytes)
+  manager().post("/copies", body.finish())
+}
+
+pub fn report(copy_id: Int, condition: Str) -> Reply {
+  manager().post("/copies/{copy_id}/check", json.object().put("condition", condition).finish())
+}
+
+// Records a copy, and reports it verified.
+pub fn add_copy(job: Int, disk: Int, bytes: Int) -> Int {
+  report(post_copy(job, disk, bytes).int_at("id"), "verified").int_at("id")
+}

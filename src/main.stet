@@ -10,6 +10,7 @@ import server/db { Db, Tx }
 import server/http
 import ./access { Role }
 import ./accounts
+import ./copies
 import ./database
 import ./disks
 import ./erasure
@@ -20,6 +21,7 @@ fn add_routes(edit router: http.Router<Text>) {
   disks.add_routes(edit router)
   jobs.add_routes(edit router)
   erasure.add_routes(edit router)
+  copies.add_routes(edit router)
   router.health("/healthz", () => true)
 }
 

@@ -1,0 +1,92 @@
+// Technicians record where each copy of a job is, and what they found when they checked it.
+import error
+import json { Json }
+import sql { Row }
+import server/db { Page, Tx }
+import server/http { Created, Staff }
+import server/owned
+import server/row
+import server/row_ids { Id }
+import server/verbs { Verbs }
+import ./access { Disks }
+import ./jobs
+import ./register
+import ./shelves { ByteCount, Condition, JobCopy, Refusal }
+
+pub fn add_routes(edit router: http.Router<Text>) {
+  router.change("POST /copies", record_copy)
+  router.read("GET /copies", list_copies)
+  router.change("POST /copies/:id/check", report_check)
+}
+
+pub data Listing is Json, Row {
+  id: Int,
+  job_id: Int,
+  bytes: Int,
+  condition: Condition,
+  disk_id: Id<Disks>,
+  disk_label: Text,
+  shelf: Text,
+  recorded_by: Int,
+  recorded_at: Moment,
+  checked_by: Int?,
+  checked_at: Moment?,
+}
+
+fn listings(staff: Staff<Text>) -> sql.Rows<Listing> {
+  """
+    select job_copy.*, disk.label as disk_label, disk.shelf
+    from {access.copies(staff)} join {access.disks(staff)} on disk.id = job_copy.disk_id
+    """
+}
+
+fn find(staff: Staff<Text>, edit tx: Tx, id: Int) -> Listing {
+  error.found(tx.find<Listing>(listings(staff), id))
+}
+
+data Filter is http.Query {
+  job_id: Int? = none,
+  disk_id: Int? = none,
+  condition: Condition? = none,
+}
+
+fn list_copies(staff: Staff<Text>, filter: Filter, paging: owned.Wanted<100>) -> Page<Listing> {
+  var rows = listings(staff)
+  if filter.job_id is some(id) { rows = rows.where("job_id = {id}") }
+  if filter.disk_id is some(id) { rows = rows.where("disk_id = {id}") }
+  if filter.condition is some(condition) { rows = rows.where("condition = {condition}") }
+  db.page<Listing>(rows, "id", paging.page())
+}
+
+data NewCopy is Json { job_id: Int, disk_id: Int, bytes: ByteCount }
+
+// The job needn't be active. A copy that turns up during its erasure has to be wiped too.
+fn record_copy(staff: Staff<Text>, edit tx: Tx, new: NewCopy) -> Created<Listing> {
+  _ = jobs.find(staff, edit tx, new.job_id)
+  var disk = register.load_disk(staff, edit tx, new.disk_id)
+  disk.add(JobCopy { job_id: new.job_id, bytes: new.bytes, condition: :unverified }) catch refusal {
+    fail register.refuse(refusal)
+  }
+
+  id = row.required(tx.execute_one<Int>("""
+    insert into {access.copies(staff)} (job_id, disk_id, bytes, condition, recorded_by)
+    values ({new.job_id}, {new.disk_id}, {new.bytes}, 'unverified', {access.account_id(staff)})
+    returning id
+    """))
+  Created(find(staff, edit tx, id))
+}
+
+type Finding = verified | unusable
+Finding is Row
+
+data Check is Json { condition: Finding }
+
+// A copy may be checked again at any time, and the latest finding counts.
+fn report_check(staff: Staff<Text>, edit tx: Tx, id: Int, check: Check) -> Listing {
+  tx.must_change("""
+    update {access.copies(staff)}
+    set condition = {check.condition}, checked_by = {access.account_id(staff)}, checked_at = now()
+    where id = {id}
+    """)
+  find(staff, edit tx, id)
+}
