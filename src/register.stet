@@ -18,5 +18,6 @@ pub fn load_disk(staff: Staff<Text>, edit tx: Tx, id: Int) -> Disk {
 }
 
 pub fn refuse(refusal: Refusal) -> error.Error {
-  error.conflict("{refusal.message}", code: "{refusal}")
+  status: u16 = if refusal == :no_such_disk { 404 } else { 409 }
+  error.new(status, "{refusal.message}", code: "{refusal}")
 }

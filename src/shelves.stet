@@ -14,11 +14,21 @@ pub Condition is Row
 pub data JobCopy is Row { job_id: Int, bytes: ByteCount, condition: Condition }
 
 pub table Refusal | message: Literal {
+  no_such_disk    | "There's no such disk."
   no_room         | "The disk doesn't have room for that copy."
+  wipe_approved   | "The disk's wipe has been approved, so nothing may be put on it or rely on it."
+  last_copy       | "An active job on the disk has no verified copy on a disk that's staying."
 }
 
+// ## One disk
+
 // Only a wipe takes a copy off a disk, so nothing else frees any room.
-pub type Disk { pub readonly capacity: ByteCount, pub readonly copies: List<JobCopy>, used: Int }
+pub type Disk {
+  pub readonly capacity: ByteCount,
+  pub readonly copies: List<JobCopy>,
+  pub readonly is_sealed: Bool = false,  // Its wipe has been approved, and may happen at any time.
+  used: Int,
+}
   // A disk never holds more than its capacity.
   claim @copies.sum(held => held.bytes) <= @capacity
   claim @used == @copies.sum(held => held.bytes)
@@ -28,11 +38,102 @@ pub fn Disk.empty(capacity: ByteCount) -> Disk { Disk { capacity, copies: [], us
 pub fn Disk.room(self) -> Int { @capacity - @used }
 
 pub fn Disk.add(edit self, new: JobCopy) {
-  claim succeeds == ((old @copies).sum(held => held.bytes) + new.bytes <= @capacity)
+  claim succeeds
+    == (not @is_sealed and (old @copies).sum(held => held.bytes) + new.bytes <= @capacity)
   claim @copies == if succeeds { old @copies + [new] } else { old @copies }
-  claim @capacity == old @capacity
+  claim @capacity == old @capacity and @is_sealed == old @is_sealed
 
+  if @is_sealed { fail Refusal.wipe_approved }
   if new.bytes > @room() { fail Refusal.no_room }
   @copies.push(new)
   @used += new.bytes
+}
+
+pub fn Disk.seal(edit self) { @is_sealed = true }
+
+// Whether the job's owner can count on this disk.
+spec fn Disk.keeps(self, job: Int) -> Bool {
+  not @is_sealed and any held in @copies { held.job_id == job and held.condition == :verified }
+}
+
+fn Disk.add_kept_jobs(self, edit kept: Set<Int>) {
+  claim every job: Int { kept.has(job) == ((old kept).has(job) or @keeps(job)) }
+
+  if @is_sealed { return }
+  for at, held in @copies {
+    invariant every job: Int {
+      kept.has(job)
+        == ((old kept).has(job)
+          or any seen in @copies[..at] { seen.job_id == job and seen.condition == :verified })
+    }
+
+    if held.condition == :verified { kept.add(held.job_id) }
+  }
+}
+
+// ## All of the disks
+
+// A job that isn't in `erasing` is active.
+pub type Shelves { pub readonly disks: Map<Int, Disk>, pub readonly erasing: Set<Int> }
+
+pub fn Shelves.new(take disks: Map<Int, Disk>, take erasing: Set<Int>) -> Shelves {
+  Shelves { disks, erasing }
+}
+
+spec fn Shelves.keeps(self, job: Int) -> Bool {
+  any _, disk in @disks { disk.keeps(job) }
+}
+
+spec fn Shelves.keeps_without(self, wiped: Int, job: Int) -> Bool {
+  any id, disk in @disks { id != wiped and disk.keeps(job) }
+}
+
+fn Shelves.jobs_kept_without(self, wiped: Int) -> Set<Int> {
+  claim every job: Int { result.has(job) == @keeps_without(wiped, job) }
+
+  var kept = Set<Int>()
+  for id, disk in @disks {
+    invariant every job: Int {
+      kept.has(job)
+        == any seen, other in @disks { not _rest.has(seen) and seen != wiped and other.keeps(job) }
+    }
+
+    if id != wiped { disk.add_kept_jobs(edit kept) }
+  }
+
+  kept
+}
+
+// Whether every active job that has a usable copy on the disk has a verified one that will outlast
+// it.
+pub fn Shelves.can_spare(self, disk_id: Int) -> Bool {
+  require @disks.has(disk_id)
+  claim result == every held in @disks[disk_id].copies {
+    held.condition == :unusable or @erasing.has(held.job_id) or @keeps_without(disk_id, held.job_id)
+  }
+
+  kept = @jobs_kept_without(disk_id)
+  @disks[disk_id].copies.all(held => {
+    held.condition == :unusable or @erasing.has(held.job_id) or kept.has(held.job_id)
+  })
+}
+
+pub fn Shelves.approve_wipe(edit self, disk_id: Int) {
+  // No active job loses its last verified copy, however many wipes are approved.
+  claim every job: Int {
+    if not @erasing.has(job) and (old self).keeps(job) { @keeps(job) }
+  }
+
+  // A wipe is approved whenever the disk can be spared, and only then.
+  claim succeeds
+    == ((old @disks).get(disk_id) is some(disk)
+      and not disk.is_sealed
+      and (old self).can_spare(disk_id))
+  claim if succeeds { @disks[disk_id].is_sealed } else { identical(self, old self) }
+  claim identical(@erasing, old @erasing)
+
+  disk = @disks.get(disk_id) else fail Refusal.no_such_disk
+  if disk.is_sealed { fail Refusal.wipe_approved }
+  if not @can_spare(disk_id) { fail Refusal.last_copy }
+  @disks[disk_id].seal()
 }

@@ -1,0 +1,43 @@
+fn copy_of(job_id: Int, condition: Condition = :verified) -> JobCopy {
+  JobCopy { job_id, bytes: 10, condition }
+}
+
+// Disks are numbered from 1, and each has room for three copies. Job 0 is being erased.
+fn shelves_of(contents: [List<JobCopy>]) -> Shelves {
+  var disks = Map<Int, Disk>()
+  for at, copies in contents {
+    var disk = Disk.empty(30)
+    for held in copies { disk.add(held) }
+    disks[at + 1] = disk
+  }
+
+  Shelves(disks, Set.of([0]))
+}
+
+test "an active job's copy may only be wiped if it has a verified one on another disk" {
+  (here, there) = (each(Condition.verified, Condition.unverified), each(Condition.all))
+  var shelves = shelves_of([[copy_of(0), copy_of(1, here)], [copy_of(1, there)]])
+  if there == :verified {
+    shelves.approve_wipe(1)
+  } else {
+    expect shelves.approve_wipe(1) fails :last_copy
+  }
+}
+
+test "a second copy on the same disk doesn't count" {
+  var shelves = shelves_of([[copy_of(1), copy_of(1)]])
+  expect shelves.approve_wipe(1) fails :last_copy
+}
+
+test "two wipes can't each rely on the other's copy" {
+  var shelves = shelves_of([[copy_of(1)], [copy_of(1)]])
+  shelves.approve_wipe(1)
+  expect shelves.approve_wipe(2) fails :last_copy
+  expect shelves.approve_wipe(1) fails :wipe_approved
+}
+
+test "neither an unusable copy nor one that's being erased holds up a wipe" {
+  var shelves = shelves_of([[copy_of(0), copy_of(1, :unusable)]])
+  shelves.approve_wipe(1)
+  expect shelves.approve_wipe(2) fails :no_such_disk
+}
