@@ -118,4 +118,16 @@ Copies is tables.Shared {
   fixed = ["job_id", "disk_id", "bytes"]
 }
 
-pub fn copies(_: Staff<Text>) -> sql.Writable<Copies, sql.Everyone> { Copies.rows() }
+// Those that haven't been wiped.
+pub fn copies(_: Staff<Text>) -> sql.Writable<Copies, sql.Everyone> {
+  Copies.rows().where("wipe_id is null")
+}
+
+pub type Wipes {}
+
+Wipes is tables.Shared {
+  name = "wipe"
+  fixed = ["disk_id", "approved_by", "approved_at"]
+}
+
+pub fn wipes(_: Staff<Text>) -> sql.Writable<Wipes, sql.Everyone> { Wipes.rows() }

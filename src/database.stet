@@ -61,6 +61,23 @@ pub Migrations is db.Schema {
         """,
     ),
     db.step(
+      "create_wipe",
+      """
+        create table wipe (
+          id bigserial primary key,
+          disk_id bigint not null references disk,
+          state text not null default 'approved' check (state in ('approved', 'done', 'withdrawn')),
+          approved_by bigint not null references account,
+          approved_at timestamptz not null default now(),
+          closed_by bigint references account,
+          closed_at timestamptz,
+          check ((state = 'approved') = (closed_at is null)));
+        create index wipe_by_disk on wipe (disk_id, id);
+        create unique index one_open_wipe on wipe (disk_id) where state = 'approved'
+        """,
+    ),
+    // A copy's row stays after its disk is wiped, as the record of where the job has been.
+    db.step(
       "create_job_copy",
       """
         create table job_copy (
@@ -72,7 +89,10 @@ pub Migrations is db.Schema {
           recorded_by bigint not null references account,
           recorded_at timestamptz not null default now(),
           checked_by bigint references account,
-          checked_at timestamptz);
+          checked_at timestamptz,
+          wipe_id bigint references wipe);
+        create index copy_by_wipe on job_copy (wipe_id) where wipe_id is not null;
+        create index copy_on_disk on job_copy (disk_id) where wipe_id is null;
         create index copy_by_job on job_copy (job_id, id);
         create index copy_by_disk on job_copy (disk_id, id)
         """,
@@ -81,8 +101,43 @@ pub Migrations is db.Schema {
       "copies_fit_their_disk",
       "disk",
       """
-        capacity_bytes >= (select coalesce(sum(bytes), 0) from job_copy where disk_id = disk.id)
+        capacity_bytes >= (
+          select coalesce(sum(bytes), 0) from job_copy where disk_id = disk.id and wipe_id is null)
         """,
     ),
+    db_rules.always(
+      "wipe_spares_active_jobs",
+      "wipe",
+      """
+        state <> 'approved' or not exists (
+          select 1 from job_copy held join job on job.id = held.job_id
+          where held.disk_id = wipe.disk_id and held.wipe_id is null
+            and held.condition <> 'unusable' and job.state = 'active'
+            and not exists (
+              select 1 from job_copy spare
+              where spare.job_id = held.job_id and spare.wipe_id is null
+                and spare.condition = 'verified'
+                and not exists (
+                  select 1 from wipe other
+                  where other.disk_id = spare.disk_id and other.state = 'approved')))
+        """,
+    ),
+    db_rules.on_insert(
+      "wipe_starts_approved",
+      "wipe",
+      """
+        new.state = 'approved'
+          and exists (select 1 from account where id = new.approved_by and role = 'manager')
+        """,
+    ),
+    db_rules.on_update(
+      "copy_ends_by_its_wipe",
+      "job_copy",
+      """
+        old.wipe_id is null and (new.wipe_id is null or exists (
+          select 1 from wipe where id = new.wipe_id and disk_id = new.disk_id and state = 'done'))
+        """,
+    ),
+    db_rules.on_delete("copy_is_never_forgotten", "job_copy", "false"),
   ]
 }

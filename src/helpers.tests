@@ -67,3 +67,15 @@ pub fn report(copy_id: Int, condition: Str) -> Reply {
 pub fn add_copy(job: Int, disk: Int, bytes: Int) -> Int {
   report(post_copy(job, disk, bytes).int_at("id"), "verified").int_at("id")
 }
+
+pub fn wipe_step(disk: Int) -> Text {
+  json.object().put("action", "wipe").put("disk_id", disk).finish()
+}
+
+pub fn confirm(by: TestClient, steps: [Text]) -> Reply {
+  by.post("/confirmations", "\{\"steps\":[{steps.join(",")}]}")
+}
+
+pub fn approve(disk: Int) -> Reply { confirm(manager(), [wipe_step(disk)]) }
+
+pub fn complete(wipe: Int) -> Reply { manager().post("/wipes/{wipe}/completion", "") }

@@ -10,11 +10,13 @@ import server/db { Db, Tx }
 import server/http
 import ./access { Role }
 import ./accounts
+import ./confirmations
 import ./copies
 import ./database
 import ./disks
 import ./erasure
 import ./jobs
+import ./wipes
 
 fn add_routes(edit router: http.Router<Text>) {
   accounts.add_routes(edit router)
@@ -22,6 +24,8 @@ fn add_routes(edit router: http.Router<Text>) {
   jobs.add_routes(edit router)
   erasure.add_routes(edit router)
   copies.add_routes(edit router)
+  wipes.add_routes(edit router)
+  confirmations.add_routes(edit router)
   router.health("/healthz", () => true)
 }
 

@@ -1,20 +1,51 @@
 // Reads the stored disks and copies into the types that shelves.stet has rules for.
 import error
+import sql { Row }
 import server/db { Tx }
 import server/http { Staff }
-import ./access
-import ./shelves { ByteCount, Disk, JobCopy, Refusal }
+import ./access { Copies, Disks }
+import ./shelves { ByteCount, Disk, JobCopy, Refusal, Shelves }
+
+pub fn load(staff: Staff<Text>, edit tx: Tx) -> Shelves {
+  disks =
+    read_disks(staff, edit tx, access.disks(staff).read_only(), access.copies(staff).read_only())
+  Shelves(disks, Set.of(tx.all<Int>("select id from {access.jobs(staff)} where state = 'erasing'")))
+}
 
 pub fn load_disk(staff: Staff<Text>, edit tx: Tx, id: Int) -> Disk {
-  capacity = tx.one<ByteCount>("select capacity_bytes from {access.disks(staff)} where id = {id}")
-  var disk = Disk.empty(error.found(capacity))
-  for held in tx.all<JobCopy>("select * from {access.copies(staff)} where disk_id = {id}") {
-    disk.add(held) catch _ {
+  disk = access.disks(staff).where("id = {id}").read_only()
+  copies = access.copies(staff).where("disk_id = {id}").read_only()
+  error.found(read_disks(staff, edit tx, disk, copies).swap_remove(id))
+}
+
+data StoredDisk is Row { id: Int, capacity_bytes: ByteCount }
+data StoredCopy is Row { disk_id: Int, held: JobCopy }
+
+fn read_disks(
+  staff: Staff<Text>,
+  edit tx: Tx,
+  disks: sql.Rows<Disks>,
+  copies: sql.Rows<Copies>,
+) -> Map<Int, Disk> {
+  var found = Map<Int, Disk>()
+  for stored in tx.all<StoredDisk>("select id, capacity_bytes from {disks} order by id") {
+    found[stored.id] = Disk.empty(stored.capacity_bytes)
+  }
+
+  for stored in tx.all<StoredCopy>(
+    "select disk_id, job_id, bytes, condition from {copies} order by id"
+  ) {
+    edit disk = found.get(stored.disk_id) else panic("a copy is read along with its disk")
+    disk.add(stored.held) catch _ {
       panic("the database keeps a disk's copies within its capacity")
     }
   }
 
-  disk
+  for id in tx.all<Int>("select disk_id from {access.wipes(staff)} where state = 'approved'") {
+    if edit found.get(id) is some(disk) { disk.seal() }
+  }
+
+  found
 }
 
 pub fn refuse(refusal: Refusal) -> error.Error {

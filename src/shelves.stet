@@ -137,3 +137,16 @@ pub fn Shelves.approve_wipe(edit self, disk_id: Int) {
   if not @can_spare(disk_id) { fail Refusal.last_copy }
   @disks[disk_id].seal()
 }
+
+// ## What a manager confirms
+
+pub data Wipe { disk_id: Int }
+
+pub type Order = wipe(Wipe)
+pub Order is Json { tag = :member("action") }
+
+pub fn Shelves.confirm(edit self, order: Order) {
+  match order {
+    :wipe(wipe) => @approve_wipe(wipe.disk_id)
+  }
+}

@@ -1,0 +1,66 @@
+// A manager approves a wipe, which seals its disk, and a technician then reports it done.
+import error
+import json { Json }
+import sql { Row }
+import server/db { Page, Tx }
+import server/http { Staff }
+import server/owned
+import server/row
+import server/verbs { Verbs }
+import ./access { Manager }
+
+pub fn add_routes(edit router: http.Router<Text>) {
+  router.read("GET /wipes", list_wipes)
+  router.change("POST /wipes/:id/completion", complete_wipe)
+}
+
+type State = approved | done | withdrawn
+State is Json
+State is Row
+
+data Wipe is Json, Row {
+  id: Int,
+  disk_id: Int,
+  state: State,
+  approved_by: Int,
+  approved_at: Moment,
+  closed_by: Int?,
+  closed_at: Moment?,
+}
+
+data Filter is http.Query { disk_id: Int? = none, state: State? = none }
+
+fn list_wipes(staff: Staff<Text>, filter: Filter, paging: owned.Wanted<100>) -> Page<Wipe> {
+  var rows = access.wipes(staff)
+  if filter.disk_id is some(id) { rows = rows.where("disk_id = {id}") }
+  if filter.state is some(state) { rows = rows.where("state = {state}") }
+  db.page<Wipe>(rows, "id", paging.page())
+}
+
+// Returns the wipe's id.
+pub fn save_approval(manager: Manager, edit tx: Tx, disk_id: Int) -> Int {
+  row.required(tx.execute_one<Int>("""
+    insert into {access.wipes(manager.staff)} (disk_id, approved_by)
+    values ({disk_id}, {access.account_id(manager.staff)}) returning id
+    """))
+}
+
+fn complete_wipe(staff: Staff<Text>, edit tx: Tx, id: Int) -> Wipe {
+  wipe = close(staff, edit tx, id, :done)
+  tx.execute("update {access.copies(staff)} set wipe_id = {id} where disk_id = {wipe.disk_id}")
+  wipe
+}
+
+// A wipe is closed once, so a late or repeated report can't touch what's on the disk by then.
+fn close(staff: Staff<Text>, edit tx: Tx, id: Int, state: State) -> Wipe {
+  wipe = error.found(tx.find<Wipe>(access.wipes(staff), id))
+  if wipe.state != :approved {
+    fail error.conflict("That wipe is already {wipe.state}.", code: "wipe_{wipe.state}")
+  }
+
+  row.required(tx.execute_one<Wipe>("""
+    update {access.wipes(staff)}
+    set state = {state}, closed_by = {access.account_id(staff)}, closed_at = now()
+    where id = {id} returning *
+    """))
+}
