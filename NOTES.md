@@ -18,3 +18,14 @@
    those that it was moved off.
 4. Nothing is moved or wiped unless a manager has confirmed it.
 5. No other customer sees my jobs or my statements, or has my jobs erased.
+
+## Other rules
+- A wipe's approval is withdrawn at once if a later check leaves an active job on its disk with no
+  verified copy elsewhere.
+- When an approval is withdrawn, the wipe may already have begun, so the disk's verified copies
+  become unverified.
+- An unusable copy never holds up a wipe, even if it's an active job's last. It keeps its room, and
+  counts as holding its job, until its disk is wiped.
+- A retention period has to end in the future when it's set. Its end is noticed within about a
+  minute, and the job is active until then.
+- Disk labels are unique whatever their case, and a disk's label and capacity never change.

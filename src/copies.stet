@@ -12,6 +12,7 @@ import ./access { Disks }
 import ./jobs
 import ./register
 import ./shelves { ByteCount, Condition, JobCopy, Refusal }
+import ./wipes
 
 pub fn add_routes(edit router: http.Router<Text>) {
   router.change("POST /copies", record_copy)
@@ -83,10 +84,12 @@ data Check is Json { condition: Finding }
 
 // A copy may be checked again at any time, and the latest finding counts.
 fn report_check(staff: Staff<Text>, edit tx: Tx, id: Int, check: Check) -> Listing {
+  job_id = find(staff, edit tx, id).job_id
   tx.must_change("""
     update {access.copies(staff)}
     set condition = {check.condition}, checked_by = {access.account_id(staff)}, checked_at = now()
     where id = {id}
     """)
+  wipes.withdraw_if_unsafe(staff, edit tx, job_id)
   find(staff, edit tx, id)
 }

@@ -8,10 +8,12 @@ import server/owned
 import server/row
 import server/verbs { Verbs }
 import ./access { Manager }
+import ./register
 
 pub fn add_routes(edit router: http.Router<Text>) {
   router.read("GET /wipes", list_wipes)
   router.change("POST /wipes/:id/completion", complete_wipe)
+  router.change("POST /wipes/:id/withdrawal", withdraw_wipe)
 }
 
 type State = approved | done | withdrawn
@@ -48,6 +50,35 @@ pub fn save_approval(manager: Manager, edit tx: Tx, disk_id: Int) -> Int {
 fn complete_wipe(staff: Staff<Text>, edit tx: Tx, id: Int) -> Wipe {
   wipe = close(staff, edit tx, id, :done)
   tx.execute("update {access.copies(staff)} set wipe_id = {id} where disk_id = {wipe.disk_id}")
+  wipe
+}
+
+fn withdraw_wipe(manager: Manager, edit tx: Tx, id: Int) -> Wipe {
+  withdraw(manager.staff, edit tx, id)
+}
+
+// An approval relies on copies elsewhere, so a new finding about one of a job's can undo it.
+pub fn withdraw_if_unsafe(staff: Staff<Text>, edit tx: Tx, job_id: Int) {
+  approved = tx.all<Wipe>("""
+    select * from {access.wipes(staff)}
+    where state = 'approved'
+      and disk_id in (select disk_id from {access.copies(staff)} where job_id = {job_id})
+    """)
+  if approved.is_empty() { return }
+
+  shop = register.load_job(staff, edit tx, job_id)
+  for wipe in approved {
+    if not shop.can_spare(wipe.disk_id) { _ = withdraw(staff, edit tx, wipe.id) }
+  }
+}
+
+// A technician may already have begun, so no copy on the disk counts until it's verified again.
+fn withdraw(staff: Staff<Text>, edit tx: Tx, id: Int) -> Wipe {
+  wipe = close(staff, edit tx, id, :withdrawn)
+  tx.execute("""
+    update {access.copies(staff)} set condition = 'unverified', checked_by = null, checked_at = null
+    where disk_id = {wipe.disk_id} and condition = 'verified'
+    """)
   wipe
 }
 

@@ -2,7 +2,7 @@ import keys
 import tasks
 import server/scenarios
 import ./helpers {
-  add_copy, add_disk, add_job, add_person, approve, complete, erase, manager, post_copy,
+  add_copy, add_disk, add_job, add_person, approve, complete, erase, manager, post_copy, report,
   server_keys, wipe_step, with_server,
 }
 
@@ -20,7 +20,7 @@ test "a wipe waits until each active job has a verified copy elsewhere" {
 
     spare = post_copy(kept, second, 30).int_at("id")
     expect approve(first).text_at("code") == "last_copy"
-    _ = helpers.report(spare, "verified")
+    _ = report(spare, "verified")
     expect approve(first).status() == 201
     expect approve(99).status() == 404
   })
@@ -56,5 +56,60 @@ test "of two wipes that rely on each other, only one is approved, together or at
     expect manager().get("/wipes").int_at("items.size") == 0
 
     expect tasks.map_index(2, i => approve(disks[i]).status()).sorted() == [201, 409]
+  })
+}
+
+test "an approval is withdrawn when the last copy that it relied on turns out unusable" {
+  with_server(() => {
+    job = add_job(add_person("ann", "customer"))
+    disks = [add_disk("D-1", 100), add_disk("D-2", 100), add_disk("D-3", 100)]
+    copies = disks.map(disk => add_copy(job, disk, 30))
+    id = approve(disks[0]).int_at("wipe_ids.0")
+
+    expect report(copies[1], "unusable").status() == 200
+    expect manager().get("/wipes").text_at("items.0.state") == "approved"
+    expect report(copies[2], "unusable").status() == 200
+    expect complete(id).text_at("code") == "wipe_withdrawn"
+    expect approve(disks[0]).text_at("code") == "last_copy"
+  })
+}
+
+test "an approval is withdrawn when a copy that was given up turns out to be the last good one" {
+  with_server(() => {
+    (job, disk) = (add_job(add_person("ann", "customer")), add_disk("D-1", 100))
+    only = add_copy(job, disk, 30)
+    _ = report(only, "unusable")
+    id = approve(disk).int_at("wipe_ids.0")
+    expect report(only, "verified").status() == 200
+    expect complete(id).text_at("code") == "wipe_withdrawn"
+  })
+}
+
+test "after a withdrawal, the disk's copies don't count until they're verified again" {
+  with_server(() => {
+    job = add_job(add_person("ann", "customer"))
+    disks = [add_disk("D-1", 100), add_disk("D-2", 100)]
+    copies = disks.map(disk => add_copy(job, disk, 30))
+    path = "/wipes/{approve(disks[0]).int_at("wipe_ids.0")}/withdrawal"
+    expect add_person("tom", "technician").client.post(path, "").status() == 403
+    expect manager().post(path, "").text_at("state") == "withdrawn"
+
+    expect approve(disks[1]).text_at("code") == "last_copy"
+    _ = report(copies[0], "verified")
+    expect approve(disks[1]).status() == 201
+  })
+}
+
+test "a wipe that's approved just as its spare copy fails doesn't stay approved" {
+  with_server(() => {
+    job = add_job(add_person("ann", "customer"))
+    disks = [add_disk("D-1", 100), add_disk("D-2", 100)]
+    copies = disks.map(disk => add_copy(job, disk, 30))
+    statuses = tasks.map_index(2, i => {
+      (if i == 0 { approve(disks[0]) } else { report(copies[1], "unusable") }).status()
+    })
+
+    expect statuses == [201, 200] or statuses == [409, 200]
+    expect manager().get("/wipes?state=approved").int_at("items.size") == 0
   })
 }
