@@ -24,6 +24,9 @@
   verified copy elsewhere.
 - When an approval is withdrawn, the wipe may already have begun, so the disk's verified copies
   become unverified.
+- A move is only made from a verified copy of an active job, and to a disk that has no usable copy of
+  it. To call one off, report its copy unusable, since some of it may have been written.
+- A disk's wipe isn't approved while a move to it hasn't been reported on.
 - An unusable copy never holds up a wipe, even if it's an active job's last. It keeps its room, and
   counts as holding its job, until its disk is wiped.
 - A retention period has to end in the future when it's set. Its end is noticed within about a

@@ -5,6 +5,7 @@ import server/db { Tx }
 import server/http { Created }
 import server/verbs { Verbs }
 import ./access { Manager }
+import ./copies
 import ./register
 import ./shelves { Order }
 import ./wipes
@@ -12,7 +13,7 @@ import ./wipes
 pub fn add_routes(edit router: http.Router<Text>) { router.change("POST /confirmations", confirm) }
 
 data Wanted is Json { steps: List<Order> }
-data Confirmed is Json { wipe_ids: List<Int> = [] }
+data Confirmed is Json { copy_ids: List<Int> = [], wipe_ids: List<Int> = [] }
 
 // If any step is refused, none is confirmed.
 fn confirm(manager: Manager, edit tx: Tx, wanted: Wanted) -> Created<Confirmed> {
@@ -20,6 +21,7 @@ fn confirm(manager: Manager, edit tx: Tx, wanted: Wanted) -> Created<Confirmed> 
   for order in wanted.steps {
     shop.confirm(order) catch refusal { fail register.refuse(refusal) }
     match order {
+      :move(move) => confirmed.copy_ids.push(copies.save_move(manager, edit tx, move))
       :wipe(wipe) => confirmed.wipe_ids.push(wipes.save_approval(manager, edit tx, wipe.disk_id))
     }
   }

@@ -8,10 +8,10 @@ import server/owned
 import server/row
 import server/row_ids { Id }
 import server/verbs { Verbs }
-import ./access { Disks }
+import ./access { Disks, Manager }
 import ./jobs
 import ./register
-import ./shelves { ByteCount, Condition, JobCopy, Refusal }
+import ./shelves { ByteCount, Condition, JobCopy, Move }
 import ./wipes
 
 pub fn add_routes(edit router: http.Router<Text>) {
@@ -28,7 +28,8 @@ pub data Listing is Json, Row {
   disk_id: Id<Disks>,
   disk_label: Text,
   shelf: Text,
-  recorded_by: Int,
+  moved_from_disk_id: Int?,
+  recorded_by: Int,  // For a move, the manager who confirmed it.
   recorded_at: Moment,
   checked_by: Int?,
   checked_at: Moment?,
@@ -77,12 +78,24 @@ fn record_copy(staff: Staff<Text>, edit tx: Tx, new: NewCopy) -> Created<Listing
   Created(find(staff, edit tx, id))
 }
 
+// Returns the id of the copy that the move is to make.
+pub fn save_move(manager: Manager, edit tx: Tx, move: Move) -> Int {
+  row.required(tx.execute_one<Int>("""
+    insert into {access.copies(manager.staff)}
+      (job_id, disk_id, bytes, condition, moved_from_disk_id, recorded_by)
+    values ({move.job_id}, {move.to_disk_id}, {move.bytes}, 'expected', {move.from_disk_id},
+      {access.account_id(manager.staff)})
+    returning id
+    """))
+}
+
 type Finding = verified | unusable
 Finding is Row
 
 data Check is Json { condition: Finding }
 
-// A copy may be checked again at any time, and the latest finding counts.
+// This is also how a move is reported. A copy may be checked again at any time, and the latest
+// finding counts.
 fn report_check(staff: Staff<Text>, edit tx: Tx, id: Int, check: Check) -> Listing {
   job_id = find(staff, edit tx, id).job_id
   tx.must_change("""

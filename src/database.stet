@@ -85,7 +85,9 @@ pub Migrations is db.Schema {
           job_id bigint not null references job,
           disk_id bigint not null references disk,
           bytes bigint not null check (bytes > 0),
-          condition text not null check (condition in ('unverified', 'verified', 'unusable')),
+          condition text not null
+            check (condition in ('expected', 'unverified', 'verified', 'unusable')),
+          moved_from_disk_id bigint references disk,
           recorded_by bigint not null references account,
           recorded_at timestamptz not null default now(),
           checked_by bigint references account,

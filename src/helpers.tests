@@ -79,3 +79,8 @@ pub fn confirm(by: TestClient, steps: [Text]) -> Reply {
 pub fn approve(disk: Int) -> Reply { confirm(manager(), [wipe_step(disk)]) }
 
 pub fn complete(wipe: Int) -> Reply { manager().post("/wipes/{wipe}/completion", "") }
+
+pub fn move_step(job: Int, from: Int, to: Int, bytes: Int) -> Text {
+  step = json.object().put("action", "move").put("job_id", job)
+  step.put("from_disk_id", from).put("to_disk_id", to).put("bytes", bytes).finish()
+}

@@ -5,9 +5,10 @@ import sql { Row }
 // Up to a petabyte, which any reader of JSON can hold exactly.
 pub type ByteCount = Int where 1 <= it <= 1_000_000_000_000_000
 
+// An expected copy is a confirmed move's, which no technician has reported on yet.
 // An unusable copy is damaged, lost or was never finished. Some of its files may still be there, so
 // it takes its room, and has to be wiped like any other.
-pub type Condition = unverified | verified | unusable
+pub type Condition = expected | unverified | verified | unusable
 pub Condition is Json
 pub Condition is Row
 
@@ -18,6 +19,10 @@ pub table Refusal | message: Literal {
   no_room         | "The disk doesn't have room for that copy."
   wipe_approved   | "The disk's wipe has been approved, so nothing may be put on it or rely on it."
   last_copy       | "An active job on the disk has no verified copy on a disk that's staying."
+  move_under_way  | "A move to the disk has to be reported on before the disk is wiped."
+  job_not_active  | "A job that's being erased isn't copied."
+  no_source       | "The disk has no verified copy of that job and size."
+  already_there   | "The disk already has a copy of that job."
 }
 
 // ## One disk
@@ -50,6 +55,12 @@ pub fn Disk.add(edit self, new: JobCopy) {
 }
 
 pub fn Disk.seal(edit self) { @is_sealed = true }
+
+pub fn Disk.has_usable_copy(self, job: Int) -> Bool {
+  @copies.any(held => held.job_id == job and held.condition != :unusable)
+}
+
+fn Disk.expects_copy(self) -> Bool { @copies.any(held => held.condition == :expected) }
 
 // Whether the job's owner can count on this disk.
 spec fn Disk.keeps(self, job: Int) -> Bool {
@@ -118,35 +129,79 @@ pub fn Shelves.can_spare(self, disk_id: Int) -> Bool {
   })
 }
 
-pub fn Shelves.approve_wipe(edit self, disk_id: Int) {
+fn Shelves.approve_wipe(edit self, disk_id: Int) {
   // No active job loses its last verified copy, however many wipes are approved.
   claim every job: Int {
     if not @erasing.has(job) and (old self).keeps(job) { @keeps(job) }
   }
 
-  // A wipe is approved whenever the disk can be spared, and only then.
+  // A wipe is approved whenever the disk is idle and can be spared, and only then.
   claim succeeds
     == ((old @disks).get(disk_id) is some(disk)
       and not disk.is_sealed
+      and not disk.expects_copy()
       and (old self).can_spare(disk_id))
   claim if succeeds { @disks[disk_id].is_sealed } else { identical(self, old self) }
   claim identical(@erasing, old @erasing)
 
   disk = @disks.get(disk_id) else fail Refusal.no_such_disk
   if disk.is_sealed { fail Refusal.wipe_approved }
+
+  // Otherwise the technician might make the copy after the wipe, and no record of it would be left.
+  if disk.expects_copy() { fail Refusal.move_under_way }
   if not @can_spare(disk_id) { fail Refusal.last_copy }
   @disks[disk_id].seal()
+}
+
+pub data Move { job_id: Int, from_disk_id: Int, to_disk_id: Int, bytes: ByteCount }
+
+pub fn Move.copy_in(self, condition: Condition) -> JobCopy {
+  JobCopy { job_id: @job_id, bytes: @bytes, condition }
+}
+
+// A move takes its room at once. The copy that it's made from stays until its own disk is wiped.
+fn Shelves.start_move(edit self, move: Move) {
+  claim if succeeds {
+    @disks[move.to_disk_id].copies
+      == (old @disks)[move.to_disk_id].copies + [move.copy_in(:expected)]
+  } else {
+    identical(self, old self)
+  }
+
+  claim every id: Int {
+    id == move.to_disk_id or @disks.get(id) == (old @disks).get(id)
+  }
+
+  // Files that are being erased never spread.
+  claim if succeeds { not @erasing.has(move.job_id) }
+
+  source = @disks.get(move.from_disk_id) else fail Refusal.no_such_disk
+  if @erasing.has(move.job_id) { fail Refusal.job_not_active }
+  if source.is_sealed { fail Refusal.wipe_approved }
+  if not source.copies.has(move.copy_in(:verified)) { fail Refusal.no_source }
+
+  edit target = @disks.get(move.to_disk_id) else fail Refusal.no_such_disk
+  if target.has_usable_copy(move.job_id) { fail Refusal.already_there }
+  target.add(move.copy_in(:expected))
 }
 
 // ## What a manager confirms
 
 pub data Wipe { disk_id: Int }
 
-pub type Order = wipe(Wipe)
+pub type Order = move(Move) | wipe(Wipe)
 pub Order is Json { tag = :member("action") }
 
 pub fn Shelves.confirm(edit self, order: Order) {
+  // No active job loses its last verified copy, however many steps are confirmed.
+  claim every job: Int {
+    if not @erasing.has(job) and (old self).keeps(job) { @keeps(job) }
+  }
+
+  claim identical(@erasing, old @erasing)
+
   match order {
+    :move(move) => @start_move(move)
     :wipe(wipe) => @approve_wipe(wipe.disk_id)
   }
 }

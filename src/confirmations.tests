@@ -1,0 +1,68 @@
+import keys
+import tasks
+import server/scenarios { Reply }
+import ./helpers {
+  add_copy, add_disk, add_job, add_person, approve, erase, manager, move_step, post_copy, report,
+  server_keys, with_server,
+}
+
+with scenarios
+with Keys, keys.KeyChecks = server_keys()
+
+fn confirm_move(job: Int, from: Int, to: Int, bytes: Int) -> Reply {
+  helpers.confirm(manager(), [move_step(job, from, to, bytes)])
+}
+
+test "a move takes its room when it's confirmed, and counts once it's verified" {
+  with_server(() => {
+    job = add_job(add_person("ann", "customer"))
+    (from, to) = (add_disk("D-1", 100), add_disk("D-2", 100))
+    _ = add_copy(job, from, 60)
+    moved = confirm_move(job, from, to, 60).int_at("copy_ids.0")
+    expect manager().get("/copies?condition=expected").int_at("items.0.moved_from_disk_id") == from
+    expect post_copy(job, to, 41).text_at("code") == "no_room"
+    expect approve(from).text_at("code") == "last_copy"
+    expect approve(to).text_at("code") == "move_under_way"
+
+    _ = report(moved, "verified")
+    expect manager().get("/copies?job_id={job}").int_at("items.size") == 2
+    expect approve(from).status() == 201
+  })
+}
+
+test "a move that no longer fits the register is refused" {
+  with_server(() => {
+    job = add_job(add_person("ann", "customer"))
+    (from, to, small) = (add_disk("D-1", 100), add_disk("D-2", 200), add_disk("D-3", 59))
+    sealed = add_disk("D-4", 100)
+    _ = approve(sealed)
+    source = post_copy(job, from, 60).int_at("id")
+    expect confirm_move(job, from, to, 60).text_at("code") == "no_source"
+
+    _ = report(source, "verified")
+    expect confirm_move(job, from, small, 59).text_at("code") == "no_source"
+    expect confirm_move(job, from, small, 60).text_at("code") == "no_room"
+    expect confirm_move(job, from, sealed, 60).text_at("code") == "wipe_approved"
+    expect confirm_move(job, from, from, 60).text_at("code") == "already_there"
+    expect confirm_move(job, from, 99, 60).status() == 404
+    expect confirm_move(job, from, to, 60).status() == 201
+    expect confirm_move(job, from, to, 60).text_at("code") == "already_there"
+
+    erase(job)
+    expect confirm_move(job, from, add_disk("D-5", 100), 60).text_at("code") == "job_not_active"
+  })
+}
+
+test "two moves can't take the same room, together or at once" {
+  with_server(() => {
+    ann = add_person("ann", "customer")
+    (jobs, from, to) = ([add_job(ann), add_job(ann)], add_disk("D-1", 200), add_disk("D-2", 100))
+    for job in jobs { _ = add_copy(job, from, 60) }
+    both = jobs.map(job => move_step(job, from, to, 60))
+    expect helpers.confirm(manager(), both).text_at("code") == "no_room"
+
+    statuses = tasks.map_index(2, i => confirm_move(jobs[i], from, to, 60).status())
+    expect statuses.sorted() == [201, 409]
+    expect manager().get("/disks/{to}").int_at("used_bytes") == 60
+  })
+}
