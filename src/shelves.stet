@@ -205,3 +205,27 @@ pub fn Shelves.confirm(edit self, order: Order) {
     :wipe(wipe) => @approve_wipe(wipe.disk_id)
   }
 }
+
+// ## What technicians then do
+// The planner looks ahead with these. What really happens is saved by copies.stet and wipes.stet.
+
+fn Disk.assume_verified(edit self, job: Int) {
+  for edit held in @copies {
+    if held.job_id == job and held.condition != :unusable { held.condition = :verified }
+  }
+}
+
+pub fn Shelves.assume_verified(edit self, disk_id: Int, job: Int) {
+  require @disks.has(disk_id)
+
+  @disks[disk_id].assume_verified(job)
+}
+
+pub fn Shelves.assume_wiped(edit self, disk_id: Int) {
+  require @disks.get(disk_id) is some(disk) and disk.is_sealed
+
+  // Carrying out an approved wipe takes nothing that a job was counting on.
+  claim every job: Int { @keeps(job) == (old self).keeps(job) }
+
+  @disks[disk_id] = Disk.empty(@disks[disk_id].capacity)
+}

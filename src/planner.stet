@@ -1,0 +1,178 @@
+// Works out the steps that take one job off every disk. It clears and wipes one disk at a time, so
+// that a wiped disk can take the next one's copies.
+//
+// The choices here are heuristics. Each step is tried on a copy of the shelves, under the rules
+// that its confirmation will meet, so a mistake here is a panic and never an unsafe plan.
+import json { Json }
+import ./shelves { JobCopy, Move, Order, Shelves, Wipe }
+
+// A technician reports on the job's copies on the disk that are expected or unverified.
+pub data Check { job_id: Int, disk_id: Int }
+
+// A `finish_wipe` has been approved already.
+pub type Step = check(Check) | move(Move) | wipe(Wipe) | finish_wipe(Wipe)
+pub Step is Json { tag = :member("action") }
+
+pub data Plan is Json {
+  steps: List<Step>,
+  ready: List<Order>,         // The steps that a manager can confirm now.
+  stuck_disk_ids: List<Int>,  // These still hold the job afterward, for want of room elsewhere.
+}
+
+pub fn plan(shop: Shelves, job: Int) -> Plan {
+  require shop.erasing.has(job)
+
+  var future = copy shop, steps = List<Step>()
+  while next_stage(future, job) is some(stage) {
+    for step in stage {
+      rehearse(edit future, step) catch _ { panic("the planner only proposes safe steps") }
+    }
+
+    steps.extend(stage)
+  }
+
+  ready = ready_orders(shop, steps)
+  Plan { steps, ready, stuck_disk_ids: disks_holding(future, job) }
+}
+
+fn disks_holding(shop: Shelves, job: Int) -> List<Int> {
+  shop.disks.keys().filter(id => shop.disks[id].copies.any(held => held.job_id == job))
+}
+
+// Takes a step, supposing that the technician's part goes well.
+fn rehearse(edit shop: Shelves, step: Step) {
+  match step {
+    :check(check) => shop.assume_verified(check.disk_id, check.job_id)
+    :move(move) => {
+      shop.confirm(:move(move))
+      shop.assume_verified(move.to_disk_id, move.job_id)
+    }
+    :wipe(wipe) => {
+      shop.confirm(:wipe(wipe))
+      shop.assume_wiped(wipe.disk_id)
+    }
+    :finish_wipe(wipe) => shop.assume_wiped(wipe.disk_id)
+  }
+}
+
+// Whatever follows a wipe may rely on it, so nothing is ready beyond one that has to wait.
+fn ready_orders(take shop: Shelves, steps: [Step]) -> List<Order> {
+  var ready = List<Order>()
+  for step in steps {
+    order: Order = match step {
+      :move(move) => :move(move)
+      :wipe(wipe) => :wipe(wipe)
+      :check(_) | :finish_wipe(_) => continue
+    }
+
+    shop.confirm(order) catch _ {
+      if order is :wipe(_) { break }
+      continue
+    }
+
+    ready.push(order)
+  }
+
+  ready
+}
+
+// ## Clearing one disk
+
+// The steps up to the next wipe. It's none once the job is gone, or if no disk of its can be
+// cleared.
+fn next_stage(shop: Shelves, job: Int) -> List<Step>? {
+  holding = disks_holding(shop, job)
+  if holding.first_where(id => shop.disks[id].is_sealed) is some(disk_id) {
+    return [:finish_wipe(Wipe { disk_id })]
+  }
+
+  places = places_by_job(shop)
+  clearings = holding
+    .map(id => clearing_of(shop, places, id))
+    .sorted_by(clearing => clearing.to_move.sum(held => held.bytes))
+
+  // A copy that's moved to a disk which is due for a wipe has to move again, so that comes last.
+  anywhere = spaces_in(shop)
+  for spaces in [anywhere.filter(space => not space.is_due), anywhere] {
+    for clearing in clearings {
+      moves = pack(clearing, spaces) else continue
+      return clearing.checks.map(check => Step.check(check))
+        + moves.map(move => Step.move(move))
+        + [Step.wipe(Wipe { disk_id: clearing.disk_id })]
+    }
+  }
+
+  none
+}
+
+data Place { disk_id: Int, held: JobCopy }
+
+// Each active job's usable copies, apart from those on sealed disks, with the oldest disk first.
+fn places_by_job(shop: Shelves) -> Map<Int, List<Place>> {
+  var places = Map<Int, List<Place>>()
+  for disk_id, disk in shop.disks {
+    if disk.is_sealed { continue }
+    for held in disk.copies {
+      if held.condition == :unusable or shop.erasing.has(held.job_id) { continue }
+      places.get_or_insert(held.job_id, []).push(Place { disk_id, held })
+    }
+  }
+
+  places
+}
+
+// What has to be done before a disk can be wiped.
+data Clearing { disk_id: Int, checks: List<Check>, to_move: List<JobCopy> }
+
+fn clearing_of(shop: Shelves, places: Map<Int, List<Place>>, disk_id: Int) -> Clearing {
+  var checks = Set<Check>(), to_move = List<JobCopy>(), jobs = Set<Int>()
+  for held in shop.disks[disk_id].copies {
+    if held.condition == :expected { checks.add(Check { job_id: held.job_id, disk_id }) }
+    if held.condition != :unusable { jobs.add(held.job_id) }
+  }
+
+  for job_id in jobs {
+    // Checking a copy that's already elsewhere takes no room, so it's better than a move.
+    best = (places.get(job_id) else continue).min_by(
+      place => (place.disk_id == disk_id, place.held.condition != :verified, -place.held.bytes)
+    ) else panic("a job is only listed along with a copy")
+    if best.held.condition != :verified { checks.add(Check { job_id, disk_id: best.disk_id }) }
+    if best.disk_id == disk_id { to_move.push(best.held) }
+  }
+
+  Clearing { disk_id, checks: checks.keys(), to_move }
+}
+
+// A disk is due for a wipe if it holds any job that's being erased.
+data Space { disk_id: Int, room: Int, is_due: Bool }
+
+fn spaces_in(shop: Shelves) -> List<Space> {
+  shop.disks.filter_map((disk_id, disk) => {
+    if disk.is_sealed { return none }
+    Space {
+      disk_id,
+      room: disk.room(),
+      is_due: disk.copies.any(held => shop.erasing.has(held.job_id)),
+    }
+  })
+}
+
+// Takes the largest copy first, and puts each where it leaves the least room.
+fn pack(clearing: Clearing, take spaces: List<Space>) -> List<Move>? {
+  spaces.retain(space => space.disk_id != clearing.disk_id)
+  var moves = List<Move>()
+  for held in clearing.to_move.sorted_by(held => -held.bytes) {
+    at = try spaces.find_min_by(space => (space.room < held.bytes, space.is_due, space.room))
+    edit space = spaces[at]
+    if space.room < held.bytes { return none }
+    space.room -= held.bytes
+    moves.push(Move {
+      job_id: held.job_id,
+      from_disk_id: clearing.disk_id,
+      to_disk_id: space.disk_id,
+      bytes: held.bytes,
+    })
+  }
+
+  moves
+}
