@@ -91,3 +91,119 @@ test "without room, a plan does what it can and names the rest" {
 }
 
 expect planned([]) == ""
+
+// ## Generated shops
+// There are few jobs and small disks, so that jobs share disks and room runs short.
+
+type SomeJob = Int where 0 <= it <= 4
+type Small = Int where 1 <= it <= 6
+
+data SampleCopy { job: SomeJob, bytes: Small, condition: Condition }
+
+type SampleCopies = List<SampleCopy> where it.size <= 5
+
+data SampleDisk { copies: SampleCopies, room: Int where 0 <= it <= 8, wants_wipe: Bool }
+
+type Sample = List<SampleDisk> where it.size <= 6
+
+// Job 4 stands for the other one that's being erased.
+fn shop_from(sample: [SampleDisk]) -> Shelves {
+  var shop = shop_of(sample.map(each => {
+    copies = each.copies.map(
+      one => held(if one.job == 4 { also_gone } else { one.job }, one.bytes, one.condition)
+    )
+    disk(max(copies.sum(one => one.bytes) + each.room, 1), copies)
+  }))
+
+  for at, each in sample {
+    if each.wants_wipe {
+      shop.confirm(:wipe(Wipe { disk_id: at + 1 })) catch _ {}
+    }
+  }
+
+  shop
+}
+
+// The model is a list of what's where. It uses none of the rules in shelves.stet.
+data Item { disk_id: Int, job: Int, bytes: Int, condition: Condition }
+
+fn is_verified_somewhere(items: [Item], job: Int) -> Bool {
+  items.any(item => item.job == job and item.condition == :verified)
+}
+
+test "a plan loses no job, overfills no disk and leaves the job only where it says" (
+  sample: Sample,
+) {
+  shop = shop_from(sample)
+  var items = List<Item>()
+  for disk_id, each in shop.disks {
+    for one in each.copies {
+      items.push(Item { disk_id, job: one.job_id, bytes: one.bytes, condition: one.condition })
+    }
+  }
+
+  made = plan(shop, gone)
+  for step in made.steps {
+    match step {
+      :check(check) => for edit item in items {
+        is_meant = item.disk_id == check.disk_id and item.job == check.job_id
+        if is_meant and item.condition != :unusable { item.condition = :verified }
+      }
+      :move(move) => {
+        source = Item {
+          disk_id: move.from_disk_id,
+          job: move.job_id,
+          bytes: move.bytes,
+          condition: :verified,
+        }
+
+        expect items.has(source) and 1 <= move.job_id <= 3
+        items.push(Item { ..source, disk_id: move.to_disk_id })
+        expect items.filter(item => item.disk_id == move.to_disk_id).sum(item => item.bytes)
+          <= shop.disks[move.to_disk_id].capacity
+      }
+      :wipe(wipe) | :finish_wipe(wipe) => {
+        lost = items.filter(item => item.disk_id == wipe.disk_id)
+        items.retain(item => item.disk_id != wipe.disk_id)
+        expect lost.any(item => item.job == gone)
+        for item in lost {
+          if 1 <= item.job <= 3 and item.condition != :unusable {
+            expect is_verified_somewhere(items, item.job)
+          }
+        }
+      }
+    }
+  }
+
+  expect Set.of(made.stuck_disk_ids)
+    == Set.of(items.filter(item => item.job == gone).map(item => item.disk_id))
+}
+
+test "one large empty disk is always enough" (sample: Sample) {
+  var disks = copy shop_from(sample).disks
+  disks[99] = disk(1000, [])
+  expect plan(Shelves(disks, Set.of([gone, also_gone])), gone).stuck_disk_ids.is_empty()
+}
+
+// The shop asks for a new plan after each thing that it does. `choices` says who acts next.
+test "doing whatever is ready finishes a plan that wasn't stuck" (
+  sample: Sample,
+  choices: List<Bool>,
+) {
+  var shop = shop_from(sample)
+  if not plan(shop, gone).stuck_disk_ids.is_empty() { return }
+  for turn in 0..200 {
+    made = plan(shop, gone)
+    expect made.stuck_disk_ids.is_empty()
+    first = made.steps.first() else return
+    is_managers_turn = first is :move(_) | :wipe(_) or choices.get(turn) == some(true)
+    if is_managers_turn and made.ready.first() is some(order) {
+      shop.confirm(order)
+    } else {
+      expect first is :check(_) | :finish_wipe(_)
+      rehearse(edit shop, first)
+    }
+  }
+
+  expect false
+}
