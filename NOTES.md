@@ -29,6 +29,9 @@
 - A disk's wipe isn't approved while a move to it hasn't been reported on.
 - An unusable copy never holds up a wipe, even if it's an active job's last. It keeps its room, and
   counts as holding its job, until its disk is wiped.
+- A plan takes no room until its moves are confirmed, so two jobs' plans may offer the same room. The
+  second to be confirmed is refused, and that job's next plan goes round it.
+- A plan only wipes disks that hold its job. A manager may confirm any other move or wipe that's safe.
 - A retention period has to end in the future when it's set. Its end is noticed within about a
   minute, and the job is active until then.
 - Disk labels are unique whatever their case, and a disk's label and capacity never change.

@@ -1,15 +1,19 @@
 // An erasure starts when the customer asks for it, or when the job's retention period ends.
+// Its plan is never stored. It's made from the register each time, so it follows whatever happens.
 import error
 import sql
 import server/db { Tx }
-import server/http { MaybeStaff }
+import server/http { MaybeStaff, Staff }
 import server/jobs_sql
 import server/verbs { Verbs }
 import ./access { Jobs }
 import ./jobs { Job, Reason }
+import ./planner { Plan }
+import ./register
 
 pub fn add_routes(edit router: http.Router<Text>) {
   router.change("POST /jobs/:id/erasure", request_erasure)
+  router.query("GET /jobs/:id/plan", show_plan)
   router.background(watch_retention)
 }
 
@@ -35,4 +39,12 @@ fn begin<W: sql.Ownership>(edit tx: Tx, wanted: sql.Writable<Jobs, W>, reason: R
     update {wanted} set state = 'erasing', erasure_reason = {reason}, erasure_started_at = now()
     where state = 'active'
     """)
+}
+
+fn show_plan(staff: Staff<Text>, edit tx: Tx, id: Int) -> Plan {
+  match jobs.find(staff, edit tx, id).state {
+    :active => fail error.conflict("The job's erasure hasn't started.", code: "job_active")
+    :erasing => planner.plan(register.load(staff, edit tx), id)
+    :disposed => Plan { steps: [], ready: [], stuck_disk_ids: [] }
+  }
 }

@@ -1,6 +1,9 @@
 import keys
 import server/scenarios { becomes_true, day, kill, start, wait }
-import ./helpers { add_job, add_person, erase, manager, post_job, server_keys, with_server }
+import ./helpers {
+  add_copy, add_disk, add_job, add_person, confirm_ready, finish_work, erase, manager, post_job,
+  server_keys, with_server,
+}
 
 with scenarios
 with Keys, keys.KeyChecks = server_keys()
@@ -51,5 +54,35 @@ test "a period that ends while the server is off is noticed, unless it was exten
     expect becomes_true(2m, () => not is_active(ended))
     expect is_active(extended) and reason_of(requested) == "requested"
     expect manager().put("/jobs/{ended}/retention", later).text_at("code") == "job_not_active"
+  })
+}
+
+test "a plan follows the work, even when a move fails" {
+  with_server(() => {
+    ann = add_person("ann", "customer")
+    (gone, kept, from) = (add_job(ann), add_job(ann), add_disk("D-1", 100))
+    _ = (add_copy(gone, from, 30), add_copy(kept, from, 60))
+    path = "/jobs/{gone}/plan"
+    expect manager().get(path).text_at("code") == "job_active"
+    erase(gone)
+    expect ann.client.get(path).status() == 403
+    expect manager().get(path).body == `{"steps":[],"ready":[],"stuck_disk_ids":[1]}`
+
+    (tight, roomy) = (add_disk("D-2", 60), add_disk("D-3", 500))
+    move = helpers.move_step(kept, from, tight, 60)
+    expect manager().get(path).json_at("steps") == "[{move},{helpers.wipe_step(from)}]"
+    expect manager().get(path).json_at("ready") == "[{move}]"
+
+    failed = confirm_ready(gone).int_at("copy_ids.0")
+    expect manager().get(path).text_at("steps.0.action") == "check"
+    expect manager().get(path).int_at("ready.size") == 0
+    _ = helpers.report(failed, "unusable")
+    expect manager().get(path).int_at("ready.0.to_disk_id") == roomy
+
+    finish_work(confirm_ready(gone))
+    approval = confirm_ready(gone)
+    expect manager().get(path).text_at("steps.0.action") == "finish_wipe"
+    finish_work(approval)
+    expect manager().get(path).body == `{"steps":[],"ready":[],"stuck_disk_ids":[]}`
   })
 }

@@ -84,3 +84,19 @@ pub fn move_step(job: Int, from: Int, to: Int, bytes: Int) -> Text {
   step = json.object().put("action", "move").put("job_id", job)
   step.put("from_disk_id", from).put("to_disk_id", to).put("bytes", bytes).finish()
 }
+
+pub fn confirm_ready(job: Int) -> Reply {
+  ready = manager().get("/jobs/{job}/plan").json_at("ready")
+  manager().post("/confirmations", "\{\"steps\":{ready}}")
+}
+
+// Does the technician's part of the steps that were confirmed.
+pub fn finish_work(confirmed: Reply) {
+  for at in 0..confirmed.int_at("copy_ids.size") {
+    expect report(confirmed.int_at("copy_ids.{at}"), "verified").status() == 200
+  }
+
+  for at in 0..confirmed.int_at("wipe_ids.size") {
+    expect complete(confirmed.int_at("wipe_ids.{at}")).status() == 200
+  }
+}
