@@ -32,6 +32,9 @@
 - A plan takes no room until its moves are confirmed, so two jobs' plans may offer the same room. The
   second to be confirmed is refused, and that job's next plan goes round it.
 - A plan only wipes disks that hold its job. A manager may confirm any other move or wipe that's safe.
+- A copy that's recorded after its job was disposed of withdraws the statement. There's a new one once
+  that copy's disk has been wiped.
+- A job that has no copies is disposed of as soon as its erasure starts.
 - A retention period has to end in the future when it's set. Its end is noticed within about a
   minute, and the job is active until then.
 - Disk labels are unique whatever their case, and a disk's label and capacity never change.

@@ -131,3 +131,31 @@ Wipes is tables.Shared {
 }
 
 pub fn wipes(_: Staff<Text>) -> sql.Writable<Wipes, sql.Everyone> { Wipes.rows() }
+
+// ## What a customer's requests may learn of the disks
+
+pub fn with_no_copy<W: sql.Ownership>(take wanted: sql.Writable<Jobs, W>) -> sql.Writable<Jobs, W> {
+  wanted.where("""
+    not exists (select 1 from {Copies.rows()} where job_copy.job_id = job.id and job_copy.wipe_id is null)
+    """)
+}
+
+pub data Holding is Row {
+  id: Int,
+  disk_label: Text,
+  bytes: Int,
+  recorded_at: Moment,
+  wiped_at: Moment?,
+}
+
+// Every copy that a job has ever had, if the caller may see the job.
+pub fn history(user: MaybeStaff<Text>, job_id: Int) -> sql.Rows<Holding> {
+  """
+    select job_copy.id, disk.label as disk_label, bytes, recorded_at, wipe.closed_at as wiped_at
+    from {Copies.rows()}
+      join {visible_jobs(user)} on job.id = job_copy.job_id
+      join {Disks.rows()} on disk.id = job_copy.disk_id
+      left join {Wipes.rows()} on wipe.id = job_copy.wipe_id
+    where job.id = {job_id}
+    """
+}

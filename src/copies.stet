@@ -12,6 +12,7 @@ import ./access { Disks, Manager }
 import ./jobs
 import ./register
 import ./shelves { ByteCount, Condition, JobCopy, Move }
+import ./statements
 import ./wipes
 
 pub fn add_routes(edit router: http.Router<Text>) {
@@ -75,6 +76,7 @@ fn record_copy(staff: Staff<Text>, edit tx: Tx, new: NewCopy) -> Created<Listing
     values ({new.job_id}, {new.disk_id}, {new.bytes}, 'unverified', {access.account_id(staff)})
     returning id
     """))
+  statements.withdraw(staff, edit tx, new.job_id)
   Created(find(staff, edit tx, id))
 }
 

@@ -141,5 +141,21 @@ pub Migrations is db.Schema {
         """,
     ),
     db_rules.on_delete("copy_is_never_forgotten", "job_copy", "false"),
+    db.step(
+      "add_job_disposal",
+      """
+        alter table job
+          add disposed_at timestamptz,
+          add check ((state = 'disposed') = (disposed_at is not null))
+        """,
+    ),
+    db_rules.always(
+      "disposed_job_is_wiped",
+      "job",
+      """
+        state <> 'disposed'
+          or not exists (select 1 from job_copy where job_id = job.id and wipe_id is null)
+        """,
+    ),
   ]
 }

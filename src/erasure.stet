@@ -10,6 +10,7 @@ import ./access { Jobs }
 import ./jobs { Job, Reason }
 import ./planner { Plan }
 import ./register
+import ./statements
 
 pub fn add_routes(edit router: http.Router<Text>) {
   router.change("POST /jobs/:id/erasure", request_erasure)
@@ -35,10 +36,11 @@ fn watch_retention() {
 }
 
 fn begin<W: sql.Ownership>(edit tx: Tx, wanted: sql.Writable<Jobs, W>, reason: Reason) {
-  tx.execute("""
+  ids = tx.execute_all<Int>("""
     update {wanted} set state = 'erasing', erasure_reason = {reason}, erasure_started_at = now()
-    where state = 'active'
+    where state = 'active' returning id
     """)
+  statements.issue_due(edit tx, wanted.where("id = any({ids})"))
 }
 
 fn show_plan(staff: Staff<Text>, edit tx: Tx, id: Int) -> Plan {

@@ -33,6 +33,7 @@ pub data Job is Json, Row {
   state: State,
   erasure_reason: Reason?,
   erasure_started_at: Moment?,
+  disposed_at: Moment?,
 }
 
 data Filter is http.Query { state: State? = none }

@@ -16,6 +16,7 @@ import ./database
 import ./disks
 import ./erasure
 import ./jobs
+import ./statements
 import ./wipes
 
 fn add_routes(edit router: http.Router<Text>) {
@@ -26,6 +27,7 @@ fn add_routes(edit router: http.Router<Text>) {
   copies.add_routes(edit router)
   wipes.add_routes(edit router)
   confirmations.add_routes(edit router)
+  statements.add_routes(edit router)
   router.health("/healthz", () => true)
 }
 

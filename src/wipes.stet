@@ -9,6 +9,7 @@ import server/row
 import server/verbs { Verbs }
 import ./access { Manager }
 import ./register
+import ./statements
 
 pub fn add_routes(edit router: http.Router<Text>) {
   router.read("GET /wipes", list_wipes)
@@ -49,7 +50,10 @@ pub fn save_approval(manager: Manager, edit tx: Tx, disk_id: Int) -> Int {
 
 fn complete_wipe(staff: Staff<Text>, edit tx: Tx, id: Int) -> Wipe {
   wipe = close(staff, edit tx, id, :done)
-  tx.execute("update {access.copies(staff)} set wipe_id = {id} where disk_id = {wipe.disk_id}")
+  job_ids = tx.execute_all<Int>(
+    "update {access.copies(staff)} set wipe_id = {id} where disk_id = {wipe.disk_id} returning job_id"
+  )
+  statements.issue_due(edit tx, access.jobs(staff).where("id = any({job_ids})"))
   wipe
 }
 
