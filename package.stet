@@ -8,4 +8,5 @@ limits src/main.stet
   // One file says which rows a statement can reach. Plain SQL can reach any (stet doc POSTGRES).
   only src/access may use server/tables
   only src/erasure may use src/access.jobs_past_retention
+  only src/confirmations may use src/copies.save_move, src/wipes.save_approval
   nobody may use db.unchecked

@@ -17,6 +17,15 @@ data Confirmed is Json { copy_ids: List<Int> = [], wipe_ids: List<Int> = [] }
 
 // If any step is refused, none is confirmed.
 fn confirm(manager: Manager, edit tx: Tx, wanted: Wanted) -> Created<Confirmed> {
+  // A step is only saved once the shelves' rules have accepted that same step.
+  claim before wipes.save_approval(_, _, disk_id) {
+    shelves.Shelves.confirm(_, Order.wipe(shelves.Wipe { disk_id })) returned _
+  }
+
+  claim before copies.save_move(_, _, move) {
+    shelves.Shelves.confirm(_, Order.move(move)) returned _
+  }
+
   var shop = register.load(manager.staff, edit tx), confirmed = Confirmed {}
   for order in wanted.steps {
     shop.confirm(order) catch refusal { fail register.refuse(refusal) }
