@@ -107,21 +107,21 @@ pub Migrations is db.Schema {
           select coalesce(sum(bytes), 0) from job_copy where disk_id = disk.id and wipe_id is null)
         """,
     ),
+    // This is stated of the job. Stated of the wipe, it reads the whole disk for each copy on it.
     db_rules.always(
       "wipe_spares_active_jobs",
-      "wipe",
+      "job",
       """
-        state <> 'approved' or not exists (
-          select 1 from job_copy held join job on job.id = held.job_id
-          where held.disk_id = wipe.disk_id and held.wipe_id is null
-            and held.condition <> 'unusable' and job.state = 'active'
-            and not exists (
-              select 1 from job_copy spare
-              where spare.job_id = held.job_id and spare.wipe_id is null
-                and spare.condition = 'verified'
-                and not exists (
-                  select 1 from wipe other
-                  where other.disk_id = spare.disk_id and other.state = 'approved')))
+        state <> 'active'
+          or not exists (
+            select 1 from job_copy held join wipe on wipe.disk_id = held.disk_id
+            where held.job_id = job.id and held.wipe_id is null and held.condition <> 'unusable'
+              and wipe.state = 'approved')
+          or exists (
+            select 1 from job_copy spare
+            where spare.job_id = job.id and spare.wipe_id is null and spare.condition = 'verified'
+              and not exists (
+                select 1 from wipe where wipe.disk_id = spare.disk_id and wipe.state = 'approved'))
         """,
     ),
     db_rules.on_insert(

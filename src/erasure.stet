@@ -14,7 +14,7 @@ import ./statements
 
 pub fn add_routes(edit router: http.Router<Text>) {
   router.change("POST /jobs/:id/erasure", request_erasure)
-  router.query("GET /jobs/:id/plan", show_plan)
+  router.with(http.Options { slow: :finish }, slow => slow.read("GET /jobs/:id/plan", show_plan))
   router.background(watch_retention)
 }
 
@@ -43,10 +43,12 @@ fn begin<W: sql.Ownership>(edit tx: Tx, wanted: sql.Writable<Jobs, W>, reason: R
   statements.issue_due(edit tx, wanted.where("id = any({ids})"))
 }
 
-fn show_plan(staff: Staff<Text>, edit tx: Tx, id: Int) -> Plan {
-  match jobs.find(staff, edit tx, id).state {
+// A job that's on many disks takes seconds to plan, so that's done outside the snapshot.
+fn show_plan(staff: Staff<Text>, request: http.Request, id: Int) -> Plan {
+  (job, shop) = db.snapshot(tx => (jobs.find(staff, edit tx, id), register.load(staff, edit tx)))
+  match job.state {
     :active => fail error.conflict("The job's erasure hasn't started.", code: "job_active")
-    :erasing => planner.plan(register.load(staff, edit tx), id)
+    :erasing => request.compute(() => planner.plan(shop, id))
     :disposed => Plan { steps: [], ready: [], stuck_disk_ids: [] }
   }
 }

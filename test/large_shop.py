@@ -1,0 +1,107 @@
+#!/usr/bin/env python3
+"""Erases jobs from a large shop through the built program, while technicians keep working."""
+import json
+import os
+import subprocess
+import threading
+import time
+import urllib.error
+import urllib.request
+
+TOKEN = "a token for the large shop"
+DISKS, JOBS = 2_000, 25_000
+CROWDED_JOB, SCATTERED_JOB = 1, 2
+SCATTERED_DISKS = 200
+
+
+def call(method, path, body=None):
+    data = None if body is None else json.dumps(body).encode()
+    headers = {"authorization": f"Bearer {TOKEN}", "content-type": "application/json"}
+    request = urllib.request.Request(os.environ["URL"] + path, data, headers, method=method)
+    try:
+        with urllib.request.urlopen(request, timeout=60) as reply:
+            return json.load(reply)
+    except urllib.error.HTTPError as refusal:
+        raise AssertionError(f"{method} {path}: {refusal.code} {refusal.read()}") from None
+
+
+def sql(statement):
+    command = ["psql", "-qAt", "-v", "ON_ERROR_STOP=1", os.environ["DATABASE_URL"], "-c", statement]
+    return subprocess.check_output(command, text=True).strip()
+
+
+def wait_for_server():
+    for _ in range(300):
+        try:
+            return call("GET", "/disks")
+        except OSError:
+            time.sleep(0.1)
+    raise AssertionError("the server didn't start")
+
+
+def fill_shop():
+    """Disk 1 has the only copies of 1,000 jobs. Each other job is on two disks."""
+    columns = "job_copy (job_id, disk_id, bytes, condition, recorded_by)"
+    sql(f"""
+        insert into account (name, role) values ('ann', 'customer');
+        insert into disk (label, shelf, capacity_bytes)
+          select 'D-' || n, 'A', case n when 1 then 1e15 else 4e12 end
+          from generate_series(1, {DISKS}) n;
+        insert into job (customer_id, title, retain_until)
+          select 2, 'Job', now() + interval '1 year' from generate_series(1, {JOBS});
+        insert into {columns} select n, 1, 1e9 * n, 'verified', 1 from generate_series(1, 1000) n;
+        insert into {columns} select n, 2 + (n + step) % ({DISKS} - 1), 1e11, 'verified', 1
+          from generate_series(1001, {JOBS}) n, generate_series(0, 1) step;
+        insert into {columns} select {SCATTERED_JOB}, n, 2e9, 'verified', 1
+          from generate_series(2, {SCATTERED_DISKS} + 1) n;
+        analyze disk, job, job_copy""")
+
+
+def erase(job):
+    """Follows the job's plan to its end, and returns the statement."""
+    call("POST", f"/jobs/{job}/erasure")
+    while (plan := call("GET", f"/jobs/{job}/plan"))["steps"]:
+        assert plan["ready"] and not plan["stuck_disk_ids"], plan
+        confirmed = call("POST", "/confirmations", {"steps": plan["ready"]})
+        for copy in confirmed["copy_ids"]:
+            call("POST", f"/copies/{copy}/check", {"condition": "verified"})
+        for wipe in confirmed["wipe_ids"]:
+            call("POST", f"/wipes/{wipe}/completion")
+    return call("GET", f"/jobs/{job}/statement")
+
+
+def keep_recording(disk, stop, failures):
+    while not stop.wait(0.2):
+        try:
+            call("POST", "/copies", {"job_id": JOBS, "disk_id": disk, "bytes": 1})
+        except Exception as failure:
+            failures.append(failure)
+
+
+def main():
+    wait_for_server()
+    fill_shop()
+    stop, failures = threading.Event(), []
+    for disk in range(DISKS - 3, DISKS + 1):
+        threading.Thread(target=keep_recording, args=(disk, stop, failures), daemon=True).start()
+
+    assert len(erase(CROWDED_JOB)["wiped_copies"]) == 1
+    call("POST", f"/jobs/{SCATTERED_JOB}/erasure")
+    plan = call("GET", f"/jobs/{SCATTERED_JOB}/plan")
+    assert sum(step["action"] == "wipe" for step in plan["steps"]) == SCATTERED_DISKS
+    call("POST", "/confirmations", {"steps": plan["ready"]})
+    stop.set()
+
+    assert not failures, failures
+    assert sql("""
+        select count(*) from job where state = 'active' and not exists (
+          select 1 from job_copy where job_id = job.id and condition = 'verified' and wipe_id is null
+            and disk_id not in (select disk_id from wipe where state = 'approved'))""") == "0"
+
+
+server = subprocess.Popen([os.environ["PROGRAM"]], env={**os.environ, "ADMIN_TOKEN": TOKEN})
+try:
+    main()
+finally:
+    server.terminate()
+    server.wait()
