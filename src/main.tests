@@ -29,6 +29,16 @@ test "a technician can't become a manager" {
   })
 }
 
+test "a manager lists every account, and a technician only customers'" {
+  with_server(() => {
+    (ann, tom) = (add_person("ann", "customer"), add_person("tom", "technician"))
+    expect manager().get("/accounts").int_at("items.size") == 3
+    expect tom.client.get("/accounts").json_at("items")
+      == `[{"id":2,"name":"ann","role":"customer"}]`
+    expect ann.client.get("/accounts").status() == 403
+  })
+}
+
 // Each of these runs many times, with a different crash or lost message inside `simulate`.
 test "whatever fails, a retry records a copy once" {
   set_time_limit(5m)
