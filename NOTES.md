@@ -6,9 +6,12 @@
   it has to record each part as a job.
 - **May a wipe destroy the only copy of an active job, if it's unverified?** The spec only protects
   verified ones. This takes the safer way: the job needs a verified copy elsewhere first.
-- **Can an erasure be called off?** Not here. From then on, any wipe may destroy the job's copies.
+- **Can an erasure be called off?** Not here. From then on, any wipe may destroy the job's copies. The
+  customer or any of the staff can start one, so the owner may want a manager to agree first.
 - **Can a copy that was recorded by mistake be struck out?** Not here, since that would also be a way
   to get a statement without a wipe. It can be reported unusable, and stays until its disk is wiped.
+- **What about a disk that's destroyed, and not wiped?** The spec has only wipes, so a disk can't be
+  retired, and plans offer every wiped disk as room.
 
 ## Rules that must always hold
 1. No wipe is approved that would destroy the only verified copy of my active job. A copy on a disk

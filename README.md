@@ -1,4 +1,96 @@
 # Recovered Data Disposal
 
-A recovery shop's register of where customers' copies are kept. It plans the moves and wipes that
-erase one job from shared disks. It's an HTTP service on Postgres 14 or later.
+A recovery shop's register of where customers' copies are kept. When a customer asks for a job to be
+erased, or its retention period ends, it plans which other jobs' copies have to move and which disks
+to wipe. A manager confirms the steps, technicians carry them out, and the customer gets a statement
+of disposal. It's an HTTP service on Postgres 14 or later. NOTES.md has its rules and open questions.
+
+## Running it
+
+    stet build
+    export ADMIN_TOKEN=$(openssl rand -hex 16)
+    kit/bin/with-database tmp/main &
+
+That serves http://127.0.0.1:8080 on a development database, or on the one that DATABASE_URL names.
+HOST and PORT change the address. ADMIN_TOKEN signs in as the first manager, account 1.
+
+Once it's listening, this erases job 1 from a disk that it shares with job 2:
+
+    get() { curl -s "127.0.0.1:8080$1" -H "Authorization: Bearer $ADMIN_TOKEN"; echo; }
+    post() { curl -s "127.0.0.1:8080$1" -H "Authorization: Bearer $ADMIN_TOKEN" --json "${2:-}"; echo; }
+
+    post /accounts '{"name": "Ann", "role": "customer"}'
+    post /jobs '{"customer_id": 2, "title": "Laptop", "retain_until": "2099-01-01T00:00:00Z"}'
+    post /jobs '{"customer_id": 2, "title": "Camera", "retain_until": "2099-01-01T00:00:00Z"}'
+    post /disks '{"label": "D-1", "shelf": "A", "capacity_bytes": 1000}'
+    post /disks '{"label": "D-2", "shelf": "B", "capacity_bytes": 1000}'
+    post /copies '{"job_id": 1, "disk_id": 1, "bytes": 300}'
+    post /copies '{"job_id": 2, "disk_id": 1, "bytes": 400}'
+    post /copies/2/check '{"condition": "verified"}'
+
+    post /jobs/1/erasure
+    get /jobs/1/plan
+    post /confirmations '{"steps": [{"action": "move", "job_id": 2, "from_disk_id": 1, "to_disk_id": 2, "bytes": 400}]}'
+    post /copies/3/check '{"condition": "verified"}'
+    post /confirmations '{"steps": [{"action": "wipe", "disk_id": 1}]}'
+    post /wipes/1/completion
+    get /jobs/1/statement
+
+## Routes
+
+A manager may do all that a technician may. Customers only reach their own jobs.
+
+| Route | Who | What it does |
+|-|-|-|
+| `GET`, `POST /accounts` | Technician | Lists or adds accounts: `customer`, `technician` or `manager`. A technician only reaches customers' |
+| `POST /accounts/:id/token` | Technician | Gives the account a bearer token, and ends its last one |
+| `GET`, `POST /disks`, `GET /disks/:id` | Technician | Lists, records or shows disks, with their `used_bytes` |
+| `PUT /disks/:id/shelf` | Technician | Sets its `shelf` |
+| `POST /jobs` | Technician | Records a job |
+| `GET /jobs?state=`, `GET /jobs/:id` | Anyone signed in | A job is `active`, `erasing` or `disposed` |
+| `PUT /jobs/:id/retention` | Manager | Sets an active job's `retain_until` |
+| `POST /copies` | Technician | Records a copy, which starts `unverified` |
+| `GET /copies?job_id=&disk_id=&condition=` | Technician | Says where copies are. Those that are `expected` are the moves to make |
+| `POST /copies/:id/check` | Technician | Reports a copy or a move as `verified` or `unusable` |
+| `POST /jobs/:id/erasure` | Anyone signed in | Starts the job's erasure |
+| `GET /jobs/:id/plan` | Technician | Plans what's left of it |
+| `POST /confirmations` | Manager | Confirms all of `steps` or none, and returns the new `copy_ids` and `wipe_ids` |
+| `GET /wipes?disk_id=&state=` | Technician | Those that are `approved` are the wipes to do |
+| `POST /wipes/:id/completion` | Technician | Reports a wipe done |
+| `POST /wipes/:id/withdrawal` | Manager | Takes back a wipe's approval |
+| `GET /jobs/:id/statement` | Anyone signed in | Lists each copy that the job had, its disk and when that was wiped |
+
+A list has up to 100 `items`, and a `next` to send as `?after=`. A write that's repeated with the same
+`idempotency-key` header is done once. A step that breaks a rule gets 409, with a `code` such as
+`last_copy` or `no_room`. An approval can be withdrawn, so look at it again just before wiping.
+
+A plan is made afresh each time, so ask again after each round of work. It has:
+
+- `steps`, in order. A manager confirms a `move` or a `wipe`. A `check` asks a technician to report
+  on that job's copies on that disk, and a `finish_wipe` to do a wipe that's been approved.
+- `ready`, the steps that a manager can confirm now. Send them as they are.
+- `stuck_disk_ids`, the disks that it found no room to clear. It packs the largest copies first, which
+  can miss a very tight fit. Add a disk, or confirm moves of your own.
+
+## What's proved, and what isn't
+
+These are proved of the register as it's read from the database:
+
+- However many steps are confirmed, an active job that had a verified copy on a disk that isn't
+  approved for wiping still has one.
+- The rule for wipes accepts one exactly when its disk isn't already approved or awaiting a move, and
+  each active job with a usable copy on it has a verified one on another disk that isn't approved.
+- A disk's copies, with the moves confirmed to it, never add up to more than its capacity.
+- A confirmation only saves a move or a wipe that those rules have accepted.
+- A statement is only shown if each copy in the job's history has been wiped, and it lists them all.
+
+These are checked at run time:
+
+- Every plan is played through under those rules before it's sent.
+- The database checks the first three rules in NOTES.md again before each commit, and that a wipe's
+  approver is a manager.
+
+The rest is only tested. That includes reading and saving the register and a job's history, that a
+plan finishes the job, withdrawing approvals, retention, who may do what, and requests that race or
+crash. test/large_shop.py runs the built program with 2,000 disks and 49,000 copies. There a plan
+takes about 0.1 s, or 0.6 s for a job that's on 200 disks.
