@@ -71,13 +71,7 @@ fn Disk.add_kept_jobs(self, edit kept: Set<Int>) {
   claim every job: Int { kept.has(job) == ((old kept).has(job) or @keeps(job)) }
 
   if @is_sealed { return }
-  for at, held in @copies {
-    invariant every job: Int {
-      kept.has(job)
-        == ((old kept).has(job)
-          or any seen in @copies[..at] { seen.job_id == job and seen.condition == :verified })
-    }
-
+  for held in @copies {
     if held.condition == :verified { kept.add(held.job_id) }
   }
 }
