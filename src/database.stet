@@ -157,5 +157,37 @@ pub Migrations is db.Schema {
           or not exists (select 1 from job_copy where job_id = job.id and wipe_id is null)
         """,
     ),
+    db_rules.on_update(
+      "wipe_is_closed_once",
+      "wipe",
+      """
+        old.state = 'approved' and new.state <> 'approved' and new.closed_by is not null
+          and new.disk_id = old.disk_id
+          and new.approved_by = old.approved_by and new.approved_at = old.approved_at
+        """,
+    ),
+    // Otherwise wipe_spares_active_jobs, which is checked at the commit, would never see the wipe.
+    db_rules.on_insert(
+      "wipe_is_closed_later",
+      "wipe",
+      "exists (select 1 from wipe where id = new.id and state = 'approved')",
+    ),
+    db_rules.on_update(
+      "done_wipe_ends_every_copy",
+      "wipe",
+      """
+        new.state <> 'done'
+          or not exists (select 1 from job_copy where disk_id = new.disk_id and wipe_id is null)
+        """,
+    ),
+    db_rules.on_update(
+      "withdrawn_wipe_leaves_none_verified",
+      "wipe",
+      """
+        new.state <> 'withdrawn' or not exists (
+          select 1 from job_copy
+          where disk_id = new.disk_id and wipe_id is null and condition = 'verified')
+        """,
+    ),
   ]
 }

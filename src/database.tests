@@ -23,14 +23,32 @@ fn with_shop(scene: fn()) {
   })
 }
 
-// Returns why the database refused the statement, or "saved".
-fn outcome(statement: Sql) -> Text {
+// Sends the statements in one transaction. Returns why the database refused it, or "saved".
+fn outcome_of_all(statements: [Sql]) -> Text {
   with db.Pool = db.new_pool(), db.Db = test_db.of_scene() {
-    db.transaction(tx => tx.execute(db.unchecked(statement))) catch e { return "{e.detail()}" }
+    db.transaction(tx => {
+      for statement in statements { tx.execute(db.unchecked(statement)) }
+    }) catch e {
+      return "{e.detail()}"
+    }
   }
 
   "saved"
 }
+
+fn outcome(statement: Sql) -> Text { outcome_of_all([statement]) }
+
+// These close the approved wipe, and do what goes with that to the copies on disk 1.
+const finish_wipe: Sql =
+  "update wipe set state = 'done', closed_by = 1, closed_at = now() where state = 'approved'"
+
+const end_copies: Sql =
+  "update job_copy set wipe_id = (select max(id) from wipe) where disk_id = 1 and wipe_id is null"
+
+const withdraw_wipe: Sql =
+  "update wipe set state = 'withdrawn', closed_by = 1, closed_at = now() where state = 'approved'"
+
+const doubt_copies: Sql = "update job_copy set condition = 'unverified' where disk_id = 1"
 
 test "the database refuses to overfill a disk" {
   with_shop(() => {
@@ -58,5 +76,50 @@ test "the database refuses a disposal that skips a wipe" {
       .contains("disposed_job_is_wiped")
     expect outcome("delete from job_copy where id = 1").contains("copy_is_never_forgotten")
     expect outcome("update job_copy set wipe_id = 1 where id = 1").contains("copy_ends_by_its_wipe")
+  })
+}
+
+test "the database refuses to change a wipe that's closed" {
+  closing = each([finish_wipe, end_copies], [withdraw_wipe, doubt_copies])
+  with_shop(() => {
+    _ = approve(1)
+    expect outcome_of_all(closing) == "saved"
+    changes: List<Sql> = [
+      "update wipe set state = 'approved', closed_by = null, closed_at = null",
+      "update wipe set state = 'withdrawn'",
+      "update wipe set closed_at = closed_at + interval '1 day'",
+    ]
+    for change in changes { expect outcome(change).contains("wipe_is_closed_once") }
+  })
+}
+
+test "the database refuses to turn an approval to another disk or approver" {
+  with_shop(() => {
+    _ = (approve(add_disk("D-3", 100)), add_disk("D-4", 100))
+    changes: List<Sql> = [
+      "update wipe set disk_id = 4",
+      "update wipe set state = 'done', closed_by = 1, closed_at = now(), disk_id = 4",
+      "update wipe set state = 'done', closed_by = 1, closed_at = now(), approved_by = 2",
+    ]
+    for change in changes { expect outcome(change).contains("wipe_is_closed_once") }
+    expect outcome(finish_wipe) == "saved"
+  })
+}
+
+test "the database refuses a last copy's wipe that's approved and done in one transaction" {
+  with_shop(() => {
+    finish_work(approve(2))
+    approval: Sql = "insert into wipe (disk_id, approved_by) values (1, 1)"
+    expect outcome_of_all([approval, finish_wipe, end_copies]).contains("wipe_is_closed_later")
+  })
+}
+
+test "the database refuses to close a wipe and leave a copy on its disk as it was" {
+  with_shop(() => {
+    _ = approve(1)
+    expect outcome(withdraw_wipe).contains("withdrawn_wipe_leaves_none_verified")
+    expect outcome(finish_wipe).contains("done_wipe_ends_every_copy")
+    expect outcome_of_all([finish_wipe, "update job_copy set wipe_id = 1 where id = 1"])
+      .contains("done_wipe_ends_every_copy")
   })
 }
