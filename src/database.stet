@@ -189,5 +189,37 @@ pub Migrations is db.Schema {
           where disk_id = new.disk_id and wipe_id is null and condition = 'verified')
         """,
     ),
+    // Disks are used again, so an earlier wipe of the same disk mustn't count for a later copy.
+    // xmin is the transaction that last wrote a row. Times can't say which came first, since they
+    // may tie, and a clock may be set back.
+    db_rules.on_update(
+      "copy_ends_as_its_wipe_is_done",
+      "job_copy",
+      """
+        new.wipe_id is null
+          or (select xmin from wipe where id = new.wipe_id)
+            = (select xmin from job_copy where id = new.id)
+        """,
+    ),
+    // This reads the row as it is at the commit, so it can't be added and then ended either.
+    db_rules.on_insert(
+      "copy_starts_unwiped",
+      "job_copy",
+      "exists (select 1 from job_copy where id = new.id and wipe_id is null)",
+    ),
+    db_rules.on_insert(
+      "sealed_disk_takes_no_copy",
+      "job_copy",
+      "not exists (select 1 from wipe where disk_id = new.disk_id and state = 'approved')",
+    ),
+    db_rules.on_update(
+      "copy_keeps_its_origin",
+      "job_copy",
+      """
+        new.job_id = old.job_id and new.disk_id = old.disk_id
+          and new.moved_from_disk_id is not distinct from old.moved_from_disk_id
+          and new.recorded_by = old.recorded_by and new.recorded_at = old.recorded_at
+        """,
+    ),
   ]
 }

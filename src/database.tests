@@ -4,7 +4,8 @@ import sql
 import server/scenarios
 import server/test_db
 import ./helpers {
-  add_copy, add_disk, add_job, add_person, approve, erase, finish_work, server_keys, with_server,
+  add_copy, add_disk, add_job, add_person, approve, erase, finish_work, post_copy, server_keys,
+  with_server,
 }
 
 with scenarios
@@ -121,5 +122,49 @@ test "the database refuses to close a wipe and leave a copy on its disk as it wa
     expect outcome(finish_wipe).contains("done_wipe_ends_every_copy")
     expect outcome_of_all([finish_wipe, "update job_copy set wipe_id = 1 where id = 1"])
       .contains("done_wipe_ends_every_copy")
+  })
+}
+
+const record_copy: Sql = "insert into job_copy (job_id, disk_id, bytes, condition, recorded_by) values (1, 1, 5, 'unverified', 1)"
+
+test "the database refuses to end a copy by a wipe that was done before it was recorded" {
+  with_shop(() => {
+    finish_work(approve(1))
+    expect post_copy(1, 1, 5).status() == 201
+    expect outcome(end_copies).contains("copy_ends_as_its_wipe_is_done")
+
+    _ = approve(1)
+    expect outcome_of_all([finish_wipe, "update job_copy set wipe_id = 1 where id = 4"])
+      .contains("copy_ends_as_its_wipe_is_done")
+    expect outcome_of_all([finish_wipe, end_copies]) == "saved"
+  })
+}
+
+test "the database refuses a new copy that's on a sealed disk, or is already wiped" {
+  with_shop(() => {
+    _ = approve(1)
+    expect outcome(record_copy).contains("sealed_disk_takes_no_copy")
+    expect outcome_of_all([finish_wipe, record_copy, end_copies]).contains("copy_starts_unwiped")
+
+    expect outcome_of_all([finish_wipe, end_copies]) == "saved"
+    expect outcome("""
+      insert into job_copy (job_id, disk_id, bytes, condition, recorded_by, wipe_id)
+      values (1, 1, 5, 'unverified', 1, 1)
+      """)
+      .contains("copy_starts_unwiped")
+    expect outcome(record_copy) == "saved"
+  })
+}
+
+test "the database refuses to give a copy to another job or disk" {
+  with_shop(() => {
+    changes: List<Sql> = [
+      "update job_copy set job_id = 2 where id = 1",
+      "update job_copy set disk_id = 2 where id = 1",
+      "update job_copy set moved_from_disk_id = 2 where id = 1",
+      "update job_copy set recorded_by = 2 where id = 1",
+      "update job_copy set recorded_at = recorded_at - interval '1 day' where id = 1",
+    ]
+    for change in changes { expect outcome(change).contains("copy_keeps_its_origin") }
   })
 }

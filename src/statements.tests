@@ -1,6 +1,6 @@
 import keys
 import tasks
-import server/scenarios { Reply, becomes_true }
+import server/scenarios { Reply, becomes_true, move_clock }
 import ./helpers {
   add_copy, add_disk, add_job, add_person, approve, complete, confirm_ready, erase, finish_work,
   manager, post_copy, post_job, report, server_keys, with_server,
@@ -80,6 +80,18 @@ test "a copy that turns up late withdraws the statement until it's wiped" {
     expect statement(job).status() == 409
     finish_work(confirm_ready(job))
     expect statement(job).int_at("wiped_copies.size") == 2
+  })
+}
+
+test "a wipe counts even if the clock has been set back since its copy was recorded" {
+  with_server(() => {
+    job = add_job(add_person("ann", "customer"))
+    _ = add_copy(job, add_disk("D-1", 100), 30)
+    erase(job)
+    move_clock(-1h)
+    finish_work(confirm_ready(job))
+    given = statement(job)
+    expect given.text_at("wiped_copies.0.wiped_at") < given.text_at("wiped_copies.0.recorded_at")
   })
 }
 

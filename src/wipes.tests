@@ -113,3 +113,14 @@ test "a wipe that's approved just as its spare copy fails doesn't stay approved"
     expect manager().get("/wipes?state=approved").int_at("items.size") == 0
   })
 }
+
+test "a copy that's recorded just as its disk's wipe is approved isn't lost" {
+  with_server(() => {
+    (job, disk) = (add_job(add_person("ann", "customer")), add_disk("D-1", 100))
+    statuses = tasks.map_index(2, i => {
+      (if i == 0 { approve(disk) } else { post_copy(job, disk, 30) }).status()
+    })
+
+    expect statuses.sorted() == [201, 409]
+  })
+}
