@@ -46,7 +46,16 @@ fn set_up_customer(name: Str) -> Customer {
       (technician, "/wipes/:id/withdrawal"),
       (technician, "/jobs/:id/retention"),
     ],
-    never_changes: [([technician], "select id from wipe")],
+    never_changes: [
+      ([technician], "select id from wipe"),
+      (
+        [technician],
+        "select id from job_copy where (moved_from_disk_id is not null or condition = 'expected')",
+      ),
+      ([technician], "select id, role, token_hash::text from account where role <> 'customer'"),
+      ([customer.client], "select wipe::text from wipe"),
+      ([customer.client], "select job_copy::text from job_copy"),
+    ],
   }
 }
 

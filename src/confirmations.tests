@@ -66,3 +66,23 @@ test "two moves can't take the same room, together or at once" {
     expect manager().get("/disks/{to}").int_at("used_bytes") == 60
   })
 }
+
+// The access test can't watch these two routes' rows, since a request to either only works once.
+test "a technician can't start a move or a wipe, by a confirmation or by a report" {
+  with_server(() => {
+    (job, tom) = (add_job(add_person("ann", "customer")), add_person("tom", "technician"))
+    (from, to) = (add_disk("D-1", 100), add_disk("D-2", 100))
+    check_path = "/copies/{add_copy(job, from, 60)}/check"
+    move = move_step(job, from, to, 60)
+    expect helpers.confirm(tom.client, [move]).status() == 403
+    expect helpers.confirm(tom.client, [helpers.wipe_step(to)]).status() == 403
+    expect tom.client.post(check_path, `{"condition":"expected"}`).status() == 400
+    expect tom.client.post(check_path, `{"condition":"verified"}`).status() == 200
+    expect manager().get("/copies").int_at("items.size") == 1
+    expect manager().get("/wipes").int_at("items.size") == 0
+
+    meg = add_person("meg", "manager")
+    expect helpers.confirm(meg.client, [move]).status() == 201
+    expect manager().get("/copies?condition=expected").int_at("items.0.recorded_by") == meg.id
+  })
+}

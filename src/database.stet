@@ -221,5 +221,30 @@ pub Migrations is db.Schema {
           and new.recorded_by = old.recorded_by and new.recorded_at = old.recorded_at
         """,
     ),
+    // Technicians take every expected copy as an order to move, so only a manager may make one.
+    db_rules.on_insert(
+      "move_is_confirmed_by_a_manager",
+      "job_copy",
+      """
+        (new.condition <> 'expected' and new.moved_from_disk_id is null)
+          or exists (select 1 from account where id = new.recorded_by and role = 'manager')
+        """,
+    ),
+    db_rules.on_update(
+      "copy_never_becomes_expected",
+      "job_copy",
+      "new.condition <> 'expected' or old.condition = 'expected'",
+    ),
+    db_rules.on_insert(
+      "move_starts_from_a_verified_copy",
+      "job_copy",
+      """
+        (new.condition <> 'expected' and new.moved_from_disk_id is null)
+          or (new.condition = 'expected' and exists (
+            select 1 from job_copy
+            where job_id = new.job_id and disk_id = new.moved_from_disk_id and bytes = new.bytes
+              and condition = 'verified' and wipe_id is null))
+        """,
+    ),
   ]
 }

@@ -4,8 +4,8 @@ import sql
 import server/scenarios
 import server/test_db
 import ./helpers {
-  add_copy, add_disk, add_job, add_person, approve, erase, finish_work, post_copy, server_keys,
-  with_server,
+  add_copy, add_disk, add_job, add_person, approve, erase, finish_work, post_copy, report,
+  server_keys, with_server,
 }
 
 with scenarios
@@ -166,5 +166,41 @@ test "the database refuses to give a copy to another job or disk" {
       "update job_copy set recorded_at = recorded_at - interval '1 day' where id = 1",
     ]
     for change in changes { expect outcome(change).contains("copy_keeps_its_origin") }
+  })
+}
+
+const confirm_move: Sql = """
+  insert into job_copy (job_id, disk_id, bytes, condition, moved_from_disk_id, recorded_by)
+  values (2, 3, 30, 'expected', 1, 1)
+  """
+
+test "the database refuses a move that no manager confirmed" {
+  with_shop(() => {
+    expect add_person("tom", "technician").id == 3 and add_disk("D-3", 100) == 3
+    expect outcome("""
+      insert into job_copy (job_id, disk_id, bytes, condition, moved_from_disk_id, recorded_by)
+      values (2, 3, 30, 'expected', 1, 3)
+      """)
+      .contains("move_is_confirmed_by_a_manager")
+    expect outcome("update job_copy set condition = 'expected' where id = 3")
+      .contains("copy_never_becomes_expected")
+    expect outcome(confirm_move) == "saved"
+  })
+}
+
+test "the database refuses a move that starts as done, or has no verified copy to start from" {
+  with_shop(() => {
+    _ = add_disk("D-3", 100)
+    expect outcome("""
+      insert into job_copy (job_id, disk_id, bytes, condition, moved_from_disk_id, recorded_by)
+      values (2, 3, 30, 'verified', 1, 1)
+      """)
+      .contains("move_starts_from_a_verified_copy")
+
+    _ = report(2, "unusable")
+    expect outcome(confirm_move).contains("move_starts_from_a_verified_copy")
+    _ = report(2, "verified")
+    finish_work(approve(1))
+    expect outcome(confirm_move).contains("move_starts_from_a_verified_copy")
   })
 }
