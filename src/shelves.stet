@@ -123,6 +123,17 @@ pub fn Shelves.can_spare(self, disk_id: Int) -> Bool {
   })
 }
 
+spec fn Shelves.allows_wipe(self, disk_id: Int) -> Bool {
+  @disks.get(disk_id) is some(disk)
+    and not disk.is_sealed
+    and (every held in disk.copies { held.condition != :expected })
+    and every held in disk.copies {
+      held.condition == :unusable
+        or @erasing.has(held.job_id)
+        or @keeps_without(disk_id, held.job_id)
+    }
+}
+
 fn Shelves.approve_wipe(edit self, disk_id: Int) {
   // No active job loses its last verified copy, however many wipes are approved.
   claim every job: Int {
@@ -130,11 +141,7 @@ fn Shelves.approve_wipe(edit self, disk_id: Int) {
   }
 
   // A wipe is approved whenever the disk is idle and can be spared, and only then.
-  claim succeeds
-    == ((old @disks).get(disk_id) is some(disk)
-      and not disk.is_sealed
-      and not disk.expects_copy()
-      and (old self).can_spare(disk_id))
+  claim succeeds == (old self).allows_wipe(disk_id)
   claim if succeeds { @disks[disk_id].is_sealed } else { identical(self, old self) }
   claim identical(@erasing, old @erasing)
 
@@ -153,11 +160,32 @@ pub fn Move.copy_in(self, condition: Condition) -> JobCopy {
   JobCopy { job_id: @job_id, bytes: @bytes, condition }
 }
 
+spec fn Disk.can_give(self, move: Move) -> Bool {
+  not @is_sealed
+    and @copies.has(JobCopy { job_id: move.job_id, bytes: move.bytes, condition: :verified })
+}
+
+spec fn Disk.can_take(self, move: Move) -> Bool {
+  not @is_sealed
+    and @copies.sum(held => held.bytes) + move.bytes <= @capacity
+    and every held in @copies { held.job_id != move.job_id or held.condition == :unusable }
+}
+
+spec fn Shelves.allows_move(self, move: Move) -> Bool {
+  not @erasing.has(move.job_id)
+    and @disks.get(move.from_disk_id) is some(source)
+    and source.can_give(move)
+    and @disks.get(move.to_disk_id) is some(target)
+    and target.can_take(move)
+}
+
 // A move takes its room at once. The copy that it's made from stays until its own disk is wiped.
 fn Shelves.start_move(edit self, move: Move) {
+  claim succeeds == (old self).allows_move(move)
   claim if succeeds {
-    @disks[move.to_disk_id].copies
-      == (old @disks)[move.to_disk_id].copies + [move.copy_in(:expected)]
+    (was, now) = ((old @disks)[move.to_disk_id], @disks[move.to_disk_id])
+    made = JobCopy { job_id: move.job_id, bytes: move.bytes, condition: :expected }
+    now.copies == was.copies + [made] and now.capacity == was.capacity and not now.is_sealed
   } else {
     identical(self, old self)
   }
@@ -193,6 +221,10 @@ pub fn Shelves.confirm(edit self, order: Order) {
   }
 
   claim identical(@erasing, old @erasing)
+  claim succeeds == match order {
+    :move(move) => (old self).allows_move(move)
+    :wipe(wipe) => (old self).allows_wipe(wipe.disk_id)
+  }
 
   match order {
     :move(move) => @start_move(move)

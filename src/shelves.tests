@@ -41,3 +41,28 @@ test "neither an unusable copy nor one that's being erased holds up a wipe" {
   shelves.approve_wipe(1)
   expect shelves.approve_wipe(2) fails :no_such_disk
 }
+
+const first_to_second = Move { job_id: 1, from_disk_id: 1, to_disk_id: 2, bytes: 10 }
+
+test "a move is only made from a verified copy" {
+  source = each(Condition.all)
+  var shelves = shelves_of([[copy_of(1, source)], []])
+  if source == :verified {
+    shelves.start_move(first_to_second)
+    expect shelves.disks[2].copies == [copy_of(1, :expected)]
+  } else {
+    expect shelves.start_move(first_to_second) fails :no_source
+  }
+}
+
+test "a move isn't made from a disk that may be wiped at any time" {
+  var shelves = shelves_of([[copy_of(1)], [], [copy_of(1)]])
+  shelves.approve_wipe(1)
+  expect shelves.start_move(first_to_second) fails :wipe_approved
+}
+
+test "a move that failed can be tried again on the same disk, into its last room" {
+  var shelves = shelves_of([[copy_of(1)], [copy_of(1, :unusable), copy_of(2)]])
+  shelves.start_move(first_to_second)
+  expect shelves.disks[2].room() == 0
+}
