@@ -15,20 +15,40 @@ pub fn add_routes(edit router: http.Router<Text>) { router.change("POST /confirm
 data Wanted is Json { steps: List<Order> }
 data Confirmed is Json { copy_ids: List<Int> = [], wipe_ids: List<Int> = [] }
 
+spec fn saved_count() -> Int { copies.save_move.calls.size + wipes.save_approval.calls.size }
+
+spec fn is_next_to_save(steps: [Order], order: Order) -> Bool {
+  shelves.check_orders returned _ and steps.get(saved_count()) == some(order)
+}
+
 // If any step is refused, none is confirmed.
 fn confirm(manager: Manager, edit tx: Tx, wanted: Wanted) -> Created<Confirmed> {
-  // A step is only saved once the shelves' rules have accepted that same step.
+  // The steps that were sent are checked against the register that this transaction read.
+  claim before shelves.check_orders(shop, orders) {
+    orders == wanted.steps and last register.load returned loaded and identical(shop, loaded)
+  }
+
+  // Nothing is saved until all of them are accepted. Then each is saved once, in order.
   claim before wipes.save_approval(_, _, disk_id) {
-    shelves.Shelves.confirm(_, Order.wipe(shelves.Wipe { disk_id })) returned _
+    is_next_to_save(wanted.steps, :wipe(shelves.Wipe { disk_id }))
   }
 
-  claim before copies.save_move(_, _, move) {
-    shelves.Shelves.confirm(_, Order.move(move)) returned _
+  claim before copies.save_move(_, _, move) { is_next_to_save(wanted.steps, :move(move)) }
+  claim if succeeds { saved_count() == wanted.steps.size }
+
+  // Only the rules or the database can refuse them.
+  claim if fails {
+    shelves.check_orders failed
+      or register.load failed
+      or copies.save_move failed
+      or wipes.save_approval failed
   }
 
-  var shop = register.load(manager.staff, edit tx), confirmed = Confirmed {}
+  shop = register.load(manager.staff, edit tx)
+  shelves.check_orders(shop, wanted.steps) catch refusal { fail register.refuse(refusal) }
+
+  var confirmed = Confirmed {}
   for order in wanted.steps {
-    shop.confirm(order) catch refusal { fail register.refuse(refusal) }
     match order {
       :move(move) => confirmed.copy_ids.push(copies.save_move(manager, edit tx, move))
       :wipe(wipe) => confirmed.wipe_ids.push(wipes.save_approval(manager, edit tx, wipe.disk_id))

@@ -232,6 +232,68 @@ pub fn Shelves.confirm(edit self, order: Order) {
   }
 }
 
+spec fn Order.bytes_to(self, disk_id: Int) -> Int {
+  if self is :move(move) and move.to_disk_id == disk_id { move.bytes } else { 0 }
+}
+
+// Fails unless each of the orders is safe once those before it have been confirmed.
+pub fn check_orders(take shop: Shelves, orders: [Order]) {
+  // The rules are asked about each order in turn, and nothing else refuses one.
+  claim before Shelves.confirm(_, order) { orders.get(Shelves.confirm.calls.size) == some(order) }
+  claim succeeds == (Shelves.confirm never failed)
+  claim if succeeds { Shelves.confirm.calls.size == orders.size }
+
+  // Each is tried on the shelves as the one before left them.
+  claim before Shelves.confirm(tried, _) {
+    if Shelves.confirm.calls.size == 0 {
+      identical(tried, shop)
+    } else {
+      last Shelves.confirm(left, _) returned _ and identical(tried, left)
+    }
+  }
+
+  // An active job that had a verified copy to count on has one that none of the orders wipes.
+  claim every job: Int {
+    if succeeds and not shop.erasing.has(job) and shop.keeps(job) {
+      any id, disk in shop.disks {
+        disk.keeps(job) and not orders.has(:wipe(Wipe { disk_id: id }))
+      }
+    }
+  }
+
+  // All of the moves to a disk fit beside what it holds.
+  claim if succeeds {
+    every id, disk in shop.disks {
+      disk.copies.sum(held => held.bytes) + orders.sum(order => order.bytes_to(id)) <= disk.capacity
+    }
+  }
+
+  spec start = shop
+  for at, order in orders {
+    invariant Shelves.confirm.calls.size == at
+    invariant identical(shop.erasing, start.erasing)
+    invariant every job: Int {
+      if not start.erasing.has(job) and start.keeps(job) { shop.keeps(job) }
+    }
+
+    invariant every id: Int { shop.disks.has(id) == start.disks.has(id) }
+    invariant every id, was in start.disks {
+      shop.disks[id].capacity == was.capacity
+        and shop.disks[id].used == was.used + orders[..at].sum(each => each.bytes_to(id))
+    }
+
+    invariant every id, disk in shop.disks {
+      every job: Int {
+        if disk.keeps(job) {
+          start.disks[id].keeps(job) and not orders[..at].has(:wipe(Wipe { disk_id: id }))
+        }
+      }
+    }
+
+    shop.confirm(order)
+  }
+}
+
 // ## What technicians then do
 // The planner looks ahead with these. What really happens is saved by copies.stet and wipes.stet.
 
