@@ -32,26 +32,46 @@ data WipedCopy { disk_label: Text, bytes: Int, recorded_at: Moment, wiped_at: Mo
 
 data Statement is Json { job: Job, wiped_copies: List<WipedCopy> }
 
+spec fn is_due(job: Job, history: [Holding]) -> Bool {
+  job.state == :disposed and every held in history { held.wiped_at is not none }
+}
+
+spec fn Statement.tells(self, job: Job, history: [Holding]) -> Bool {
+  @job == job and @wiped_copies.size == history.size and every at, held in history {
+    // A new field won't compile until it's listed here.
+    WipedCopy { disk_label, bytes, recorded_at, wiped_at } = @wiped_copies[at]
+    disk_label == held.disk_label
+      and bytes == held.bytes
+      and recorded_at == held.recorded_at
+      and some(wiped_at) == held.wiped_at
+  }
+}
+
 fn show_statement(user: MaybeStaff<Text>, edit tx: Tx, id: Int) -> Statement {
-  job = error.found(tx.find<Job>(access.visible_jobs(user), id))
-  history = tx.all<Holding>("select * from {access.history(user, id)} holding order by id")
+  // What's sent is the statement of the job that was asked for, as it was read.
+  claim if succeeds {
+    last read_job(id: id) returned (job, history)
+      and is_due(job, history)
+      and result.tells(job, history)
+  }
+
+  claim every read_job returned found { succeeds == is_due(found.0, found.1) }
+
+  (job, history) = read_job(user, edit tx, id)
   statement_of(job, history)
     else fail error.conflict("The job hasn't been disposed of yet.", code: "not_disposed")
 }
 
-// `history` has every copy that the job has ever had.
+// Returns the job, and every copy that it has ever had.
+fn read_job(user: MaybeStaff<Text>, edit tx: Tx, id: Int) -> (Job, List<Holding>) {
+  job = error.found(tx.find<Job>(access.visible_jobs(user), id))
+  (job, tx.all<Holding>("select * from {access.history(user, id)} holding order by id"))
+}
+
 fn statement_of(job: Job, history: [Holding]) -> Statement? {
   // There's a statement only if every disk that held the job has been wiped, and it lists them all.
-  claim (result is not none)
-    == (job.state == :disposed and every held in history { held.wiped_at is not none })
-  claim if result is some(statement) {
-    statement.job == job
-      and statement.wiped_copies.size == history.size
-      and every at, held in history {
-        statement.wiped_copies[at].disk_label == held.disk_label
-          and some(statement.wiped_copies[at].wiped_at) == held.wiped_at
-      }
-  }
+  claim (result is not none) == is_due(job, history)
+  claim if result is some(statement) { statement.tells(job, history) }
 
   if job.state != :disposed { return none }
   var wiped_copies = List<WipedCopy>()
