@@ -2,8 +2,8 @@ import keys
 import tasks
 import server/scenarios { Reply }
 import ./helpers {
-  add_copy, add_disk, add_job, add_person, approve, erase, manager, move_step, post_copy, report,
-  server_keys, with_server,
+  add_copy, add_disk, add_job, add_person, approve, confirm_ready, erase, finish_work, manager,
+  move_step, post_copy, report, server_keys, with_server,
 }
 
 with scenarios
@@ -50,6 +50,11 @@ test "a move that no longer fits the register is refused" {
 
     erase(job)
     expect confirm_move(job, from, add_disk("D-5", 100), 60).text_at("code") == "job_not_active"
+
+    _ = report(source + 1, "unusable")
+    finish_work(confirm_ready(job))
+    expect manager().get("/jobs/{job}").text_at("state") == "disposed"
+    expect confirm_move(job, from, to, 60).text_at("code") == "no_source"
   })
 }
 

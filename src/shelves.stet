@@ -78,7 +78,7 @@ fn Disk.add_kept_jobs(self, edit kept: Set<Int>) {
 
 // ## All of the disks
 
-// A job that isn't in `erasing` is active.
+// A job that has a copy here is active, unless it's in `erasing`.
 pub type Shelves { pub readonly disks: Map<Int, Disk>, pub readonly erasing: Set<Int> }
 
 pub fn Shelves.new(take disks: Map<Int, Disk>, take erasing: Set<Int>) -> Shelves {

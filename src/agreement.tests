@@ -1,0 +1,261 @@
+// Sends drawn runs of requests to the server and to the model in model.tests. After each request,
+// their answers, their rows and their statements have to agree.
+import json
+import keys
+import random { Rng }
+import sql
+import server/scenarios { Reply, TestClient, kill, start, wait }
+import server/test_db
+import ./helpers { add_disk, add_person, manager, move_step, server_keys, wipe_step, with_server }
+import ./model { Model, Move, Person, Refusal, Request, Step }
+
+with scenarios
+with Keys, keys.KeyChecks = server_keys()
+
+// ## Drawing requests
+// Most are about rows that they could work on, or a run would be little but refusals.
+
+// This may be one past the last.
+fn any_id(edit rng: Rng, count: Size) -> Int {
+  if rng.chance(0.04) { count + 1 } else { rng.between(1, max(count, 1)) }
+}
+
+fn likely_id<T>(edit rng: Rng, rows: [T], suits: fn(T) -> Bool) -> Int {
+  var ids = List<Int>()
+  for at, row in rows {
+    if suits(row) { ids.push(at + 1) }
+  }
+
+  if rng.chance(0.85) and rng.choice(ids) is some(id) { id } else { any_id(edit rng, rows.size) }
+}
+
+fn draw_step(edit rng: Rng, shop: Model) -> Step {
+  disk = any_id(edit rng, shop.capacities.size)
+  id = likely_id(edit rng, shop.items, item => item.wipe is none and item.condition == :verified)
+  if rng.chance(0.5) and shop.items.get(id - 1) is some(item) {
+    :move(Move { job: item.job, from: item.disk, to: disk, bytes: item.bytes })
+  } else {
+    :wipe(disk)
+  }
+}
+
+fn draw_request(edit rng: Rng, shop: Model) -> Request {
+  if shop.jobs.count(job => job.erased_because is none) < 3 {
+    return :add_job(if rng.chance(0.5) { :ann } else { :bo })
+  }
+
+  job = likely_id(edit rng, shop.jobs, each => each.erased_because is none)
+  wipe = likely_id(edit rng, shop.wipes, each => each.state == :approved)
+  good = likely_id(edit rng, shop.items, item => item.wipe is none and item.condition == :verified)
+  doubtful =
+    likely_id(edit rng, shop.items, item => item.wipe is none and item.condition != :verified)
+  match rng.below(100) {
+    0..=17 => :record(job, any_id(edit rng, shop.capacities.size), rng.between(1, 3))
+    18..=37 => :check(doubtful, :verified)
+    38..=45 => :check(good, :unusable)
+    46..=65 => :confirm([draw_step(edit rng, shop)])
+    66..=75 => :confirm(List.filled_by(rng.below(4), _ => draw_step(edit rng, shop)))
+    76..=81 => :confirm(ready_steps(edit rng, shop))
+    82..=91 => :complete(wipe)
+    92..=94 => :withdraw(wipe)
+    95..=98 => :erase(job)
+    else => :let_expire(job)
+  }
+}
+
+// What the server's plan for one of the erasures has ready, which the model has to accept.
+fn ready_steps(edit rng: Rng, shop: Model) -> List<Step> {
+  left = shop.items.filter(item => item.wipe is none and not shop.is_active(item.job))
+  chosen = rng.choice(left) else return []
+  plan = json.parse(manager().get("/jobs/{chosen.job}/plan").body)
+  var steps = List<Step>()
+  for step in plan.at("ready").items() {
+    steps.push(
+      if step.at("action").text() == "wipe" {
+        :wipe(step.at("disk_id").int())
+      } else {
+        :move(Move {
+          job: step.at("job_id").int(),
+          from: step.at("from_disk_id").int(),
+          to: step.at("to_disk_id").int(),
+          bytes: step.at("bytes").int(),
+        })
+      }
+    )
+  }
+
+  expect shop.after(:manager, :confirm(steps)) succeeds
+  steps
+}
+
+fn draw_sender(edit rng: Rng, request: Request) -> Person {
+  is_anyone = rng.chance(0.1)
+  rng.choice(Person.all.filter(person => is_anyone or person.may_send(request)))
+    else panic("a manager may send anything")
+}
+
+// ## Sending them
+
+fn step_json(step: Step) -> Text {
+  match step {
+    :move(move) => move_step(move.job, move.from, move.to, move.bytes)
+    :wipe(disk) => wipe_step(disk)
+  }
+}
+
+fn send(by: TestClient, request: Request) -> Reply {
+  body = json.object()
+  match request {
+    :add_job(customer) => by.post(
+      "/jobs",
+      body
+        .put("customer_id", customer.id)
+        .put("title", "Laptop")
+        .put("retain_until", "2030-01-01T00:00:00Z")
+        .finish(),
+    )
+    :record(job, disk, bytes) =>
+      by.post("/copies", body.put("job_id", job).put("disk_id", disk).put("bytes", bytes).finish())
+    :check(item, finding) =>
+      by.post("/copies/{item}/check", body.put("condition", finding.name).finish())
+    :confirm(steps) => helpers.confirm(by, steps.map(step_json))
+    :complete(wipe) => by.post("/wipes/{wipe}/completion", "")
+    :withdraw(wipe) => by.post("/wipes/{wipe}/withdrawal", "")
+    :erase(job) => by.post("/jobs/{job}/erasure", "")
+    :let_expire(job) => {
+      reply =
+        by.put("/jobs/{job}/retention", body.put("retain_until", "{Clock.now() + 10s}").finish())
+      wait(90s)
+      reply
+    }
+  }
+}
+
+fn expect_refusal(reply: Reply, refusal: Refusal) {
+  match refusal {
+    :forbidden => expect reply.status() == 403
+    :not_found => expect reply.status() == 404
+    else => expect reply.status() == 409 and reply.text_at("code") == refusal.name
+  }
+}
+
+// ## Comparing
+
+fn saved(query: Sql) -> List<Text> {
+  test_db.rows(query).map(row => row.map(cell => cell else "0").join(" "))
+}
+
+// A null is written as 0.
+fn expect_same_rows(shop: Model) {
+  expect saved("""
+    select job_id, disk_id, bytes, condition, recorded_by, moved_from_disk_id, checked_by, wipe_id
+    from job_copy order by id
+    """)
+    == shop.items.map(item => {
+      "{item.job} {item.disk} {item.bytes} {item.condition} {item.recorded_by.id} "
+        + "{item.moved_from else 0} {item.checked_by?.id else 0} {item.wipe else 0}"
+    })
+
+  expect saved("select disk_id, state, approved_by, closed_by from wipe order by id")
+    == shop.wipes.map(
+      wipe => "{wipe.disk} {wipe.state} {wipe.approved_by.id} {wipe.closed_by?.id else 0}"
+    )
+  expect saved("select customer_id, state, erasure_reason from job order by id")
+    == List.filled_by(shop.jobs.size, at => {
+      job = shop.jobs[at]
+      reason = job.erased_because else return "{job.customer.id} active 0"
+      "{job.customer.id} {if shop.is_disposed(at + 1) { "disposed" } else { "erasing" }} {reason}"
+    })
+}
+
+fn expect_same_statement(shop: Model, job: Int, customer: TestClient) {
+  statement = customer.get("/jobs/{job}/statement")
+  expect statement.status() == if shop.is_disposed(job) { 200 } else { 409 }
+  if statement.status() != 200 { return }
+  listed = List.filled_by(statement.int_at("wiped_copies.size"), at => {
+    line = "wiped_copies.{at}"
+    (statement.text_at("{line}.disk_label"), statement.int_at("{line}.bytes"))
+  })
+
+  expect listed == shop.history(job).map(item => ("D-{item.disk}", item.bytes))
+}
+
+// Asks about the disks, and about each job that has changed since `before`.
+fn expect_same_replies(before: Model, now: Model, clients: [TestClient]) {
+  disks = manager().get("/disks")
+  for at in 0..now.capacities.size {
+    expect disks.int_at("items.{at}.used_bytes") == now.on_disk(at + 1).sum(item => item.bytes)
+  }
+
+  for at, job in now.jobs {
+    if before.jobs.get(at) != some(job) or before.history(at + 1) != now.history(at + 1) {
+      expect_same_statement(now, at + 1, clients[Int(job.customer)])
+    }
+  }
+}
+
+// The model might share a mistake with the server, so this looks for the harm itself.
+fn expect_nothing_lost(before: Model, now: Model) {
+  for at, item in before.items {
+    was_destroyed = item.wipe is none and now.items[at].wipe is not none
+    if was_destroyed and item.condition != :unusable and now.is_active(item.job) {
+      expect now.items.any(
+        other => other.job == item.job and other.condition == :verified and other.wipe is none
+      )
+    }
+  }
+}
+
+// Returns the register at the end, and the refusals that were met. Disks are few and small, so that
+// room runs short and they're used again.
+fn compare_run(seed: u64, length: Size) -> (Model, Set<Refusal>) {
+  roles = ["manager", "technician", "customer", "customer"]
+  clients = [manager()] + roles.map(role => add_person(role, role).client)
+  var rng = random.new(seed), shop = Model { capacities: [4, 6, 8, 10] }, met = Set<Refusal>()
+  for at, capacity in shop.capacities { _ = add_disk("D-{at + 1}", capacity) }
+
+  for turn in 0..length {
+    if turn == length / 2 {
+      kill()
+      start([])
+    }
+
+    request = draw_request(edit rng, shop)
+    by = draw_sender(edit rng, request)
+    reply = send(clients[Int(by)], request)
+    next = shop.after(by, request) catch refusal {
+      expect_refusal(reply, refusal)
+      expect_same_rows(shop)
+      met.add(refusal)
+      continue
+    }
+
+    expect reply.status()
+      == if request is :add_job(_) | :record(_, _, _) | :confirm(_) { 201 } else { 200 }
+    expect_same_rows(next)
+    expect_same_replies(shop, next, clients)
+    expect_nothing_lost(shop, next)
+    shop = next
+  }
+
+  expect_same_replies(Model { capacities: [] }, shop, clients)
+  (shop, met)
+}
+
+test "the server agrees with a plain model, on any run of requests" (seed: u64) {
+  set_time_limit(5m)
+  with_server(() => { _ = compare_run(seed, 60) })
+}
+
+test "the server agrees with a plain model, on a long run that meets every refusal" {
+  set_time_limit(5m)
+  with_server(() => {
+    (shop, met) = compare_run(1, 600)
+    expect met == Set.of(Refusal.all)
+
+    // A technician can only withdraw an approval by a check.
+    expect shop.wipes.any(wipe => wipe.state == :withdrawn and wipe.closed_by == some(:technician))
+    expect shop.items.any(item => item.moved_from is not none and shop.is_disposed(item.job))
+    expect shop.jobs.any(job => job.erased_because == some(:retention_ended))
+  })
+}

@@ -1,0 +1,208 @@
+// The register as plain lists, written from SPEC.md and NOTES.md. agreement.tests compares the
+// server with it, so it mustn't use any of the server's code. A row's id is its position, counted
+// from 1.
+
+// The refusals are named as the server's codes are.
+pub type Refusal =
+  | forbidden
+  | not_found
+  | no_room
+  | wipe_approved
+  | last_copy
+  | move_under_way
+  | job_not_active
+  | no_source
+  | already_there
+  | wipe_done
+  | wipe_withdrawn
+
+pub type Condition = expected | unverified | verified | unusable
+pub type WipeState = approved | done | withdrawn
+pub type Reason = requested | retention_ended
+
+pub table Person | id: Int {
+  admin          | 1
+  manager        | 2
+  technician     | 3
+  ann            | 4
+  bo             | 5
+}
+
+pub data Job { customer: Person, erased_because: Reason? = none }
+
+pub data Item {
+  job: Int,
+  disk: Int,
+  bytes: Int,
+  condition: Condition,
+  recorded_by: Person,
+  moved_from: Int? = none,
+  checked_by: Person? = none,
+  wipe: Int? = none,
+}
+
+pub data Wipe {
+  disk: Int,
+  approved_by: Person,
+  state: WipeState = :approved,
+  closed_by: Person? = none,
+}
+
+pub data Model {
+  capacities: List<Int>,
+  jobs: List<Job> = [],
+  items: List<Item> = [],
+  wipes: List<Wipe> = [],
+}
+
+pub data Move { job: Int, from: Int, to: Int, bytes: Int }
+pub type Step = move(Move) | wipe(Int)
+
+pub type Request =
+  | add_job(Person)
+  | record(job: Int, disk: Int, bytes: Int)
+  | check(item: Int, finding: Condition)
+  | confirm(List<Step>)
+  | complete(Int)
+  | withdraw(Int)
+  | erase(Int)
+  | let_expire(Int)
+
+// ## Questions
+
+pub fn Model.on_disk(self, disk: Int) -> List<Item> {
+  @items.filter(item => item.disk == disk and item.wipe is none)
+}
+
+pub fn Model.history(self, job: Int) -> List<Item> { @items.filter(item => item.job == job) }
+
+pub fn Model.is_active(self, job: Int) -> Bool { @jobs[job - 1].erased_because is none }
+
+pub fn Model.is_disposed(self, job: Int) -> Bool {
+  not @is_active(job) and @history(job).all(item => item.wipe is not none)
+}
+
+fn Model.is_sealed(self, disk: Int) -> Bool {
+  @wipes.any(wipe => wipe.disk == disk and wipe.state == :approved)
+}
+
+fn Model.is_needed(self, disk: Int) -> Bool {
+  spares = @items.filter(item => {
+    item.wipe is none
+      and item.condition == :verified
+      and item.disk != disk
+      and not @is_sealed(item.disk)
+  })
+
+  @on_disk(disk).any(item => {
+    @is_active(item.job)
+      and item.condition != :unusable
+      and not spares.any(spare => spare.job == item.job)
+  })
+}
+
+// ## Changes
+
+fn need(holds: Bool, refusal: Refusal) {
+  if not holds { fail refusal }
+}
+
+pub fn Person.may_send(self, request: Request) -> Bool {
+  match request {
+    :confirm(_) | :withdraw(_) | :let_expire(_) => self is :admin | :manager
+    :add_job(_) | :record(_, _, _) | :check(_, _) | :complete(_) =>
+      self is :admin | :manager | :technician
+    :erase(_) => true
+  }
+}
+
+// Returns the register after the request, or fails with its Refusal.
+pub fn Model.after(self, by: Person, request: Request) -> Model {
+  need(by.may_send(request), :forbidden)
+  var next = copy self
+  match request {
+    :add_job(customer) => next.jobs.push(Job { customer })
+    :record(job, disk, bytes) => {
+      need(job <= @jobs.size, :not_found)
+      next.place(Item { job, disk, bytes, condition: :unverified, recorded_by: by })
+    }
+    :check(item, finding) => next.check(by, item, finding)
+    :confirm(steps) => for step in steps {
+      match step {
+        :move(move) => next.start_move(by, move)
+        :wipe(disk) => next.approve(by, disk)
+      }
+    }
+    :complete(wipe) => next.close(by, wipe, :done)
+    :withdraw(wipe) => next.close(by, wipe, :withdrawn)
+    :erase(job) => {
+      need(job <= @jobs.size, :not_found)
+      if by is :ann | :bo { need(@jobs[job - 1].customer == by, :not_found) }
+      if @is_active(job) { next.jobs[job - 1].erased_because = :requested }
+    }
+    :let_expire(job) => {
+      need(job <= @jobs.size, :not_found)
+      need(@is_active(job), :job_not_active)
+      next.jobs[job - 1].erased_because = :retention_ended
+    }
+  }
+
+  next
+}
+
+fn Model.place(edit self, item: Item) {
+  need(item.disk <= @capacities.size, :not_found)
+  need(not @is_sealed(item.disk), :wipe_approved)
+  @items.push(item)
+  need(@on_disk(item.disk).sum(held => held.bytes) <= @capacities[item.disk - 1], :no_room)
+}
+
+fn Model.check(edit self, by: Person, id: Int, finding: Condition) {
+  need(id <= @items.size and @items[id - 1].wipe is none, :not_found)
+  @items[id - 1].condition = finding
+  @items[id - 1].checked_by = by
+  for at, wipe in copy @wipes {
+    if wipe.state == :approved and @is_needed(wipe.disk) { @close(by, at + 1, :withdrawn) }
+  }
+}
+
+fn Model.start_move(edit self, by: Person, move: Move) {
+  Move { job, from, to, bytes } = move
+  need(from <= @capacities.size, :not_found)
+
+  // A job that's unknown or disposed of has no copy, and is refused for that.
+  need(job > @jobs.size or @is_disposed(job) or @is_active(job), :job_not_active)
+  need(not @is_sealed(from), :wipe_approved)
+  need(
+    @on_disk(from)
+      .any(item => item.job == job and item.bytes == bytes and item.condition == :verified),
+    :no_source,
+  )
+  need(@on_disk(to).all(item => item.job != job or item.condition == :unusable), :already_there)
+  @place(Item { job, disk: to, bytes, condition: :expected, recorded_by: by, moved_from: from })
+}
+
+fn Model.approve(edit self, by: Person, disk: Int) {
+  need(disk <= @capacities.size, :not_found)
+  need(not @is_sealed(disk), :wipe_approved)
+  need(@on_disk(disk).all(item => item.condition != :expected), :move_under_way)
+  need(not @is_needed(disk), :last_copy)
+  @wipes.push(Wipe { disk, approved_by: by })
+}
+
+fn Model.close(edit self, by: Person, id: Int, state: WipeState) {
+  need(id <= @wipes.size, :not_found)
+  wipe = @wipes[id - 1]
+  need(wipe.state != :done, :wipe_done)
+  need(wipe.state != :withdrawn, :wipe_withdrawn)
+  @wipes[id - 1] = Wipe { ..wipe, state, closed_by: by }
+  for edit item in @items {
+    if item.disk != wipe.disk or item.wipe is not none { continue }
+    if state == :done {
+      item.wipe = id
+    } else if item.condition == :verified {
+      item.condition = :unverified
+      item.checked_by = none
+    }
+  }
+}
