@@ -74,6 +74,21 @@ test "an approval is withdrawn when the last copy that it relied on turns out un
   })
 }
 
+test "a failed check withdraws every approval that relied on its copy, and no other" {
+  with_server(() => {
+    job = add_job(add_person("ann", "customer"))
+    disks = [1, 2, 3, 4].map(n => add_disk("D-{n}", 100))
+    copies = disks.map(disk => add_copy(job, disk, 30))
+    _ = report(copies[2], "unusable")
+    expect helpers.confirm(manager(), disks[..3].map(wipe_step)).status() == 201
+
+    expect report(copies[3], "unusable").status() == 200
+    listed = manager().get("/wipes")
+    expect [0, 1, 2].map(at => listed.text_at("items.{at}.state"))
+      == ["withdrawn", "withdrawn", "approved"]
+  })
+}
+
 test "an approval is withdrawn when a copy that was given up turns out to be the last good one" {
   with_server(() => {
     (job, disk) = (add_job(add_person("ann", "customer")), add_disk("D-1", 100))
