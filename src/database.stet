@@ -197,20 +197,19 @@ pub Migrations is db.Schema {
       "job_copy",
       """
         new.wipe_id is null
-          or (select xmin from wipe where id = new.wipe_id)
-            = (select xmin from job_copy where id = new.id)
+          or exists (select 1 from wipe where id = new.wipe_id and xmin = new.xmin)
         """,
     ),
-    // This reads the row as it is at the commit, so it can't be added and then ended either.
-    db_rules.on_insert(
-      "copy_starts_unwiped",
-      "job_copy",
-      "exists (select 1 from job_copy where id = new.id and wipe_id is null)",
-    ),
+    db_rules.on_insert("copy_starts_unwiped", "job_copy", "new.wipe_id is null"),
+    // A disk stays sealed to the end of the transaction that closes its wipe, or that could add a
+    // copy and then end it.
     db_rules.on_insert(
       "sealed_disk_takes_no_copy",
       "job_copy",
-      "not exists (select 1 from wipe where disk_id = new.disk_id and state = 'approved')",
+      """
+        not exists (
+          select 1 from wipe where disk_id = new.disk_id and (state = 'approved' or xmin = new.xmin))
+        """,
     ),
     db_rules.on_update(
       "copy_keeps_its_origin",

@@ -144,7 +144,8 @@ test "the database refuses a new copy that's on a sealed disk, or is already wip
   with_shop(() => {
     _ = approve(1)
     expect outcome(record_copy).contains("sealed_disk_takes_no_copy")
-    expect outcome_of_all([finish_wipe, record_copy, end_copies]).contains("copy_starts_unwiped")
+    expect outcome_of_all([finish_wipe, record_copy, end_copies])
+      .contains("sealed_disk_takes_no_copy")
 
     expect outcome_of_all([finish_wipe, end_copies]) == "saved"
     expect outcome("""
