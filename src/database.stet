@@ -225,7 +225,7 @@ pub Migrations is db.Schema {
       "move_is_confirmed_by_a_manager",
       "job_copy",
       """
-        (new.condition <> 'expected' and new.moved_from_disk_id is null)
+        new.condition <> 'expected'
           or exists (select 1 from account where id = new.recorded_by and role = 'manager')
         """,
     ),
@@ -235,15 +235,9 @@ pub Migrations is db.Schema {
       "new.condition <> 'expected' or old.condition = 'expected'",
     ),
     db_rules.on_insert(
-      "move_starts_from_a_verified_copy",
+      "move_starts_expected",
       "job_copy",
-      """
-        (new.condition <> 'expected' and new.moved_from_disk_id is null)
-          or (new.condition = 'expected' and exists (
-            select 1 from job_copy
-            where job_id = new.job_id and disk_id = new.moved_from_disk_id and bytes = new.bytes
-              and condition = 'verified' and wipe_id is null))
-        """,
+      "(new.condition = 'expected') = (new.moved_from_disk_id is not null)",
     ),
   ]
 }

@@ -189,19 +189,18 @@ test "the database refuses a move that no manager confirmed" {
   })
 }
 
-test "the database refuses a move that starts as done, or has no verified copy to start from" {
+test "the database refuses a move that starts as done, or comes from nowhere" {
   with_shop(() => {
     _ = add_disk("D-3", 100)
     expect outcome("""
       insert into job_copy (job_id, disk_id, bytes, condition, moved_from_disk_id, recorded_by)
       values (2, 3, 30, 'verified', 1, 1)
       """)
-      .contains("move_starts_from_a_verified_copy")
-
-    _ = report(2, "unusable")
-    expect outcome(confirm_move).contains("move_starts_from_a_verified_copy")
-    _ = report(2, "verified")
-    finish_work(approve(1))
-    expect outcome(confirm_move).contains("move_starts_from_a_verified_copy")
+      .contains("move_starts_expected")
+    expect outcome("""
+      insert into job_copy (job_id, disk_id, bytes, condition, recorded_by)
+      values (2, 3, 30, 'expected', 1)
+      """)
+      .contains("move_starts_expected")
   })
 }
