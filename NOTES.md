@@ -12,15 +12,21 @@
   to get a statement without a wipe. It can be reported unusable, and stays until its disk is wiped.
 - **What about a disk that's destroyed, and not wiped?** The spec has only wipes, so a disk can't be
   retired, and plans offer every wiped disk as room.
+- **May a customer learn how busy the shop is?** Jobs are numbered in one series, so the gaps between
+  a customer's ids count other customers' jobs. A wipe that comes late also hints that its disk was
+  shared. Neither says whose the jobs are, or what's in them. Hiding the count would take random ids.
 
 ## Rules that must always hold
 1. No wipe is approved that would destroy the only verified copy of my active job. A copy on a disk
    whose own wipe has been approved doesn't count as another.
 2. No disk is given more than it has room for, counting the moves that have been confirmed.
 3. I get a statement of disposal only after every disk that held my job has been wiped, including
-   those that it was moved off.
+   those that it was moved off. A wipe from before a copy was recorded doesn't count for it.
 4. Nothing is moved or wiped unless a manager has confirmed it.
-5. No other customer sees my jobs or my statements, or has my jobs erased.
+5. No other customer sees my jobs or my statements, or has my jobs erased. To them, a job of mine
+   looks just like one that doesn't exist.
+6. A disk takes no new copy while its wipe is approved. A wipe is closed only once, and one that's
+   done ends every copy on its disk.
 
 ## Other rules
 - A wipe's approval is withdrawn at once if a later check leaves an active job on its disk with no
@@ -41,3 +47,5 @@
 - A retention period has to end in the future when it's set. Its end is noticed within about a
   minute, and the job is active until then.
 - Disk labels are unique whatever their case, and a disk's label and capacity never change.
+- A statement's times are the database's. If its clock was set back, a wipe still counts, though it
+  may be dated before its copy.

@@ -74,23 +74,46 @@ A plan is made afresh each time, so ask again after each round of work. It has:
 
 ## What's proved, and what isn't
 
-These are proved of the register as it's read from the database:
+A disk is *sealed* while its wipe is approved. These are proved of the register as a request reads it:
 
-- However many steps are confirmed, an active job that had a verified copy on a disk that isn't
-  approved for wiping still has one.
-- The rule for wipes accepts one exactly when its disk isn't already approved or awaiting a move, and
-  each active job with a usable copy on it has a verified one on another disk that isn't approved.
-- A disk's copies, with the moves confirmed to it, never add up to more than its capacity.
-- A confirmation only saves a move or a wipe that those rules have accepted.
-- A statement is only shown if each copy in the job's history has been wiped, and it lists them all.
+- However many steps are confirmed together, an active job that had a verified copy on an unsealed
+  disk has one that none of them wipes.
+- A disk's copies, with all of the moves confirmed to it, never add up to more than its capacity.
+- A wipe is accepted exactly when its disk isn't sealed or awaiting a move, and each active job with
+  a usable copy on it has a verified one on another disk that isn't sealed.
+- A move is accepted exactly when its job isn't being erased, neither disk is sealed, the source has
+  a verified copy of that job and size, and the target has room and no usable copy of the job.
+- A confirmation tries the steps that were sent, in order, on the register that it read. It saves
+  none until all are accepted, and then each once. Once a manager's request has been read, only those
+  rules or a failure to read or save can refuse it.
+- A job that's found has a statement exactly when it's marked disposed and each copy in its history
+  is marked wiped. That lists them all, each with its disk, its size and both its times.
 
-These are checked at run time:
+The proofs stop at the SQL, since they can't see which rows it reads or writes. So the
+database checks these at run time, before each commit, whoever writes:
 
-- Every plan is played through under those rules before it's sent.
-- The database checks the first three rules in NOTES.md again before each commit, and that a wipe's
-  approver is a manager.
+- No disk is over its capacity, and an active job with a usable copy on a sealed disk has a verified
+  one on an unsealed disk.
+- Each new wipe and each new move names a manager as the one who confirmed it.
+- A wipe is closed only once, in a later transaction than its approval. If it's done, it ends every
+  copy on its disk, and if it's withdrawn, it leaves none there verified.
+- A new copy isn't on a sealed disk, or already wiped. A copy keeps its job and its disk, and is
+  never deleted.
+- A copy is only marked wiped in the transaction that finishes a wipe of its disk, so an earlier wipe
+  can't count for it. Every copy of a disposed job is marked wiped.
 
-The rest is only tested. That includes reading and saving the register and a job's history, that a
-plan finishes the job, withdrawing approvals, retention, who may do what, and requests that race or
-crash. test/large_shop.py runs the built program with 2,000 disks and 49,000 copies. There a plan
-takes about 0.1 s, or 0.6 s for a job that's on 200 disks.
+The rules on how a row is added or changed say nothing of writes from before their migrations ran.
+Plans are checked at run time too: each is played through under the proved rules before it's sent.
+
+The rest is only tested:
+
+- Reading and saving the register, recording and checking copies, withdrawing approvals, retention
+  and marking a job disposed. Besides the scenes, src/agreement.tests draws runs of requests, and
+  compares the answers, the saved rows and the statements with a plain model's.
+- Who may do what, on every route.
+- That a customer's replies, refusals included, are the same whether or not another customer has a
+  job, or has one erased, on the same disk. NOTES.md says what a job's id and a wipe's time give away.
+- That a plan finishes the job, and requests that race or crash.
+
+test/large_shop.py runs the built program with 2,000 disks and 49,000 copies. There a plan takes
+about 0.1 s, or 0.6 s for a job that's on 200 disks.
