@@ -1,0 +1,29 @@
+import keys
+import tasks
+import server/scenarios { Reply, wait }
+import ./helpers { Person, add_person, manager, server_keys, with_server }
+
+with scenarios
+with Keys, keys.KeyChecks = server_keys()
+
+// The request's headers arrive before its sender's token is replaced, and its body ends afterward.
+fn send_across_replacement(sender: Person, method: Str, path: Str) -> Reply {
+  replies = tasks.map_index(2, i => {
+    if i == 0 {
+      return sender.client.with_slow_body(1s).call(method, path, `{        }`)
+    }
+
+    wait(300ms)
+    manager().post("/accounts/{sender.id}/token", "")
+  })
+
+  expect replies[1].status() == 201
+  replies[0]
+}
+
+test "a dismissed manager can't get a new token by a request that they kept open" {
+  with_server(() => {
+    meg = add_person("meg", "manager")
+    expect send_across_replacement(meg, "POST", "/accounts/{meg.id}/token").status() == 401
+  })
+}
