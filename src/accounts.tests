@@ -1,6 +1,6 @@
 import keys
 import tasks
-import server/scenarios { Reply, wait }
+import server/scenarios { Reply, fill_in_path, served_routes, wait }
 import ./helpers { Person, add_person, manager, server_keys, with_server }
 
 with scenarios
@@ -25,5 +25,17 @@ test "a dismissed manager can't get a new token by a request that they kept open
   with_server(() => {
     meg = add_person("meg", "manager")
     expect send_across_replacement(meg, "POST", "/accounts/{meg.id}/token").status() == 401
+  })
+}
+
+test "no route serves a request whose token was replaced while it was arriving" {
+  with_server(() => {
+    for (method, pattern) in served_routes() {
+      if pattern == "/healthz" { continue }
+      for path in fill_in_path(pattern, ["2"]) {
+        reply = send_across_replacement(add_person("meg", "manager"), method, path)
+        expect (method, path, reply.status()) == (method, path, 401)
+      }
+    }
   })
 }
