@@ -27,6 +27,7 @@
    looks just like one that doesn't exist.
 6. A disk takes no new copy while its wipe is approved. A wipe is closed only once, and one that's
    done ends every copy on its disk.
+7. A token that's been replaced stops working, even for a request that was still arriving.
 
 ## Other rules
 - A wipe's approval is withdrawn at once if a later check leaves an active job on its disk with no

@@ -1,57 +1,99 @@
 // Who is calling, and which rows they may reach. A statement takes each table from one of these
 // functions, and the library adds the owner's condition, so a handler can't forget it.
 
+import error
 import json { Json }
 import keys
 import sql { Row }
 import server/auth
-import server/http { MaybeStaff, SignedIn, Staff }
+import server/db { Tx }
+import server/http
 import server/row_ids
 import server/tables
 import server/verbs
 
-// ## Callers
-// A handler's first parameter says who may call it. Technicians and managers are both Staff.
+// ## Signing in
 
 // In order of rank, since the library knows a role by its number.
 pub type Role = customer | technician | manager
 pub Role is Json
 pub Role is Row
 
-pub check Manager { pub readonly staff: Staff<Text> }
-
-pub Manager is verbs.Caller<Text> {
-  checks = ["manager"]
-  role = Int(Role.manager)
-  fn admit(take by: Staff<Text>, _given: (), edit _tx: verbs.NoDatabase) -> Manager {
-    Manager { staff: by }
-  }
-}
-
-pub fn account_id(staff: Staff<Text>) -> Int {
-  staff.id.to_int() else panic("sign_in names a caller by their account's id")
-}
-
 // The first migration adds this account, which is a manager.
-const admin_id: Str = "1"
+const admin_id = 1
+
+// The admin's token is a setting. Every other is stored, as its hash.
+pub type Login { account_id: Int, token_hash: [u8; 32]? }
 
 data TokenOwner is Row { id: Int, role: Role }
 
-// The admin's token is a setting. Every other is stored, as its hash.
-pub fn sign_in(request: http.SignInRequest, admin_token: keys.Key) -> auth.SignIn<Text> {
+pub fn sign_in(request: http.SignInRequest, admin_token: keys.Key) -> auth.SignIn<Login> {
   proof = auth.verify_key("ADMIN_TOKEN", request.bearer(), admin_token) catch e {
     return auth.key_unavailable(e)
   }
 
   if proof is not none {
-    return auth.by_proof_lookup(proof, _ => :found(copy admin_id, Int(Role.manager)))
+    admin = Login { account_id: admin_id, token_hash: none }
+    return auth.by_proof_lookup_with_id(proof, _ => :found(admin, Int(Role.manager)), caller_name)
   }
 
-  auth.by_hash(request.bearer(), hash => {
-    owner = Accounts.whole().find_by_token<TokenOwner>("token_hash", hash) else return :unknown
-    :found("{owner.id}", Int(owner.role))
-  })
+  auth.by_hash_with_id(request.bearer(), find_login, caller_name)
 }
+
+fn find_login(take hash: [u8; 32]) -> auth.LookupResult<Login> {
+  owner = Accounts.whole().find_by_token<TokenOwner>("token_hash", hash) else return :unknown
+  :found(Login { account_id: owner.id, token_hash: hash }, Int(owner.role))
+}
+
+fn caller_name(login: Login) -> Text { "{login.account_id}" }
+
+// A request signs in before its body has arrived, and its token may be replaced in between.
+fn check_token(caller: http.SignedIn<Login>, edit tx: Tx) {
+  hash = caller.id.token_hash else return
+  account = Accounts.readable(caller.owner())
+  if tx.one<Int>("select id from {account} where token_hash = {hash}") is none {
+    fail error.new(401, "That token has been replaced.", code: "token_replaced")
+  }
+}
+
+// ## Callers
+// A handler's first parameter says who may call it. Only these reach the tables, and each has had
+// its token checked again once its request had arrived.
+
+// A technician or a manager.
+pub check Staff { by: http.Staff<Login> }
+
+pub Staff is verbs.Caller<Login> {
+  checks = ["token"]
+  fn admit(take by: http.Staff<Login>, _given: (), edit tx: Tx) -> Staff {
+    check_token(http.caller_of_staff(by), edit tx)
+    Staff { by }
+  }
+}
+
+pub check Manager { pub readonly staff: Staff }
+
+pub Manager is verbs.Caller<Login> {
+  checks = ["token", "manager"]
+  role = Int(Role.manager)
+  fn admit(take by: http.Staff<Login>, _given: (), edit tx: Tx) -> Manager {
+    check_token(http.caller_of_staff(by), edit tx)
+    Manager { staff: Staff { by } }
+  }
+}
+
+// A customer, or one of the staff.
+pub check User { caller: http.SignedIn<Login>, pub readonly staff: Staff? }
+
+pub User is verbs.Caller<Login> {
+  checks = ["token"]
+  fn admit(take by: http.MaybeStaff<Login>, _given: (), edit tx: Tx) -> User {
+    check_token(by.caller, edit tx)
+    User { caller: by.caller, staff: by.staff.map(staff => Staff { by: staff }) }
+  }
+}
+
+pub fn account_id(staff: Staff) -> Int { staff.by.id.account_id }
 
 // ## Tables
 
@@ -63,9 +105,13 @@ Accounts is tables.OfMember {
 }
 
 // A technician only reaches customers' accounts, and so can't make themselves a manager.
-pub fn managed_accounts(staff: Staff<Text>) -> sql.Writable<Accounts, sql.Everyone> {
-  accounts = Accounts.whole().for_staff(staff)
-  if staff.role == Int(Role.manager) { accounts } else { accounts.restrict_to("role = 'customer'") }
+pub fn managed_accounts(staff: Staff) -> sql.Writable<Accounts, sql.Everyone> {
+  accounts = Accounts.whole().for_staff(staff.by)
+  if staff.by.role == Int(Role.manager) {
+    accounts
+  } else {
+    accounts.restrict_to("role = 'customer'")
+  }
 }
 
 pub type Disks {}
@@ -80,7 +126,7 @@ pub Disks is row_ids.Table {
   fn column() -> row_ids.Column { Disks.whole().ids_in("id") }
 }
 
-pub fn disks(_: Staff<Text>) -> sql.Writable<Disks, sql.Everyone> { Disks.rows() }
+pub fn disks(_: Staff) -> sql.Writable<Disks, sql.Everyone> { Disks.rows() }
 
 pub type Jobs {}
 
@@ -94,11 +140,9 @@ pub Jobs is row_ids.Table {
   fn column() -> row_ids.Column { Jobs.whole().ids_in("id") }
 }
 
-pub fn jobs(staff: Staff<Text>) -> sql.Writable<Jobs, sql.Everyone> {
-  Jobs.whole().for_staff(staff)
-}
+pub fn jobs(staff: Staff) -> sql.Writable<Jobs, sql.Everyone> { Jobs.whole().for_staff(staff.by) }
 
-pub fn own_jobs(customer: SignedIn<Text>) -> sql.Writable<Jobs> { Jobs.writable(customer.owner()) }
+pub fn own_jobs(user: User) -> sql.Writable<Jobs> { Jobs.writable(user.caller.owner()) }
 
 // Every customer's, with no caller. package.stet lets only erasure.stet call this.
 pub fn jobs_past_retention() -> sql.Writable<Jobs, sql.Everyone> {
@@ -106,7 +150,7 @@ pub fn jobs_past_retention() -> sql.Writable<Jobs, sql.Everyone> {
 }
 
 // Staff see every job, and a customer only their own.
-pub fn visible_jobs(user: MaybeStaff<Text>) -> sql.Rows<Jobs> {
+pub fn visible_jobs(user: User) -> sql.Rows<Jobs> {
   if user.staff is some(staff) { return jobs(staff).read_only() }
   Jobs.readable(user.caller.owner())
 }
@@ -119,7 +163,7 @@ Copies is tables.Shared {
 }
 
 // Those that haven't been wiped.
-pub fn copies(_: Staff<Text>) -> sql.Writable<Copies, sql.Everyone> {
+pub fn copies(_: Staff) -> sql.Writable<Copies, sql.Everyone> {
   Copies.rows().where("wipe_id is null")
 }
 
@@ -130,7 +174,7 @@ Wipes is tables.Shared {
   fixed = ["disk_id", "approved_by", "approved_at"]
 }
 
-pub fn wipes(_: Staff<Text>) -> sql.Writable<Wipes, sql.Everyone> { Wipes.rows() }
+pub fn wipes(_: Staff) -> sql.Writable<Wipes, sql.Everyone> { Wipes.rows() }
 
 // ## What a customer's requests may learn of the disks
 
@@ -149,7 +193,7 @@ pub data Holding is Row {
 }
 
 // Every copy that a job has ever had, if the caller may see the job.
-pub fn history(user: MaybeStaff<Text>, job_id: Int) -> sql.Rows<Holding> {
+pub fn history(user: User, job_id: Int) -> sql.Rows<Holding> {
   """
     select job_copy.id, disk.label as disk_label, bytes, recorded_at, wipe.closed_at as wiped_at
     from {Copies.rows()}

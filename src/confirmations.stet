@@ -4,13 +4,13 @@ import json { Json }
 import server/db { Tx }
 import server/http { Created }
 import server/verbs { Verbs }
-import ./access { Manager }
+import ./access { Login, Manager }
 import ./copies
 import ./register
 import ./shelves { Order }
 import ./wipes
 
-pub fn add_routes(edit router: http.Router<Text>) { router.change("POST /confirmations", confirm) }
+pub fn add_routes(edit router: http.Router<Login>) { router.change("POST /confirmations", confirm) }
 
 data Wanted is Json { steps: List<Order> }
 data Confirmed is Json { copy_ids: List<Int> = [], wipe_ids: List<Int> = [] }

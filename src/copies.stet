@@ -3,19 +3,19 @@ import error
 import json { Json }
 import sql { Row }
 import server/db { Page, Tx }
-import server/http { Created, Staff }
+import server/http { Created }
 import server/owned
 import server/row
 import server/row_ids { Id }
 import server/verbs { Verbs }
-import ./access { Disks, Manager }
+import ./access { Disks, Login, Manager, Staff }
 import ./jobs
 import ./register
 import ./shelves { ByteCount, Condition, JobCopy, Move }
 import ./statements
 import ./wipes
 
-pub fn add_routes(edit router: http.Router<Text>) {
+pub fn add_routes(edit router: http.Router<Login>) {
   router.change("POST /copies", record_copy)
   router.read("GET /copies", list_copies)
   router.change("POST /copies/:id/check", report_check)
@@ -36,14 +36,14 @@ pub data Listing is Json, Row {
   checked_at: Moment?,
 }
 
-fn listings(staff: Staff<Text>) -> sql.Rows<Listing> {
+fn listings(staff: Staff) -> sql.Rows<Listing> {
   """
     select job_copy.*, disk.label as disk_label, disk.shelf
     from {access.copies(staff)} join {access.disks(staff)} on disk.id = job_copy.disk_id
     """
 }
 
-fn find(staff: Staff<Text>, edit tx: Tx, id: Int) -> Listing {
+fn find(staff: Staff, edit tx: Tx, id: Int) -> Listing {
   error.found(tx.find<Listing>(listings(staff), id))
 }
 
@@ -53,7 +53,7 @@ data Filter is http.Query {
   condition: Condition? = none,
 }
 
-fn list_copies(staff: Staff<Text>, filter: Filter, paging: owned.Wanted<100>) -> Page<Listing> {
+fn list_copies(staff: Staff, filter: Filter, paging: owned.Wanted<100>) -> Page<Listing> {
   var rows = listings(staff)
   if filter.job_id is some(id) { rows = rows.where("job_id = {id}") }
   if filter.disk_id is some(id) { rows = rows.where("disk_id = {id}") }
@@ -64,7 +64,7 @@ fn list_copies(staff: Staff<Text>, filter: Filter, paging: owned.Wanted<100>) ->
 data NewCopy is Json { job_id: Int, disk_id: Int, bytes: ByteCount }
 
 // The job needn't be active. A copy that turns up during its erasure has to be wiped too.
-fn record_copy(staff: Staff<Text>, edit tx: Tx, new: NewCopy) -> Created<Listing> {
+fn record_copy(staff: Staff, edit tx: Tx, new: NewCopy) -> Created<Listing> {
   _ = jobs.find(staff, edit tx, new.job_id)
   var disk = register.load_disk(staff, edit tx, new.disk_id)
   disk.add(JobCopy { job_id: new.job_id, bytes: new.bytes, condition: :unverified }) catch refusal {
@@ -98,7 +98,7 @@ data Check is Json { condition: Finding }
 
 // This is also how a move is reported. A copy may be checked again at any time, and the latest
 // finding counts.
-fn report_check(staff: Staff<Text>, edit tx: Tx, id: Int, check: Check) -> Listing {
+fn report_check(staff: Staff, edit tx: Tx, id: Int, check: Check) -> Listing {
   job_id = find(staff, edit tx, id).job_id
   tx.must_change("""
     update {access.copies(staff)}

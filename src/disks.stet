@@ -3,14 +3,14 @@ import error
 import json { Json }
 import sql { Row }
 import server/db { Page, Tx }
-import server/http { Created, Staff }
+import server/http { Created }
 import server/owned
 import server/row_ids { Id }
 import server/verbs { Verbs }
-import ./access { Disks }
+import ./access { Disks, Login, Staff }
 import ./shelves { ByteCount }
 
-pub fn add_routes(edit router: http.Router<Text>) {
+pub fn add_routes(edit router: http.Router<Login>) {
   router.change("POST /disks", record_disk)
   router.read("GET /disks", list_disks)
   router.query("GET /disks/:id", show_disk)
@@ -25,7 +25,7 @@ data Disk is Json, Row {
   used_bytes: Int,
 }
 
-fn with_use(staff: Staff<Text>) -> sql.Rows<Disk> {
+fn with_use(staff: Staff) -> sql.Rows<Disk> {
   """
     select disk.*,
       (select coalesce(sum(bytes), 0) from {access.copies(staff)} where disk_id = disk.id)::bigint
@@ -34,11 +34,11 @@ fn with_use(staff: Staff<Text>) -> sql.Rows<Disk> {
     """
 }
 
-fn list_disks(staff: Staff<Text>, paging: owned.Wanted<100>) -> Page<Disk> {
+fn list_disks(staff: Staff, paging: owned.Wanted<100>) -> Page<Disk> {
   db.page<Disk>(with_use(staff), "id", paging.page())
 }
 
-fn show_disk(staff: Staff<Text>, edit tx: Tx, id: Int) -> Disk {
+fn show_disk(staff: Staff, edit tx: Tx, id: Int) -> Disk {
   error.found(tx.find<Disk>(with_use(staff), id))
 }
 
@@ -46,7 +46,7 @@ type Label = Text where 1 <= it.char_count() <= 100
 
 data NewDisk is Json { label: Label, shelf: Label, capacity_bytes: ByteCount }
 
-fn record_disk(staff: Staff<Text>, edit tx: Tx, new: NewDisk) -> Created<Disk> {
+fn record_disk(staff: Staff, edit tx: Tx, new: NewDisk) -> Created<Disk> {
   id = tx.execute_one<Int>("""
     insert into {access.disks(staff)} (label, shelf, capacity_bytes)
     values ({new.label}, {new.shelf}, {new.capacity_bytes})
@@ -59,7 +59,7 @@ fn record_disk(staff: Staff<Text>, edit tx: Tx, new: NewDisk) -> Created<Disk> {
 
 data NewShelf is Json { shelf: Label }
 
-fn reshelve(staff: Staff<Text>, edit tx: Tx, id: Int, new: NewShelf) -> Disk {
+fn reshelve(staff: Staff, edit tx: Tx, id: Int, new: NewShelf) -> Disk {
   tx.must_change("update {access.disks(staff)} set shelf = {new.shelf} where id = {id}")
   show_disk(staff, edit tx, id)
 }

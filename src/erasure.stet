@@ -3,27 +3,27 @@
 import error
 import sql
 import server/db { Tx }
-import server/http { MaybeStaff, Staff }
+import server/http
 import server/jobs_sql
 import server/verbs { Verbs }
-import ./access { Jobs }
+import ./access { Jobs, Login, Staff, User }
 import ./jobs { Job, Reason }
 import ./planner { Plan }
 import ./register
 import ./statements
 
-pub fn add_routes(edit router: http.Router<Text>) {
+pub fn add_routes(edit router: http.Router<Login>) {
   router.change("POST /jobs/:id/erasure", request_erasure)
   router.with(http.Options { slow: :finish }, slow => slow.read("GET /jobs/:id/plan", show_plan))
   router.background(watch_retention)
 }
 
 // Staff may pass on a request that came by phone or by letter. A second request changes nothing.
-fn request_erasure(user: MaybeStaff<Text>, edit tx: Tx, id: Int) -> Job {
+fn request_erasure(user: User, edit tx: Tx, id: Int) -> Job {
   if user.staff is some(staff) {
     begin(edit tx, access.jobs(staff).where("id = {id}"), :requested)
   } else {
-    begin(edit tx, access.own_jobs(user.caller).where("id = {id}"), :requested)
+    begin(edit tx, access.own_jobs(user).where("id = {id}"), :requested)
   }
 
   error.found(tx.find<Job>(access.visible_jobs(user), id))
@@ -44,7 +44,7 @@ fn begin<W: sql.Ownership>(edit tx: Tx, wanted: sql.Writable<Jobs, W>, reason: R
 }
 
 // A job that's on many disks takes seconds to plan, so that's done outside the snapshot.
-fn show_plan(staff: Staff<Text>, request: http.Request, id: Int) -> Plan {
+fn show_plan(staff: Staff, request: http.Request, id: Int) -> Plan {
   (job, shop) = db.snapshot(tx => (jobs.find(staff, edit tx, id), register.load(staff, edit tx)))
   match job.state {
     :active => fail error.conflict("The job's erasure hasn't started.", code: "job_active")

@@ -3,14 +3,14 @@ import error
 import json { Json }
 import sql { Row }
 import server/db { Page, Tx }
-import server/http { Created, MaybeStaff, Staff }
+import server/http { Created }
 import server/owned
 import server/row
 import server/row_ids { Id }
 import server/verbs { Verbs }
-import ./access { Jobs, Manager }
+import ./access { Jobs, Login, Manager, Staff, User }
 
-pub fn add_routes(edit router: http.Router<Text>) {
+pub fn add_routes(edit router: http.Router<Login>) {
   router.change("POST /jobs", record_job)
   router.read("GET /jobs", list_jobs)
   router.query("GET /jobs/:id", show_job)
@@ -38,17 +38,17 @@ pub data Job is Json, Row {
 
 data Filter is http.Query { state: State? = none }
 
-fn list_jobs(user: MaybeStaff<Text>, filter: Filter, paging: owned.Wanted<100>) -> Page<Job> {
+fn list_jobs(user: User, filter: Filter, paging: owned.Wanted<100>) -> Page<Job> {
   var rows = access.visible_jobs(user)
   if filter.state is some(state) { rows = rows.where("state = {state}") }
   db.page<Job>(rows, "id", paging.page())
 }
 
-fn show_job(user: MaybeStaff<Text>, edit tx: Tx, id: Int) -> Job {
+fn show_job(user: User, edit tx: Tx, id: Int) -> Job {
   error.found(tx.find<Job>(access.visible_jobs(user), id))
 }
 
-pub fn find(staff: Staff<Text>, edit tx: Tx, id: Int) -> Job {
+pub fn find(staff: Staff, edit tx: Tx, id: Int) -> Job {
   error.found(tx.find<Job>(access.jobs(staff), id))
 }
 
@@ -56,7 +56,7 @@ type Title = Text where 1 <= it.char_count() <= 200
 
 data NewJob is Json { customer_id: Int, title: Title, retain_until: Moment }
 
-fn record_job(staff: Staff<Text>, edit tx: Tx, new: NewJob) -> Created<Job> {
+fn record_job(staff: Staff, edit tx: Tx, new: NewJob) -> Created<Job> {
   check_retention(edit tx, new.retain_until)
   customers = access.managed_accounts(staff).where("role = 'customer'")
   customer_id = error.found(tx.one<Int>("select id from {customers} where id = {new.customer_id}"))

@@ -8,7 +8,7 @@ import system
 import server/config
 import server/db { Db, Tx }
 import server/http
-import ./access { Role }
+import ./access { Login, Role }
 import ./accounts
 import ./confirmations
 import ./copies
@@ -19,7 +19,7 @@ import ./jobs
 import ./statements
 import ./wipes
 
-fn add_routes(edit router: http.Router<Text>) {
+fn add_routes(edit router: http.Router<Login>) {
   accounts.add_routes(edit router)
   disks.add_routes(edit router)
   jobs.add_routes(edit router)

@@ -2,24 +2,23 @@
 import error
 import sql { Row }
 import server/db { Tx }
-import server/http { Staff }
-import ./access { Copies, Disks, Jobs }
+import ./access { Copies, Disks, Jobs, Staff }
 import ./shelves { ByteCount, Disk, JobCopy, Refusal, Shelves }
 
-pub fn load(staff: Staff<Text>, edit tx: Tx) -> Shelves {
+pub fn load(staff: Staff, edit tx: Tx) -> Shelves {
   (disks, copies) = (access.disks(staff).read_only(), access.copies(staff).read_only())
   Shelves(read_disks(staff, edit tx, disks, copies), read_erasing(edit tx, access.jobs(staff)))
 }
 
 // The shelves as if they held only this job, so they say nothing about room.
-pub fn load_job(staff: Staff<Text>, edit tx: Tx, id: Int) -> Shelves {
+pub fn load_job(staff: Staff, edit tx: Tx, id: Int) -> Shelves {
   copies = access.copies(staff).where("job_id = {id}").read_only()
   disks = access.disks(staff).where("id in (select job_copy.disk_id from {copies})").read_only()
   erasing = read_erasing(edit tx, access.jobs(staff).where("id = {id}"))
   Shelves(read_disks(staff, edit tx, disks, copies), erasing)
 }
 
-pub fn load_disk(staff: Staff<Text>, edit tx: Tx, id: Int) -> Disk {
+pub fn load_disk(staff: Staff, edit tx: Tx, id: Int) -> Disk {
   disk = access.disks(staff).where("id = {id}").read_only()
   copies = access.copies(staff).where("disk_id = {id}").read_only()
   error.found(read_disks(staff, edit tx, disk, copies).swap_remove(id))
@@ -33,7 +32,7 @@ data StoredDisk is Row { id: Int, capacity_bytes: ByteCount }
 data StoredCopy is Row { disk_id: Int, held: JobCopy }
 
 fn read_disks(
-  staff: Staff<Text>,
+  staff: Staff,
   edit tx: Tx,
   disks: sql.Rows<Disks>,
   copies: sql.Rows<Copies>,

@@ -3,12 +3,12 @@ import error
 import json { Json }
 import sql { Row }
 import server/db { Tx }
-import server/http { MaybeStaff, Staff }
+import server/http
 import server/verbs { Verbs }
-import ./access { Holding, Jobs }
+import ./access { Holding, Jobs, Login, Staff, User }
 import ./jobs { Job, Reason }
 
-pub fn add_routes(edit router: http.Router<Text>) {
+pub fn add_routes(edit router: http.Router<Login>) {
   router.query("GET /jobs/:id/statement", show_statement)
 }
 
@@ -21,7 +21,7 @@ pub fn issue_due<W: sql.Ownership>(edit tx: Tx, jobs: sql.Writable<Jobs, W>) {
 }
 
 // A copy that turns up later makes the statement untrue, so the job's erasure goes on.
-pub fn withdraw(staff: Staff<Text>, edit tx: Tx, job_id: Int) {
+pub fn withdraw(staff: Staff, edit tx: Tx, job_id: Int) {
   tx.execute("""
     update {access.jobs(staff)} set state = 'erasing', disposed_at = null
     where id = {job_id} and state = 'disposed'
@@ -47,7 +47,7 @@ spec fn Statement.tells(self, job: Job, history: [Holding]) -> Bool {
   }
 }
 
-fn show_statement(user: MaybeStaff<Text>, edit tx: Tx, id: Int) -> Statement {
+fn show_statement(user: User, edit tx: Tx, id: Int) -> Statement {
   // What's sent is the statement of the job that was asked for, as it was read.
   claim if succeeds {
     last read_job(id: id) returned (job, history)
@@ -63,7 +63,7 @@ fn show_statement(user: MaybeStaff<Text>, edit tx: Tx, id: Int) -> Statement {
 }
 
 // Returns the job, and every copy that it has ever had.
-fn read_job(user: MaybeStaff<Text>, edit tx: Tx, id: Int) -> (Job, List<Holding>) {
+fn read_job(user: User, edit tx: Tx, id: Int) -> (Job, List<Holding>) {
   job = error.found(tx.find<Job>(access.visible_jobs(user), id))
   (job, tx.all<Holding>("select * from {access.history(user, id)} holding order by id"))
 }

@@ -3,15 +3,15 @@ import error
 import json { Json }
 import sql { Row }
 import server/db { Page, Tx }
-import server/http { Staff }
+import server/http
 import server/owned
 import server/row
 import server/verbs { Verbs }
-import ./access { Manager }
+import ./access { Login, Manager, Staff }
 import ./register
 import ./statements
 
-pub fn add_routes(edit router: http.Router<Text>) {
+pub fn add_routes(edit router: http.Router<Login>) {
   router.read("GET /wipes", list_wipes)
   router.change("POST /wipes/:id/completion", complete_wipe)
   router.change("POST /wipes/:id/withdrawal", withdraw_wipe)
@@ -33,7 +33,7 @@ data Wipe is Json, Row {
 
 data Filter is http.Query { disk_id: Int? = none, state: State? = none }
 
-fn list_wipes(staff: Staff<Text>, filter: Filter, paging: owned.Wanted<100>) -> Page<Wipe> {
+fn list_wipes(staff: Staff, filter: Filter, paging: owned.Wanted<100>) -> Page<Wipe> {
   var rows = access.wipes(staff)
   if filter.disk_id is some(id) { rows = rows.where("disk_id = {id}") }
   if filter.state is some(state) { rows = rows.where("state = {state}") }
@@ -48,7 +48,7 @@ pub fn save_approval(manager: Manager, edit tx: Tx, disk_id: Int) -> Int {
     """))
 }
 
-fn complete_wipe(staff: Staff<Text>, edit tx: Tx, id: Int) -> Wipe {
+fn complete_wipe(staff: Staff, edit tx: Tx, id: Int) -> Wipe {
   wipe = close(staff, edit tx, id, :done)
   job_ids = tx.execute_all<Int>(
     "update {access.copies(staff)} set wipe_id = {id} where disk_id = {wipe.disk_id} returning job_id"
@@ -62,7 +62,7 @@ fn withdraw_wipe(manager: Manager, edit tx: Tx, id: Int) -> Wipe {
 }
 
 // An approval relies on copies elsewhere, so a new finding about one of a job's can undo it.
-pub fn withdraw_if_unsafe(staff: Staff<Text>, edit tx: Tx, job_id: Int) {
+pub fn withdraw_if_unsafe(staff: Staff, edit tx: Tx, job_id: Int) {
   approved = tx.all<Wipe>("""
     select * from {access.wipes(staff)}
     where state = 'approved'
@@ -77,7 +77,7 @@ pub fn withdraw_if_unsafe(staff: Staff<Text>, edit tx: Tx, job_id: Int) {
 }
 
 // A technician may already have begun, so no copy on the disk counts until it's verified again.
-fn withdraw(staff: Staff<Text>, edit tx: Tx, id: Int) -> Wipe {
+fn withdraw(staff: Staff, edit tx: Tx, id: Int) -> Wipe {
   wipe = close(staff, edit tx, id, :withdrawn)
   tx.execute("""
     update {access.copies(staff)} set condition = 'unverified', checked_by = null, checked_at = null
@@ -87,7 +87,7 @@ fn withdraw(staff: Staff<Text>, edit tx: Tx, id: Int) -> Wipe {
 }
 
 // A wipe is closed once, so a late or repeated report can't touch what's on the disk by then.
-fn close(staff: Staff<Text>, edit tx: Tx, id: Int, state: State) -> Wipe {
+fn close(staff: Staff, edit tx: Tx, id: Int, state: State) -> Wipe {
   wipe = error.found(tx.find<Wipe>(access.wipes(staff), id))
   if wipe.state != :approved {
     fail error.conflict("That wipe is already {wipe.state}.", code: "wipe_{wipe.state}")
