@@ -39,3 +39,10 @@ test "no route serves a request whose token was replaced while it was arriving" 
     }
   })
 }
+
+test "the admin's account isn't given a second token" {
+  with_server(() => {
+    refused = add_person("meg", "manager").client.post("/accounts/1/token", "")
+    expect refused.status() == 409 and refused.text_at("code") == "token_is_a_setting"
+  })
+}
