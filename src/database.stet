@@ -239,5 +239,13 @@ pub Migrations is db.Schema {
       "job_copy",
       "(new.condition = 'expected') = (new.moved_from_disk_id is not null)",
     ),
+    // ADMIN_TOKEN is the only way to sign in as account 1, so changing it shuts everyone else out.
+    db.step(
+      "admin_has_no_stored_token",
+      """
+        update account set token_hash = null where id = 1;
+        alter table account add constraint admin_has_no_stored_token check (id <> 1 or token_hash is null)
+        """,
+    ),
   ]
 }

@@ -204,3 +204,11 @@ test "the database refuses a move that starts as done, or comes from nowhere" {
       .contains("move_starts_expected")
   })
 }
+
+test "the database refuses to store a token for the admin" {
+  with_shop(() => {
+    expect outcome("update account set token_hash = 'x' where id = 1")
+      .contains("admin_has_no_stored_token")
+    expect outcome("update account set token_hash = 'x' where id = 2") == "saved"
+  })
+}
