@@ -12,7 +12,8 @@ of disposal. It's an HTTP service on Postgres 14 or later. NOTES.md has its rule
     kit/bin/with-database tmp/main &
 
 That serves http://127.0.0.1:8080 on a development database, or on the one that DATABASE_URL names.
-HOST and PORT change the address. ADMIN_TOKEN signs in as the first manager, account 1.
+HOST and PORT change the address. ADMIN_TOKEN signs in as the first manager, account 1, which can't
+be given any other token.
 
 Once it's listening, this erases job 1 from a disk that it shares with job 2:
 
