@@ -26,3 +26,10 @@ test "a disk needs a capacity and a label of its own" {
     expect manager().get("/disks").int_at("items.size") == 1
   })
 }
+
+test "a disk isn't recorded twice because of a stray space" {
+  with_server(() => {
+    _ = add_disk("D-1", 100)
+    expect post_disk("D-1 ", 100).status() == 409
+  })
+}
