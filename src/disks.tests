@@ -1,4 +1,5 @@
 import keys
+import tasks
 import server/scenarios
 import ./helpers { add_disk, add_person, manager, post_disk, server_keys, with_server }
 
@@ -31,5 +32,47 @@ test "a disk isn't recorded twice because of a stray space" {
   with_server(() => {
     _ = add_disk("D-1", 100)
     expect post_disk("D-1 ", 100).status() == 409
+  })
+}
+
+// A keyboard, a scanner or a paste may send any of these for the same sticker.
+fn spellings(number: Int) -> List<Text> {
+  spaces: List<Text> = [" ", "  ", "\t", "\r\n", "\u{a0}", "\u{3000}"]
+  unseen: List<Text> = ["\u{2}", "\u{ad}", "\u{200b}", "\u{200e}", "\u{feff}"]
+  words: List<Text> = ["BÖX", "böx", "Bo\u{308}x", "Bo\u{200b}\u{308}x", "\u{ff22}öx"]
+  words.map(word => "{word} {number}")
+    + spaces.map(space => "Böx{space}{number}")
+    + (spaces + unseen).flat_map(stray => [
+      "{stray}Böx {number}",
+      "Böx {stray}{number}",
+      "Böx {number}{stray}",
+    ])
+}
+
+test "labels that read the same name one disk, whichever came first" {
+  with_server(() => {
+    _ = add_disk("Böx 0", 100)
+    for at, label in spellings(0) {
+      expect post_disk(label, 100).text_at("code") == "label_taken"
+      expect post_disk(spellings(at + 1)[at], 100).status() == 201
+      expect post_disk("Böx {at + 1}", 100).text_at("code") == "label_taken"
+    }
+  })
+}
+
+test "labels that read differently name different disks, and a blank one names none" {
+  with_server(() => {
+    for label in ["Böx 1 12", "Böx 11 2", "Böx 112", "Box 112", "Box-112"] {
+      expect post_disk(label, 100).status() == 201
+    }
+
+    for blank in [" ", "\n", "\u{200b}"] { expect post_disk(blank, 100).status() == 400 }
+  })
+}
+
+test "when three technicians record one disk at once, it's recorded once" {
+  with_server(() => {
+    statuses = tasks.map_index(3, i => post_disk("D-1" + " ".repeat(i), 100).status())
+    expect statuses.sorted() == [201, 409, 409]
   })
 }
