@@ -2,6 +2,7 @@
 import error
 import json { Json }
 import sql { Row }
+import unicode
 import server/db { Page, Tx }
 import server/http { Created }
 import server/owned
@@ -42,22 +43,43 @@ fn show_disk(staff: Staff, edit tx: Tx, id: Int) -> Disk {
   error.found(tx.find<Disk>(with_use(staff), id))
 }
 
-type Label = Text where 1 <= it.char_count() <= 100
+type Label = Text
+  where it.char_count() <= 100 and label_key(it) != "",
+    "must have 1 to 100 characters, and can't be blank"
 
-data NewDisk is Json { label: Label, shelf: Label, capacity_bytes: ByteCount }
+// What a person reads on the sticker. If one disk were recorded twice, a copy on it could pass for
+// its own spare.
+fn label_key(label: Str) -> Text {
+  var seen = ""
+  for c in label.chars {
+    if c.is_space() or (unicode.is_printable(c) and not unicode.is_default_ignorable(c)) {
+      seen.push_char(c)
+    }
+  }
+
+  unicode.name_key(unicode.words(unicode.nfkc(seen)).join(" "))
+}
+
+type Shelf = Text where 1 <= it.char_count() <= 100
+
+data NewDisk is Json { label: Label, shelf: Shelf, capacity_bytes: ByteCount }
 
 fn record_disk(staff: Staff, edit tx: Tx, new: NewDisk) -> Created<Disk> {
+  (disks, key) = (access.disks(staff), label_key(new.label))
+  taken = error.conflict("Another disk has that label.", code: "label_taken")
+  if tx.all<Text>("select label from {disks}").any(label => label_key(label) == key) { fail taken }
+
   id = tx.execute_one<Int>("""
-    insert into {access.disks(staff)} (label, shelf, capacity_bytes)
+    insert into {disks} (label, shelf, capacity_bytes)
     values ({new.label}, {new.shelf}, {new.capacity_bytes})
     on conflict do nothing returning id
     """)
-    else fail error.conflict("Another disk has that label.", code: "label_taken")
+    else fail taken
 
   Created(show_disk(staff, edit tx, id))
 }
 
-data NewShelf is Json { shelf: Label }
+data NewShelf is Json { shelf: Shelf }
 
 fn reshelve(staff: Staff, edit tx: Tx, id: Int, new: NewShelf) -> Disk {
   tx.must_change("update {access.disks(staff)} set shelf = {new.shelf} where id = {id}")
