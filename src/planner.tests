@@ -63,6 +63,13 @@ test "a wiped disk takes the next one's copies" {
     == "move 2 from 2 to 3, wipe 2, move 1 from 1 to 2, wipe 1"
 }
 
+test "a small disk's copies don't take the only room that a large one's fit in" {
+  small = disk(500, [held(gone, 10), held(1, 400)])
+  large = disk(4000, [held(gone, 10), held(2, 3700)])
+  expect planned([small, large, disk(4000, [])])
+    == "move 2 from 2 to 3, wipe 2, move 1 from 1 to 2, wipe 1"
+}
+
 test "a disk that's due for a wipe only takes a copy if no other can" {
   (first, second) =
     (disk(50, [held(gone, 10), held(1, 10)]), disk(50, [held(gone, 10), held(2, 20)]))
