@@ -1,3 +1,4 @@
+import random { Rng }
 import ./shelves { ByteCount, Condition, Disk }
 
 const gone = 0       // The job that's planned for.
@@ -213,4 +214,49 @@ test "doing whatever is ready finishes a plan that wasn't stuck" (
   }
 
   expect false
+}
+
+// ## Crowded shops
+// Above, a job nearly always has a spare copy. Here most have to move, and disks differ in size.
+
+fn crowded_disks(edit rng: Rng) -> List<Disk> {
+  List.filled_by(rng.between(2, 5), _ => {
+    var made = Disk.empty(rng.between(2, 40))
+    if rng.chance(0.6) { made.add(held(gone, 1)) }
+    for _ in 0..rng.below(7) {
+      condition: Condition = if rng.chance(0.8) { :verified } else { Condition.all[rng.below(4)] }
+      one = held(rng.between(also_gone, 40), rng.between(1, 15), condition)
+      if one.bytes <= made.room() { made.add(one) }
+    }
+
+    made
+  })
+}
+
+test "an empty disk as large as any other is always enough" (seed: u64) {
+  var rng = random.new(seed)
+  for _ in 0..100 {
+    disks = crowded_disks(edit rng)
+    spare = disk(disks.map(each => each.capacity).max() else panic("a shop has disks"), [])
+    expect plan(shop_of(disks + [spare]), gone).stuck_disk_ids == []
+  }
+}
+
+test "a disk isn't stuck if its active copies fit another, at the start or once that's wiped" (
+  seed: u64,
+) {
+  var rng = random.new(seed)
+  for _ in 0..100 {
+    shop = shop_of(crowded_disks(edit rng))
+    made = plan(shop, gone)
+    for stuck in made.stuck_disk_ids {
+      needed = shop.disks[stuck].copies
+        .filter(one => one.condition != :unusable and not shop.erasing.has(one.job_id))
+        .sum(one => one.bytes)
+      for disk_id, other in shop.disks {
+        if disk_id != stuck { expect other.room() < needed }
+        if made.steps.has(:wipe(Wipe { disk_id })) { expect other.capacity < needed }
+      }
+    }
+  }
 }
