@@ -19,11 +19,20 @@ pub data Plan is Json {
   stuck_disk_ids: List<Int>,  // These still hold the job afterward, for want of room elsewhere.
 }
 
+// Which disk is cleared first. Starting with the least to move saves work, but can use up room that
+// a larger disk needs. Once the largest is wiped, each of the rest fits on the one before it.
+type Priority = least_to_move | largest_disk
+
 pub fn plan(shop: Shelves, job: Int) -> Plan {
   require shop.erasing.has(job)
 
+  easiest = plan_by(shop, job, :least_to_move)
+  if easiest.stuck_disk_ids.is_empty() { easiest } else { plan_by(shop, job, :largest_disk) }
+}
+
+fn plan_by(shop: Shelves, job: Int, priority: Priority) -> Plan {
   var future = copy shop, steps = List<Step>()
-  while next_stage(future, job) is some(stage) {
+  while next_stage(future, job, priority) is some(stage) {
     for step in stage {
       rehearse(edit future, step) catch _ { panic("the planner only proposes safe steps") }
     }
@@ -80,7 +89,7 @@ fn ready_orders(take shop: Shelves, steps: [Step]) -> List<Order> {
 
 // The steps up to the next wipe. It's none once the job is gone, or if no disk of its can be
 // cleared.
-fn next_stage(shop: Shelves, job: Int) -> List<Step>? {
+fn next_stage(shop: Shelves, job: Int, priority: Priority) -> List<Step>? {
   holding = disks_holding(shop, job)
   if holding.first_where(id => shop.disks[id].is_sealed) is some(disk_id) {
     return [:finish_wipe(Wipe { disk_id })]
@@ -91,15 +100,23 @@ fn next_stage(shop: Shelves, job: Int) -> List<Step>? {
     .map(id => clearing_of(shop, places, id))
     .sorted_by(clearing => clearing.to_move.sum(held => held.bytes))
 
-  // A copy that's moved to a disk which is due for a wipe has to move again, so that comes last.
   anywhere = spaces_in(shop)
-  for spaces in [anywhere.filter(space => not space.is_due), anywhere] {
-    for clearing in clearings {
-      moves = pack(clearing, spaces) else continue
-      return clearing.checks.map(check => Step.check(check))
-        + moves.map(move => Step.move(move))
-        + [Step.wipe(Wipe { disk_id: clearing.disk_id })]
-    }
+  match priority {
+    // A copy that's moved to a disk which is due for a wipe has to move again, so that comes last.
+    :least_to_move => clear_first(clearings, anywhere.filter(space => not space.is_due))
+      else clear_first(clearings, anywhere)
+    :largest_disk =>
+      clear_first(clearings.sorted_by(clearing => -shop.disks[clearing.disk_id].capacity), anywhere)
+  }
+}
+
+// The steps for the first of the disks that there's room to clear.
+fn clear_first(clearings: [Clearing], spaces: [Space]) -> List<Step>? {
+  for clearing in clearings {
+    moves = pack(clearing, spaces) else continue
+    return clearing.checks.map(check => Step.check(check))
+      + moves.map(move => Step.move(move))
+      + [Step.wipe(Wipe { disk_id: clearing.disk_id })]
   }
 
   none
@@ -158,8 +175,8 @@ fn spaces_in(shop: Shelves) -> List<Space> {
 }
 
 // Takes the largest copy first, and puts each where it leaves the least room.
-fn pack(clearing: Clearing, take spaces: List<Space>) -> List<Move>? {
-  spaces.retain(space => space.disk_id != clearing.disk_id)
+fn pack(clearing: Clearing, offered: [Space]) -> List<Move>? {
+  var spaces = offered.filter(space => space.disk_id != clearing.disk_id)
   var moves = List<Move>()
   for held in clearing.to_move.sorted_by(held => -held.bytes) {
     at = try spaces.find_min_by(space => (space.room < held.bytes, space.is_due, space.room))

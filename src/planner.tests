@@ -253,9 +253,13 @@ test "a disk isn't stuck if its active copies fit another, at the start or once 
       needed = shop.disks[stuck].copies
         .filter(one => one.condition != :unusable and not shop.erasing.has(one.job_id))
         .sum(one => one.bytes)
+      arriving = made.steps.sum(step => {
+        if step is :move(move) and move.to_disk_id == stuck { move.bytes } else { 0 }
+      })
+
       for disk_id, other in shop.disks {
         if disk_id != stuck { expect other.room() < needed }
-        if made.steps.has(:wipe(Wipe { disk_id })) { expect other.capacity < needed }
+        if made.steps.has(:wipe(Wipe { disk_id })) { expect other.capacity < needed + arriving }
       }
     }
   }
