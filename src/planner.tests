@@ -85,6 +85,19 @@ test "a job whose only copies are on two of the disks is moved once" {
   expect plan(shop_of([twin, twin]), gone).ready == [Order.wipe(Wipe { disk_id: 1 })]
 }
 
+test "a move isn't ready ahead of its turn if the next plan would then be stuck" {
+  var shop = shop_of([
+    disk(12, [held(gone, 1)]),
+    disk(20, [held(gone, 1), held(1, 8), held(2, 4), held(3, 3)]),
+    disk(14, []),
+    disk(29, [held(gone, 4), held(4, 9), held(5, 14)]),
+  ])
+  first = plan(shop, gone)
+  expect first.stuck_disk_ids == [] and not first.ready.is_empty()
+  for order in first.ready { shop.confirm(order) }
+  expect plan(shop, gone).stuck_disk_ids == []
+}
+
 test "work that's under way is finished first" {
   var sealed = disk(100, [held(gone, 10)])
   sealed.seal()
