@@ -277,3 +277,17 @@ test "a disk isn't stuck if its active copies fit another, at the start or once 
     }
   }
 }
+
+test "confirming all that's ready never leaves a plan stuck that wasn't" (seed: u64) {
+  var rng = random.new(seed)
+  for _ in 0..100 {
+    var shop = shop_of(crowded_disks(edit rng)), made = plan(shop, gone)
+    if not made.stuck_disk_ids.is_empty() { continue }
+    while made.steps.first() is some(first) {
+      for order in made.ready { shop.confirm(order) }
+      if made.ready.is_empty() { rehearse(edit shop, first) }
+      made = plan(shop, gone)
+      expect made.stuck_disk_ids == []
+    }
+  }
+}
