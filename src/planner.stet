@@ -19,29 +19,41 @@ pub data Plan is Json {
   stuck_disk_ids: List<Int>,  // These still hold the job afterward, for want of room elsewhere.
 }
 
+pub fn plan(shop: Shelves, job: Int) -> Plan {
+  require shop.erasing.has(job)
+
+  Schedule { steps, stuck_disk_ids } = schedule(shop, job)
+  var confirmed = copy shop
+  (in_turn, early) = confirm_ready(edit confirmed, steps)
+
+  // A move that's confirmed early changes how the next plan packs those that it passed.
+  may_go_early =
+    not early.is_empty() and stuck_disk_ids.size >= schedule(confirmed, job).stuck_disk_ids.size
+  Plan { steps, ready: if may_go_early { in_turn + early } else { in_turn }, stuck_disk_ids }
+}
+
+data Schedule { steps: List<Step>, stuck_disk_ids: List<Int> }
+
 // Which disk is cleared first. Starting with the least to move saves work, but can use up room that
 // a larger disk needs. Once the largest is wiped, each of the rest fits on the one before it.
 type Priority = least_to_move | largest_disk
 
-pub fn plan(shop: Shelves, job: Int) -> Plan {
-  require shop.erasing.has(job)
-
-  easiest = plan_by(shop, job, :least_to_move)
-  if easiest.stuck_disk_ids.is_empty() { easiest } else { plan_by(shop, job, :largest_disk) }
+fn schedule(shop: Shelves, job: Int) -> Schedule {
+  easiest = schedule_by(shop, job, :least_to_move)
+  if easiest.stuck_disk_ids.is_empty() { easiest } else { schedule_by(shop, job, :largest_disk) }
 }
 
-fn plan_by(shop: Shelves, job: Int, priority: Priority) -> Plan {
-  var future = copy shop, steps = List<Step>()
-  while next_stage(future, job, priority) is some(stage) {
+fn schedule_by(take shop: Shelves, job: Int, priority: Priority) -> Schedule {
+  var steps = List<Step>()
+  while next_stage(shop, job, priority) is some(stage) {
     for step in stage {
-      rehearse(edit future, step) catch _ { panic("the planner only proposes safe steps") }
+      rehearse(edit shop, step) catch _ { panic("the planner only proposes safe steps") }
     }
 
     steps.extend(stage)
   }
 
-  ready = ready_orders(shop, steps)
-  Plan { steps, ready, stuck_disk_ids: disks_holding(future, job) }
+  Schedule { steps, stuck_disk_ids: disks_holding(shop, job) }
 }
 
 fn disks_holding(shop: Shelves, job: Int) -> List<Int> {
@@ -64,9 +76,10 @@ fn rehearse(edit shop: Shelves, step: Step) {
   }
 }
 
-// Whatever follows a wipe may rely on it, so nothing is ready beyond one that has to wait.
-fn ready_orders(take shop: Shelves, steps: [Step]) -> List<Order> {
-  var ready = List<Order>()
+// Confirms what it can now. Returns the orders up to the first that has to wait, and those after
+// it. Whatever follows a wipe may rely on it, so nothing is ready beyond a wipe that has to wait.
+fn confirm_ready(edit shop: Shelves, steps: [Step]) -> (List<Order>, List<Order>) {
+  var in_turn = List<Order>(), early = List<Order>(), has_skipped = false
   for step in steps {
     order: Order = match step {
       :move(move) => :move(move)
@@ -76,13 +89,14 @@ fn ready_orders(take shop: Shelves, steps: [Step]) -> List<Order> {
 
     shop.confirm(order) catch _ {
       if order is :wipe(_) { break }
+      has_skipped = true
       continue
     }
 
-    ready.push(order)
+    if has_skipped { early.push(order) } else { in_turn.push(order) }
   }
 
-  ready
+  (in_turn, early)
 }
 
 // ## Clearing one disk
