@@ -10,8 +10,9 @@ import urllib.request
 
 TOKEN = "a token for the large shop"
 DISKS, JOBS = 2_000, 25_000
-CROWDED_JOB, SCATTERED_JOB = 1, 2
+CROWDED_JOB, SCATTERED_JOB, WIDESPREAD_JOB = 1, 2, JOBS + 1
 SCATTERED_DISKS = 200
+SPARE_DISKS = range(300, DISKS - 10, 2)  # These can all be wiped at once.
 
 
 def call(method, path, body=None):
@@ -48,12 +49,14 @@ def fill_shop():
           select 'D-' || n, 'A', case n when 1 then 1e15 else 4e12 end
           from generate_series(1, {DISKS}) n;
         insert into job (customer_id, title, retain_until)
-          select 2, 'Job', now() + interval '1 year' from generate_series(1, {JOBS});
+          select 2, 'Job', now() + interval '1 year' from generate_series(1, {JOBS} + 1);
         insert into {columns} select n, 1, 1e9 * n, 'verified', 1 from generate_series(1, 1000) n;
         insert into {columns} select n, 2 + (n + step) % ({DISKS} - 1), 1e11, 'verified', 1
           from generate_series(1001, {JOBS}) n, generate_series(0, 1) step;
         insert into {columns} select {SCATTERED_JOB}, n, 2e9, 'verified', 1
           from generate_series(2, {SCATTERED_DISKS} + 1) n;
+        insert into {columns} select {WIDESPREAD_JOB}, n, 3e9, 'verified', 1
+          from unnest(array{list(SPARE_DISKS)}) n;
         analyze disk, job, job_copy""")
 
 
@@ -68,6 +71,12 @@ def erase(job):
         for wipe in confirmed["wipe_ids"]:
             call("POST", f"/wipes/{wipe}/completion")
     return call("GET", f"/jobs/{job}/statement")
+
+
+def confirm_hundreds_of_wipes():
+    call("POST", f"/jobs/{WIDESPREAD_JOB}/erasure")
+    ready = call("GET", f"/jobs/{WIDESPREAD_JOB}/plan")["ready"]
+    assert len(call("POST", "/confirmations", {"steps": ready})["wipe_ids"]) == len(SPARE_DISKS)
 
 
 def keep_recording(disk, stop, failures):
@@ -85,6 +94,7 @@ def main():
     for disk in range(DISKS - 3, DISKS + 1):
         threading.Thread(target=keep_recording, args=(disk, stop, failures), daemon=True).start()
 
+    confirm_hundreds_of_wipes()
     assert len(erase(CROWDED_JOB)["wiped_copies"]) == 1
     call("POST", f"/jobs/{SCATTERED_JOB}/erasure")
     plan = call("GET", f"/jobs/{SCATTERED_JOB}/plan")
