@@ -13,9 +13,10 @@ DISKS, JOBS = 2_000, 25_000
 CROWDED_JOB, SCATTERED_JOB, WIDESPREAD_JOB = 1, 2, JOBS + 1
 SCATTERED_DISKS = 200
 SPARE_DISKS = range(300, DISKS - 10, 2)  # These can all be wiped at once.
+MOST_MOVES = 18_000  # About as many as fit in a request.
 
 
-def call(method, path, body=None):
+def call(method, path, body=None, refusal_status=None):
     data = None if body is None else json.dumps(body).encode()
     headers = {"authorization": f"Bearer {TOKEN}", "content-type": "application/json"}
     request = urllib.request.Request(os.environ["URL"] + path, data, headers, method=method)
@@ -23,6 +24,8 @@ def call(method, path, body=None):
         with urllib.request.urlopen(request, timeout=60) as reply:
             return json.load(reply)
     except urllib.error.HTTPError as refusal:
+        if refusal.code == refusal_status:
+            return json.load(refusal)
         raise AssertionError(f"{method} {path}: {refusal.code} {refusal.read()}") from None
 
 
@@ -79,6 +82,22 @@ def confirm_hundreds_of_wipes():
     assert len(call("POST", "/confirmations", {"steps": ready})["wipe_ids"]) == len(SPARE_DISKS)
 
 
+def try_largest_confirmations():
+    """Each ends with a step that's refused, so all of it is checked and none is saved."""
+    disk = {"shelf": "A", "capacity_bytes": 10**15}
+    targets = [call("POST", "/disks", {**disk, "label": f"Vast {n}"})["id"] for n in range(2)]
+    moves = [
+        {"action": "move", "job_id": job, "from_disk_id": 2 + job % (DISKS - 1),
+         "to_disk_id": targets[job % 2], "bytes": 10**11}
+        for job in range(1001, 1001 + MOST_MOVES)
+    ]
+    wipes = [{"action": "wipe", "disk_id": id} for id in range(2, DISKS - 10, 2)]
+    for steps in [wipes, moves, moves + wipes]:
+        steps = steps + [{"action": "wipe", "disk_id": 1}]
+        refusal = call("POST", "/confirmations", {"steps": steps}, refusal_status=409)
+        assert refusal["code"] == "last_copy", refusal
+
+
 def keep_recording(disk, stop, failures):
     while not stop.wait(0.2):
         try:
@@ -90,6 +109,7 @@ def keep_recording(disk, stop, failures):
 def main():
     wait_for_server()
     fill_shop()
+    try_largest_confirmations()
     stop, failures = threading.Event(), []
     for disk in range(DISKS - 3, DISKS + 1):
         threading.Thread(target=keep_recording, args=(disk, stop, failures), daemon=True).start()
