@@ -10,7 +10,10 @@ import ./register
 import ./shelves { Order }
 import ./wipes
 
-pub fn add_routes(edit router: http.Router<Login>) { router.change("POST /confirmations", confirm) }
+pub fn add_routes(edit router: http.Router<Login>) {
+  // A request can hold some 20,000 steps, and they're checked without a pause.
+  router.with(http.Options { cpu: 2s }, long => long.change("POST /confirmations", confirm))
+}
 
 data Wanted is Json { steps: List<Order> }
 data Confirmed is Json { copy_ids: List<Int> = [], wipe_ids: List<Int> = [] }

@@ -60,6 +60,10 @@ pub fn Disk.has_usable_copy(self, job: Int) -> Bool {
   @copies.any(held => held.job_id == job and held.condition != :unusable)
 }
 
+fn Disk.has_verified_copy(self, job: Int) -> Bool {
+  @copies.any(held => held.job_id == job and held.condition == :verified)
+}
+
 fn Disk.expects_copy(self) -> Bool { @copies.any(held => held.condition == :expected) }
 
 // Whether the job's owner can count on this disk.
@@ -67,22 +71,50 @@ spec fn Disk.keeps(self, job: Int) -> Bool {
   not @is_sealed and any held in @copies { held.job_id == job and held.condition == :verified }
 }
 
-fn Disk.add_kept_jobs(self, edit kept: Set<Int>) {
-  claim every job: Int { kept.has(job) == ((old kept).has(job) or @keeps(job)) }
+// ## Finding a job's disks
 
-  if @is_sealed { return }
-  for held in @copies {
-    if held.condition == :verified { kept.add(held.job_id) }
+// The disks that each job has been on, so that a wipe needn't look at every copy in the shop.
+type Whereabouts { disk_ids: Map<Int, List<Int>> = Map() }
+
+spec fn Whereabouts.has(self, job: Int, disk_id: Int) -> Bool {
+  @disk_ids.get(job) is some(ids) and ids.has(disk_id)
+}
+
+spec fn Whereabouts.covers(self, disk_id: Int, disk: Disk) -> Bool {
+  every held in disk.copies { @has(held.job_id, disk_id) }
+}
+
+fn Whereabouts.add(edit self, job: Int, disk_id: Int) {
+  claim every other: Int, id: Int {
+    @has(other, id) == ((old self).has(other, id) or (other == job and id == disk_id))
   }
+
+  @disk_ids.get_or_insert(job, []).push(disk_id)
+}
+
+fn Whereabouts.add_disk(edit self, disk_id: Int, disk: Disk) {
+  claim @covers(disk_id, disk)
+  claim every job: Int, id: Int {
+    if (old self).has(job, id) { @has(job, id) }
+  }
+
+  for held in disk.copies { @add(held.job_id, disk_id) }
 }
 
 // ## All of the disks
 
 // A job that has a copy here is active, unless it's in `erasing`.
-pub type Shelves { pub readonly disks: Map<Int, Disk>, pub readonly erasing: Set<Int> }
+pub type Shelves {
+  pub readonly disks: Map<Int, Disk>,
+  pub readonly erasing: Set<Int>,
+  whereabouts: Whereabouts,
+}
+  claim every id, disk in @disks { @whereabouts.covers(id, disk) }
 
 pub fn Shelves.new(take disks: Map<Int, Disk>, take erasing: Set<Int>) -> Shelves {
-  Shelves { disks, erasing }
+  var whereabouts = Whereabouts {}
+  for id, disk in disks { whereabouts.add_disk(id, disk) }
+  Shelves { disks, erasing, whereabouts }
 }
 
 spec fn Shelves.keeps(self, job: Int) -> Bool {
@@ -93,20 +125,16 @@ spec fn Shelves.keeps_without(self, wiped: Int, job: Int) -> Bool {
   any id, disk in @disks { id != wiped and disk.keeps(job) }
 }
 
-fn Shelves.jobs_kept_without(self, wiped: Int) -> Set<Int> {
-  claim every job: Int { result.has(job) == @keeps_without(wiped, job) }
+fn Shelves.has_spare(self, wiped: Int, job: Int) -> Bool {
+  claim result == @keeps_without(wiped, job)
 
-  var kept = Set<Int>()
-  for id, disk in @disks {
-    invariant every job: Int {
-      kept.has(job)
-        == any seen, other in @disks { not _rest.has(seen) and seen != wiped and other.keeps(job) }
-    }
-
-    if id != wiped { disk.add_kept_jobs(edit kept) }
-  }
-
-  kept
+  ids = @whereabouts.disk_ids.get(job) else return false
+  ids.any(id => {
+    id != wiped
+      and @disks.get(id) is some(disk)
+      and not disk.is_sealed
+      and disk.has_verified_copy(job)
+  })
 }
 
 // Whether every active job that has a usable copy on the disk has a verified one that will outlast
@@ -117,9 +145,8 @@ pub fn Shelves.can_spare(self, disk_id: Int) -> Bool {
     held.condition == :unusable or @erasing.has(held.job_id) or @keeps_without(disk_id, held.job_id)
   }
 
-  kept = @jobs_kept_without(disk_id)
   @disks[disk_id].copies.all(held => {
-    held.condition == :unusable or @erasing.has(held.job_id) or kept.has(held.job_id)
+    held.condition == :unusable or @erasing.has(held.job_id) or @has_spare(disk_id, held.job_id)
   })
 }
 
@@ -205,6 +232,7 @@ fn Shelves.start_move(edit self, move: Move) {
   edit target = @disks.get(move.to_disk_id) else fail Refusal.no_such_disk
   if target.has_usable_copy(move.job_id) { fail Refusal.already_there }
   target.add(move.copy_in(:expected))
+  @whereabouts.add(move.job_id, move.to_disk_id)
 }
 
 // ## What a manager confirms
