@@ -169,7 +169,14 @@ fn Shelves.approve_wipe(edit self, disk_id: Int) {
 
   // A wipe is approved whenever the disk is idle and can be spared, and only then.
   claim succeeds == (old self).allows_wipe(disk_id)
-  claim if succeeds { @disks[disk_id].is_sealed } else { identical(self, old self) }
+  claim if succeeds {
+    (was, now) = ((old @disks)[disk_id], @disks[disk_id])
+    now.is_sealed and now.copies == was.copies and now.capacity == was.capacity
+  } else {
+    identical(self, old self)
+  }
+
+  claim every id: Int { id == disk_id or @disks.get(id) == (old @disks).get(id) }
   claim identical(@erasing, old @erasing)
 
   disk = @disks.get(disk_id) else fail Refusal.no_such_disk
@@ -221,7 +228,7 @@ fn Shelves.start_move(edit self, move: Move) {
     id == move.to_disk_id or @disks.get(id) == (old @disks).get(id)
   }
 
-  // Files that are being erased never spread.
+  // No move starts for a job that's being erased.
   claim if succeeds { not @erasing.has(move.job_id) }
 
   source = @disks.get(move.from_disk_id) else fail Refusal.no_such_disk
@@ -342,6 +349,8 @@ pub fn Shelves.assume_wiped(edit self, disk_id: Int) {
 
   // Carrying out an approved wipe takes nothing that a job was counting on.
   claim every job: Int { @keeps(job) == (old self).keeps(job) }
+  claim @disks[disk_id].copies.is_empty() and not @disks[disk_id].is_sealed
+  claim @disks[disk_id].capacity == (old @disks)[disk_id].capacity
 
   @disks[disk_id] = Disk.empty(@disks[disk_id].capacity)
 }
