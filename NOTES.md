@@ -2,16 +2,27 @@
 
 ## Open questions
 - **Is every copy a whole copy?** The spec speaks of "the only verified copy" of a job, so any one
-  verified copy is taken to be enough, whatever its size. If a shop splits a job over several disks,
-  it has to record each part as a job.
+  verified copy is taken to be enough, whatever its size. So a copy of 1 byte lets one of 90 GB be
+  wiped, and a shop that splits a job over several disks has to record each part as a job. The
+  alternative is to count only a copy that's at least as large.
 - **May a wipe destroy the only copy of an active job, if it's unverified?** The spec only protects
   verified ones. This takes the safer way: the job needs a verified copy elsewhere first.
 - **Can an erasure be called off?** Not here. From then on, any wipe may destroy the job's copies. The
-  customer or any of the staff can start one, so the owner may want a manager to agree first.
+  customer or any of the staff can start one, and the register doesn't say who did. The owner may
+  want a manager to agree first.
+- **Should an erasure call off the job's confirmed moves?** Here they stay listed as `expected`, since
+  one may be under way, so a technician may still copy the files. That disk is then wiped like the
+  rest. The alternative is to flag them in the list.
+- **What if a copy is found on a disk that's sealed, or full by the register?** Recording it is
+  refused, so the job's statement doesn't wait for that disk. A manager has to withdraw the approval
+  first, or have the full disk wiped. The alternative is to record it anyway, against rules 2 and 6.
 - **Can a copy that was recorded by mistake be struck out?** Not here, since that would also be a way
   to get a statement without a wipe. It can be reported unusable, and stays until its disk is wiped.
 - **What about a disk that's destroyed, and not wiped?** The spec has only wipes, so a disk can't be
-  retired, and plans offer every wiped disk as room.
+  retired, and a job on it gets no statement unless a wipe is reported. Plans offer its room even
+  after moves to it have failed. The alternative is to let a manager retire a disk.
+- **May one manager give another a new token?** Here they may, as that's the only way to dismiss
+  someone. But they can then act in that person's name. The alternative is to close accounts.
 - **May a customer learn how busy the shop is?** Jobs are numbered in one series, so the gaps between
   a customer's ids count other customers' jobs. A wipe that comes late also hints that its disk was
   shared. Neither says whose the jobs are, or what's in them. Hiding the count would take random ids.
@@ -36,12 +47,14 @@
   become unverified.
 - A move is only made from a verified copy of an active job, and to a disk that has no usable copy of
   it. To call one off, report its copy unusable, since some of it may have been written.
-- A disk's wipe isn't approved while a move to it hasn't been reported on.
+- A disk's wipe isn't approved while a move to it hasn't been reported on. A move from it doesn't
+  hold it up, if the job has a verified copy elsewhere.
 - An unusable copy never holds up a wipe, even if it's an active job's last. It keeps its room, and
   counts as holding its job, until its disk is wiped.
 - A plan takes no room until its moves are confirmed, so two jobs' plans may offer the same room. The
   second to be confirmed is refused, and that job's next plan goes round it.
-- A plan only wipes disks that hold its job. A manager may confirm any other move or wipe that's safe.
+- A plan only wipes disks that hold its job, and doesn't count on the room that another disk's
+  approved wipe will free. A manager may confirm any other move or wipe that's safe.
 - A copy that's recorded after its job was disposed of withdraws the statement. There's a new one once
   that copy's disk has been wiped.
 - A job that has no copies is disposed of as soon as its erasure starts.

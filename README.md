@@ -51,7 +51,7 @@ A manager may do all that a technician may. Customers only reach their own jobs.
 | `GET /jobs?state=`, `GET /jobs/:id` | Anyone signed in | A job is `active`, `erasing` or `disposed` |
 | `PUT /jobs/:id/retention` | Manager | Sets an active job's `retain_until` |
 | `POST /copies` | Technician | Records a copy, which starts `unverified` |
-| `GET /copies?job_id=&disk_id=&condition=` | Technician | Says where copies are. Those that are `expected` are the moves to make |
+| `GET /copies?job_id=&disk_id=&condition=` | Technician | Says where copies are. Those that are `expected` are the moves to make. If the job's erasure has since started, report one `unusable` instead |
 | `POST /copies/:id/check` | Technician | Reports a copy or a move as `verified` or `unusable` |
 | `POST /jobs/:id/erasure` | Anyone signed in | Starts the job's erasure |
 | `GET /jobs/:id/plan` | Technician | Plans what's left of it |
@@ -69,9 +69,11 @@ A plan is made afresh each time, so ask again after each round of work. It has:
 
 - `steps`, in order. A manager confirms a `move` or a `wipe`. A `check` asks a technician to report
   on that job's copies on that disk, and a `finish_wipe` to do a wipe that's been approved.
-- `ready`, the steps that a manager can confirm now. Send them as they are.
-- `stuck_disk_ids`, the disks that it found no room to clear. It packs the largest copies first, which
-  can miss a very tight fit. Add a disk, or confirm moves of your own.
+- `ready`, the steps that a manager can confirm now. Send them as they are. Many thousands may get
+  413, or 503 while others are writing, so then send them in order, a part at a time.
+- `stuck_disk_ids`, the disks that it found no room to clear. It tries two orders of the disks, and
+  packs the largest copies first, which can miss a tight fit. Add an empty disk as large as the job's
+  largest, or confirm steps of your own.
 
 ## What's proved, and what isn't
 
@@ -85,8 +87,8 @@ A disk is *sealed* while its wipe is approved. These are proved of the register 
 - A move is accepted exactly when its job isn't being erased, neither disk is sealed, the source has
   a verified copy of that job and size, and the target has room and no usable copy of the job.
 - A confirmation tries the steps that were sent, in order, on the register that it read. It saves
-  none until all are accepted, and then each once. Once a manager's request has been read, only those
-  rules or a failure to read or save can refuse it.
+  none until all are accepted, and then each once. Once a manager's request has been admitted and
+  read, only those rules, a failure to read or save, or a limit on its time or memory can stop it.
 - A job that's found has a statement exactly when it's marked disposed and each copy in its history
   is marked wiped. That lists them all, each with its disk, its size and both its times.
 
@@ -102,6 +104,7 @@ database checks these at run time, before each commit, whoever writes:
   never deleted.
 - A copy is only marked wiped in the transaction that finishes a wipe of its disk, so an earlier wipe
   can't count for it. Every copy of a disposed job is marked wiped.
+- Account 1 has no stored token.
 
 The rules on how a row is added or changed say nothing of writes from before their migrations ran.
 Plans are checked at run time too: each is played through under the proved rules before it's sent.
@@ -111,10 +114,14 @@ The rest is only tested:
 - Reading and saving the register, recording and checking copies, withdrawing approvals, retention
   and marking a job disposed. Besides the scenes, src/agreement.tests draws runs of requests, and
   compares the answers, the saved rows and the statements with a plain model's.
-- Who may do what, on every route.
+- Who may do what, on every route, and that each refuses a token that was replaced as it arrived.
+- That a label isn't recorded twice. The proofs take two ids to be two disks.
 - That a customer's replies, refusals included, are the same whether or not another customer has a
   job, or has one erased, on the same disk. NOTES.md says what a job's id and a wipe's time give away.
-- That a plan finishes the job, and requests that race or crash.
+- That a plan finishes the job if there's an empty disk as large as any, and that confirming all
+  that's `ready` doesn't leave it stuck.
+- Requests that race or crash.
 
 test/large_shop.py runs the built program with 2,000 disks and 49,000 copies. There a plan takes
-about 0.1 s, or 0.6 s for a job that's on 200 disks.
+about 0.05 s, or 0.3 s for a job that's on 200 disks. Confirming 1,000 wipes takes about 5 s, and
+other writes may wait for it.
