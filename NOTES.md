@@ -1,31 +1,23 @@
 # Notes
 
 ## Open questions
+- **Should a technician still hand out customers' tokens?** They may, so one can take a customer's
+  new token and start an erasure with it, and `erasure_started_by` then names the customer. That gets
+  round rule 8. The alternative is to let only a manager give a token.
 - **Is every copy a whole copy?** The spec speaks of "the only verified copy" of a job, so any one
   verified copy is taken to be enough, whatever its size. So a copy of 1 byte lets one of 90 GB be
   wiped, and a shop that splits a job over several disks has to record each part as a job. The
   alternative is to count only a copy that's at least as large.
-- **May a wipe destroy the only copy of an active job, if it's unverified?** The spec only protects
-  verified ones. This takes the safer way: the job needs a verified copy elsewhere first.
-- **Can an erasure be called off?** Not here. From then on, any wipe may destroy the job's copies. The
-  customer or any of the staff can start one, and the register doesn't say who did. The owner may
-  want a manager to agree first.
 - **Should an erasure call off the job's confirmed moves?** Here they stay listed as `expected`, since
   one may be under way, so a technician may still copy the files. That disk is then wiped like the
   rest. The alternative is to flag them in the list.
 - **What if a copy is found on a disk that's sealed, or full by the register?** Recording it is
   refused, so the job's statement doesn't wait for that disk. A manager has to withdraw the approval
   first, or have the full disk wiped. The alternative is to record it anyway, against rules 2 and 6.
-- **Can a copy that was recorded by mistake be struck out?** Not here, since that would also be a way
-  to get a statement without a wipe. It can be reported unusable, and stays until its disk is wiped.
 - **What about a disk that's destroyed, and not wiped?** The spec has only wipes, so a disk can't be
   retired, and a job on it gets no statement unless a wipe is reported. Plans offer its room even
-  after moves to it have failed. The alternative is to let a manager retire a disk.
-- **May one manager give another a new token?** Here they may, as that's the only way to dismiss
-  someone. But they can then act in that person's name. The alternative is to close accounts.
-- **May a customer learn how busy the shop is?** Jobs are numbered in one series, so the gaps between
-  a customer's ids count other customers' jobs. A wipe that comes late also hints that its disk was
-  shared. Neither says whose the jobs are, or what's in them. Hiding the count would take random ids.
+  after moves to it have failed. The owner has left this for now. The alternative is to let a manager
+  retire a disk.
 
 ## Rules that must always hold
 1. No wipe is approved that would destroy the only verified copy of my active job. A copy on a disk
@@ -39,8 +31,18 @@
 6. A disk takes no new copy while its wipe is approved. A wipe is closed only once, and one that's
    done ends every copy on its disk.
 7. A token that's been replaced stops working, even for a request that was still arriving.
+8. Only I or a manager can ask for my job's erasure, and the job names the account that first asked.
 
 ## Other rules
+- An active job's only copy is protected even if it's unverified.
+- An erasure can't be called off.
+- A copy that was recorded by mistake can't be struck out. It can be reported unusable, and stays
+  until its disk is wiped.
+- A manager may replace another's token, as that's the way to dismiss someone.
+- Jobs are numbered in one series, so the gaps between a customer's ids count other customers' jobs.
+  A wipe that comes late also hints that its disk was shared. Both are accepted.
+- A technician who asks for an erasure gets 403, whatever the job's state, and even if there's no
+  such job.
 - A wipe's approval is withdrawn at once if a later check leaves an active job on its disk with no
   verified copy elsewhere.
 - When an approval is withdrawn, the wipe may already have begun, so the disk's verified copies
