@@ -2,7 +2,8 @@ import keys
 import tasks
 import server/scenarios
 import ./helpers {
-  add_copy, add_disk, add_job, add_person, manager, post_copy, report, server_keys, with_server,
+  add_copy, add_disk, add_job, add_person, approve, complete, confirm_ready, erase, finish_work,
+  manager, move_step, post_copy, post_found, wipe_step, report, server_keys, with_server,
 }
 
 with scenarios
@@ -44,5 +45,57 @@ test "when three technicians fill a disk at once, only those that fit are record
     (job, disk) = (add_job(add_person("ann", "customer")), add_disk("D-1", 100))
     statuses = tasks.map_index(3, _ => post_copy(job, disk, 40).status())
     expect statuses.sorted() == [201, 201, 409]
+  })
+}
+
+// ## Found copies
+
+test "a copy that's found on a full disk is recorded, and its job's statement waits for it" {
+  with_server(() => {
+    ann = add_person("ann", "customer")
+    (gone, kept) = (add_job(ann), add_job(ann))
+    (full, empty) = (add_disk("Y", 1000), add_disk("Z", 1000))
+    _ = (add_copy(gone, empty, 300), add_copy(kept, full, 900))
+    erase(gone)
+    finish_work(approve(empty))
+    expect post_copy(gone, full, 300).text_at("code") == "no_room"
+
+    found = post_found(gone, full, 300)
+    expect found.status() == 201 and found.text_at("condition") == "unverified"
+    expect manager().get("/disks/{full}").int_at("used_bytes") == 1200
+    expect ann.client.get("/jobs/{gone}").text_at("state") == "erasing"
+    expect ann.client.get("/jobs/{gone}/statement").text_at("code") == "not_disposed"
+    expect post_copy(kept, full, 1).text_at("code") == "no_room"
+
+    expect manager().get("/jobs/{gone}/plan").json_at("steps")
+      == "[{move_step(kept, full, empty, 900)},{wipe_step(full)}]"
+    for _ in 0..2 { finish_work(confirm_ready(gone)) }
+    statement = ann.client.get("/jobs/{gone}/statement")
+    expect statement.int_at("wiped_copies.size") == 2
+    expect statement.text_at("wiped_copies.1.disk_label") == "Y"
+    expect statement.int_at("wiped_copies.1.bytes") == 300
+    expect post_copy(kept, full, 1000).status() == 201
+  })
+}
+
+test "a copy that's found on a sealed disk withdraws its approval, unless it's larger than the disk" {
+  with_server(() => {
+    ann = add_person("ann", "customer")
+    (gone, kept) = (add_job(ann), add_job(ann))
+    (sealed, other) = (add_disk("X", 1000), add_disk("Y", 1000))
+    _ = (add_copy(kept, sealed, 400), add_copy(kept, other, 400))
+    erase(gone)
+    wipe = approve(sealed).int_at("wipe_ids.0")
+    expect post_copy(gone, sealed, 100).text_at("code") == "wipe_approved"
+    expect post_found(gone, sealed, 1001).text_at("code") == "no_room"
+    expect manager().get("/wipes").text_at("items.0.state") == "approved"
+    expect manager().get("/copies?disk_id={sealed}").text_at("items.0.condition") == "verified"
+    expect ann.client.get("/jobs/{gone}/statement").status() == 200
+
+    expect post_found(gone, sealed, 100).status() == 201
+    expect manager().get("/wipes").text_at("items.0.state") == "withdrawn"
+    expect manager().get("/copies?disk_id={sealed}").text_at("items.0.condition") == "unverified"
+    expect ann.client.get("/jobs/{gone}/statement").text_at("code") == "not_disposed"
+    expect complete(wipe).text_at("code") == "wipe_withdrawn"
   })
 }

@@ -59,6 +59,11 @@ pub fn post_copy(job: Int, disk: Int, bytes: Int) -> Reply {
   manager().post("/copies", body.finish())
 }
 
+pub fn post_found(job: Int, disk: Int, bytes: Int) -> Reply {
+  body = json.object().put("job_id", job).put("disk_id", disk).put("bytes", bytes)
+  manager().post("/copies", body.put("found", true).finish())
+}
+
 pub fn report(copy_id: Int, condition: Str) -> Reply {
   manager().post("/copies/{copy_id}/check", json.object().put("condition", condition).finish())
 }
