@@ -49,7 +49,7 @@ fn draw_request(edit rng: Rng, shop: Model) -> Request {
   good = likely_id(edit rng, shop.items, item => item.wipe is none and item.condition == :verified)
   doubtful =
     likely_id(edit rng, shop.items, item => item.wipe is none and item.condition != :verified)
-  match rng.below(100) {
+  match rng.below(107) {
     0..=17 => :record(job, any_id(edit rng, shop.capacities.size), rng.between(1, 3))
     18..=37 => :check(doubtful, :verified)
     38..=45 => :check(good, :unusable)
@@ -59,8 +59,19 @@ fn draw_request(edit rng: Rng, shop: Model) -> Request {
     82..=91 => :complete(wipe)
     92..=94 => :withdraw(wipe)
     95..=98 => :erase(job)
-    else => :let_expire(job)
+    99 => :let_expire(job)
+    else => draw_find(edit rng, shop)
   }
+}
+
+// It's of a job in any state, and may be larger than its disk.
+fn draw_find(edit rng: Rng, shop: Model) -> Request {
+  most = if rng.chance(0.7) { 3 } else { 11 }
+  :find(
+    any_id(edit rng, shop.jobs.size),
+    any_id(edit rng, shop.capacities.size),
+    rng.between(1, most),
+  )
 }
 
 // What the server's plan for one of the erasures has ready, which the model has to accept.
@@ -116,6 +127,10 @@ fn send(by: TestClient, request: Request) -> Reply {
     )
     :record(job, disk, bytes) =>
       by.post("/copies", body.put("job_id", job).put("disk_id", disk).put("bytes", bytes).finish())
+    :find(job, disk, bytes) => by.post(
+      "/copies",
+      body.put("job_id", job).put("disk_id", disk).put("bytes", bytes).put("found", true).finish(),
+    )
     :check(item, finding) =>
       by.post("/copies/{item}/check", body.put("condition", finding.name).finish())
     :confirm(steps) => helpers.confirm(by, steps.map(step_json))
@@ -206,6 +221,25 @@ fn expect_nothing_lost(before: Model, now: Model) {
   }
 }
 
+// No move overfills its target, and no approval that's older than a copy is left to end it.
+fn expect_safe_arrivals(before: Model, now: Model) {
+  for item in now.items[before.items.size..] {
+    expect now.wipes.all(wipe => wipe.disk != item.disk or wipe.state != :approved)
+    if item.moved_from is not none {
+      expect now.on_disk(item.disk).sum(held => held.bytes) <= now.capacities[item.disk - 1]
+    }
+  }
+}
+
+// Whatever the register said of the disk, a report that could be true leaves its job no statement.
+fn expect_no_false_statement(shop: Model, by: Person, request: Request) {
+  :find(job, disk, bytes) = request else return
+  capacity = shop.capacities.get(disk - 1) else return
+  if by.may_send(request) and job <= shop.jobs.size and bytes <= capacity {
+    expect manager().get("/jobs/{job}/statement").status() == 409
+  }
+}
+
 // Returns the register at the end, and the refusals that were met. Disks are few and small, so that
 // room runs short and they're used again.
 fn compare_run(seed: u64, length: Size) -> (Model, Set<Refusal>) {
@@ -223,6 +257,7 @@ fn compare_run(seed: u64, length: Size) -> (Model, Set<Refusal>) {
     request = draw_request(edit rng, shop)
     by = draw_sender(edit rng, request)
     reply = send(clients[Int(by)], request)
+    expect_no_false_statement(shop, by, request)
     next = shop.after(by, request) catch refusal {
       expect_refusal(reply, refusal)
       expect_same_rows(shop)
@@ -230,11 +265,13 @@ fn compare_run(seed: u64, length: Size) -> (Model, Set<Refusal>) {
       continue
     }
 
-    expect reply.status()
-      == if request is :add_job(_) | :record(_, _, _) | :confirm(_) { 201 } else { 200 }
+    adds_rows = request is :add_job(_) | :record(_, _, _) | :find(_, _, _) | :confirm(_)
+    expect reply.status() == if adds_rows { 201 } else { 200 }
+
     expect_same_rows(next)
     expect_same_replies(shop, next, clients)
     expect_nothing_lost(shop, next)
+    expect_safe_arrivals(shop, next)
     shop = next
   }
 

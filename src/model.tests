@@ -61,6 +61,7 @@ pub type Step = move(Move) | wipe(Int)
 pub type Request =
   | add_job(Person)
   | record(job: Int, disk: Int, bytes: Int)
+  | find(job: Int, disk: Int, bytes: Int)
   | check(item: Int, finding: Condition)
   | confirm(List<Step>)
   | complete(Int)
@@ -110,7 +111,7 @@ fn need(holds: Bool, refusal: Refusal) {
 pub fn Person.may_send(self, request: Request) -> Bool {
   match request {
     :confirm(_) | :withdraw(_) | :let_expire(_) => self is :admin | :manager
-    :add_job(_) | :record(_, _, _) | :check(_, _) | :complete(_) =>
+    :add_job(_) | :record(_, _, _) | :find(_, _, _) | :check(_, _) | :complete(_) =>
       self is :admin | :manager | :technician
     :erase(_) => true
   }
@@ -126,6 +127,8 @@ pub fn Model.after(self, by: Person, request: Request) -> Model {
       need(job <= @jobs.size, :not_found)
       next.place(Item { job, disk, bytes, condition: :unverified, recorded_by: by })
     }
+    :find(job, disk, bytes) =>
+      next.find(Item { job, disk, bytes, condition: :unverified, recorded_by: by })
     :check(item, finding) => next.check(by, item, finding)
     :confirm(steps) => for step in steps {
       match step {
@@ -155,6 +158,16 @@ fn Model.place(edit self, item: Item) {
   need(not @is_sealed(item.disk), :wipe_approved)
   @items.push(item)
   need(@on_disk(item.disk).sum(held => held.bytes) <= @capacities[item.disk - 1], :no_room)
+}
+
+fn Model.find(edit self, item: Item) {
+  need(item.job <= @jobs.size and item.disk <= @capacities.size, :not_found)
+  need(item.bytes <= @capacities[item.disk - 1], :no_room)
+  if @wipes.find_where(wipe => wipe.disk == item.disk and wipe.state == :approved) is some(at) {
+    @close(item.recorded_by, at + 1, :withdrawn)
+  }
+
+  @items.push(item)
 }
 
 fn Model.check(edit self, by: Person, id: Int, finding: Condition) {
