@@ -11,9 +11,6 @@
 - **Should an erasure call off the job's confirmed moves?** Here they stay listed as `expected`, since
   one may be under way, so a technician may still copy the files. That disk is then wiped like the
   rest. The alternative is to flag them in the list.
-- **What if a copy is found on a disk that's sealed, or full by the register?** Recording it is
-  refused, so the job's statement doesn't wait for that disk. A manager has to withdraw the approval
-  first, or have the full disk wiped. The alternative is to record it anyway, against rules 2 and 6.
 - **What about a disk that's destroyed, and not wiped?** The spec has only wipes, so a disk can't be
   retired, and a job on it gets no statement unless a wipe is reported. Plans offer its room even
   after moves to it have failed. The owner has left this for now. The alternative is to let a manager
@@ -22,9 +19,11 @@
 ## Rules that must always hold
 1. No wipe is approved that would destroy the only verified copy of my active job. A copy on a disk
    whose own wipe has been approved doesn't count as another.
-2. No disk is given more than it has room for, counting the moves that have been confirmed.
+2. No disk is given more than it has room for, counting confirmed moves and found copies. Only a
+   found copy, which is there already, can take a disk past its capacity.
 3. I get a statement of disposal only after every disk that held my job has been wiped, including
-   those that it was moved off. A wipe from before a copy was recorded doesn't count for it.
+   those that it was moved off. A wipe that was approved before a copy was recorded or found doesn't
+   count for it.
 4. Nothing is moved or wiped unless a manager has confirmed it.
 5. No other customer sees my jobs or my statements, or has my jobs erased. To them, a job of mine
    looks just like one that doesn't exist.
@@ -59,6 +58,9 @@
   approved wipe will free. A manager may confirm any other move or wipe that's safe.
 - A copy that's recorded after its job was disposed of withdraws the statement. There's a new one once
   that copy's disk has been wiped.
+- Whoever records a found copy on a sealed disk is its wipe's `closed_by`.
+- A found copy gets `no_room` if its disk's `used_bytes` would pass 2^63 - 1, which is as far as they
+  can be counted.
 - A job that has no copies is disposed of as soon as its erasure starts.
 - A retention period has to end in the future when it's set. Its end is noticed within about a
   minute, and the job is active until then.

@@ -50,7 +50,7 @@ A manager may do all that a technician may. Customers only reach their own jobs.
 | `POST /jobs` | Technician | Records a job |
 | `GET /jobs?state=`, `GET /jobs/:id` | Anyone signed in | A job is `active`, `erasing` or `disposed` |
 | `PUT /jobs/:id/retention` | Manager | Sets an active job's `retain_until` |
-| `POST /copies` | Technician | Records a copy, which starts `unverified` |
+| `POST /copies` | Technician | Records a copy, which starts `unverified`. Add `"found": true` for one that's already on the disk |
 | `GET /copies?job_id=&disk_id=&condition=` | Technician | Says where copies are. Those that are `expected` are the moves to make. If the job's erasure has since started, report one `unusable` instead |
 | `POST /copies/:id/check` | Technician | Reports a copy or a move as `verified` or `unusable` |
 | `POST /jobs/:id/erasure` | Anyone signed in | Starts the job's erasure |
@@ -65,6 +65,10 @@ A list has up to 100 `items`, and a `next` to send as `?after=`. A write that's 
 `idempotency-key` header is done once. A step that breaks a rule gets 409, with a `code` such as
 `last_copy` or `no_room`. An approval can be withdrawn, so look at it again just before wiping.
 
+A found copy is recorded even on a disk that's full, or whose wipe is approved, unless it's larger
+than the whole disk. That approval is withdrawn first. The disk's `used_bytes` may pass its capacity,
+and until it's wiped it then takes only found copies. Moves that were already confirmed to it stand.
+
 A plan is made afresh each time, so ask again after each round of work. It has:
 
 - `steps`, in order. A manager confirms a `move` or a `wipe`. A `check` asks a technician to report
@@ -73,7 +77,7 @@ A plan is made afresh each time, so ask again after each round of work. It has:
   413, or 503 while others are writing, so then send them in order, a part at a time.
 - `stuck_disk_ids`, the disks that it found no room to clear. It tries two orders of the disks, and
   packs the largest copies first, which can miss a tight fit. Add an empty disk as large as the job's
-  largest, or confirm steps of your own.
+  largest, or more room if one is over its capacity, or confirm steps of your own.
 
 ## What's proved, and what isn't
 
@@ -81,7 +85,8 @@ A disk is *sealed* while its wipe is approved. These are proved of the register 
 
 - However many steps are confirmed together, an active job that had a verified copy on an unsealed
   disk has one that none of them wipes.
-- A disk's copies, with all of the moves confirmed to it, never add up to more than its capacity.
+- However many moves are confirmed together, none leaves its target over capacity, counting found
+  copies and earlier moves.
 - A wipe is accepted exactly when its disk isn't sealed or awaiting a move, and each active job with
   a usable copy on it has a verified one on another disk that isn't sealed.
 - A move is accepted exactly when its job isn't being erased, neither disk is sealed, the source has
@@ -95,8 +100,8 @@ A disk is *sealed* while its wipe is approved. These are proved of the register 
 The proofs stop at the SQL, since they can't see which rows it reads or writes. So the
 database checks these at run time, before each commit, whoever writes:
 
-- No disk is over its capacity, and an active job with a usable copy on a sealed disk has a verified
-  one on an unsealed disk.
+- No copy is larger than its disk, and each that wasn't found fits beside those recorded before it.
+- An active job with a usable copy on a sealed disk has a verified one on an unsealed disk.
 - Each new wipe and each new move names a manager as the one who confirmed it.
 - A wipe is closed only once, in a later transaction than its approval. If it's done, it ends every
   copy on its disk, and if it's withdrawn, it leaves none there verified.
@@ -118,8 +123,8 @@ The rest is only tested:
 - That a label isn't recorded twice. The proofs take two ids to be two disks.
 - That a customer's replies, refusals included, are the same whether or not another customer has a
   job, or has one erased, on the same disk. NOTES.md says what a job's id and a wipe's time give away.
-- That a plan finishes the job if there's an empty disk as large as any, and that confirming all
-  that's `ready` doesn't leave it stuck.
+- That a plan finishes the job if no disk is over its capacity and there's an empty one as large as
+  any, and that confirming all that's `ready` doesn't leave it stuck.
 - Requests that race or crash.
 
 test/large_shop.py runs the built program with 2,000 disks and 49,000 copies. There a plan takes

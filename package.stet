@@ -9,5 +9,6 @@ limits src/main.stet
   only src/access may use server/tables
   only src/erasure may use src/access.jobs_past_retention
   only src/confirmations may use src/copies.save_move, src/wipes.save_approval
+  only src/copies, src/register may use src/shelves.Disk.add_existing
   only src/planner may use src/shelves.Shelves.assume_verified, src/shelves.Shelves.assume_wiped
   nobody may use db.unchecked

@@ -1,6 +1,6 @@
 import keys
 import tasks
-import server/scenarios
+import server/scenarios { wait }
 import ./helpers {
   add_copy, add_disk, add_job, add_person, approve, complete, confirm_ready, erase, finish_work,
   manager, move_step, post_copy, post_found, wipe_step, report, server_keys, with_server,
@@ -97,5 +97,60 @@ test "a copy that's found on a sealed disk withdraws its approval, unless it's l
     expect manager().get("/copies?disk_id={sealed}").text_at("items.0.condition") == "unverified"
     expect ann.client.get("/jobs/{gone}/statement").text_at("code") == "not_disposed"
     expect complete(wipe).text_at("code") == "wipe_withdrawn"
+  })
+}
+
+test "a disk that's over its capacity keeps its confirmed move, and takes no other" {
+  with_server(() => {
+    ann = add_person("ann", "customer")
+    (job, other) = (add_job(ann), add_job(ann))
+    (from, to) = (add_disk("X", 1000), add_disk("Y", 1000))
+    _ = (add_copy(job, from, 900), add_copy(other, from, 1))
+    moved = helpers.confirm(manager(), [move_step(job, from, to, 900)])
+    for _ in 0..2 { expect post_found(job, to, 1000).status() == 201 }
+    expect helpers.confirm(manager(), [move_step(other, from, to, 1)]).text_at("code") == "no_room"
+    finish_work(moved)
+    expect manager().get("/disks/{to}").int_at("used_bytes") == 2900
+  })
+}
+
+test "a copy that's found just as its disk's wipe is reported done leaves no statement" {
+  finder = each(0, 1)
+  with_server(() => {
+    (job, disk) = (add_job(add_person("ann", "customer")), add_disk("X", 1000))
+    _ = add_copy(job, disk, 900)
+    erase(job)
+    wipe = approve(disk).int_at("wipe_ids.0")
+    statuses = tasks.map_index(2, i => {
+      (if i == finder { post_found(job, disk, 300) } else { complete(wipe) }).status()
+    })
+
+    expect statuses[finder] == 201 and statuses[1 - finder] is 200 | 409
+    expect manager().get("/jobs/{job}/statement").text_at("code") == "not_disposed"
+    finish_work(approve(disk))
+    expect manager().get("/jobs/{job}/statement").int_at("wiped_copies.size") == 2
+  })
+}
+
+test "a move that's confirmed just as a copy is found on its target comes first, or is refused" {
+  (finder, head_start) = (each(0, 1), each(0ms, 1ms, 50ms))
+  with_server(() => {
+    ann = add_person("ann", "customer")
+    (job, other) = (add_job(ann), add_job(ann))
+    (from, to) = (add_disk("X", 1000), add_disk("Y", 1000))
+    _ = add_copy(job, from, 900)
+    replies = tasks.map_index(2, i => {
+      if i == 1 { wait(head_start) }
+      if i == finder { return post_found(other, to, 300) }
+      helpers.confirm(manager(), [move_step(job, from, to, 900)])
+    })
+
+    (found, moved) = (replies[finder], replies[1 - finder])
+    expect found.status() == 201
+    if moved.status() == 201 {
+      expect moved.int_at("copy_ids.0") < found.int_at("id")
+    } else {
+      expect moved.text_at("code") == "no_room"
+    }
   })
 }

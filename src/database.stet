@@ -247,5 +247,36 @@ pub Migrations is db.Schema {
         alter table account add constraint admin_has_no_stored_token check (id <> 1 or token_hash is null)
         """,
     ),
+    // An older build can't read a disk that's over its capacity.
+    db.step("add_found_copies", "alter table job_copy add is_found boolean not null default false")
+      .block_rollback(),
+    db_rules.on_update("copy_stays_found_or_not", "job_copy", "new.is_found = old.is_found"),
+    // Each copy that wasn't found fits beside all of those before it, and none exceeds its disk.
+    db_rules.always(
+      "copies_fit_their_disk_unless_found",
+      "disk",
+      """
+        capacity_bytes >= (
+          select coalesce(sum(bytes), 0) from job_copy
+          where disk_id = disk.id and wipe_id is null and id <= (
+            select max(placed.id) from job_copy placed
+            where placed.disk_id = disk.id and placed.wipe_id is null and not placed.is_found))
+        and capacity_bytes >= (
+          select coalesce(max(bytes), 0) from job_copy where disk_id = disk.id and wipe_id is null)
+        """,
+    ),
+    db_rules.drop("copies_fit_their_disk"),
+    // A found copy may be added by the transaction that withdraws its disk's approval.
+    db_rules.on_insert(
+      "sealed_disk_takes_no_copy_2",
+      "job_copy",
+      """
+        not exists (
+          select 1 from wipe
+          where disk_id = new.disk_id and (state = 'approved' or xmin = new.xmin)
+            and not (new.is_found and state = 'withdrawn'))
+        """,
+    ),
+    db_rules.drop("sealed_disk_takes_no_copy"),
   ]
 }

@@ -157,6 +157,34 @@ test "the database refuses a new copy that's on a sealed disk, or is already wip
   })
 }
 
+fn new_copy(bytes: Int, is_found: Bool) -> Sql {
+  """
+    insert into job_copy (job_id, disk_id, bytes, condition, is_found, recorded_by)
+    values (1, 1, {bytes}, 'unverified', {is_found}, 1)
+    """
+}
+
+test "the database lets only found copies take a disk past its capacity" {
+  with_shop(() => {
+    expect outcome(new_copy(101, is_found: true)).contains("copies_fit_their_disk")
+    expect outcome(new_copy(100, is_found: true)) == "saved"
+    expect outcome(new_copy(1, is_found: false)).contains("copies_fit_their_disk")
+    expect outcome("update job_copy set is_found = true").contains("copy_stays_found_or_not")
+  })
+}
+
+test "the database refuses a found copy on a sealed disk, unless the approval is withdrawn" {
+  with_shop(() => {
+    _ = approve(1)
+    (found, placed) = (new_copy(5, is_found: true), new_copy(5, is_found: false))
+    expect outcome(found).contains("sealed_disk_takes_no_copy")
+    expect outcome_of_all([finish_wipe, found, end_copies]).contains("sealed_disk_takes_no_copy")
+    expect outcome_of_all([withdraw_wipe, doubt_copies, placed])
+      .contains("sealed_disk_takes_no_copy")
+    expect outcome_of_all([withdraw_wipe, doubt_copies, found]) == "saved"
+  })
+}
+
 test "the database refuses to give a copy to another job or disk" {
   with_shop(() => {
     changes: List<Sql> = [

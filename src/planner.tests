@@ -10,7 +10,7 @@ fn held(job_id: Int, bytes: ByteCount, condition: Condition = :verified) -> JobC
 
 fn disk(capacity: ByteCount, copies: [JobCopy]) -> Disk {
   var made = Disk.empty(capacity)
-  for each in copies { made.add(each) }
+  for each in copies { made.add_existing(each) }
   made
 }
 
@@ -111,6 +111,19 @@ test "without room, a plan does what it can and names the rest" {
   expect plan(shop_of(disks), gone).stuck_disk_ids == [1]
 }
 
+test "nothing is moved to a disk that's over its capacity, until it has been wiped" {
+  first = disk(100, [held(gone, 10), held(1, 1)])
+  expect planned([first, disk(100, [held(2, 60), held(3, 60)])]) == ""
+  expect planned([first, disk(100, [held(gone, 60), held(gone, 60)])])
+    == "wipe 2, move 1 from 1 to 2, wipe 1"
+}
+
+test "a disk that's over its capacity may need two of its size to clear it" {
+  (over, empty) = (disk(100, [held(gone, 10), held(1, 70), held(2, 60)]), disk(100, []))
+  expect plan(shop_of([over, empty]), gone).stuck_disk_ids == [1]
+  expect planned([over, empty, empty]) == "move 1 from 1 to 2, move 2 from 1 to 3, wipe 1"
+}
+
 expect planned([]) == ""
 
 // ## Generated shops
@@ -123,7 +136,8 @@ data SampleCopy { job: SomeJob, bytes: Small, condition: Condition }
 
 type SampleCopies = List<SampleCopy> where it.size <= 5
 
-data SampleDisk { copies: SampleCopies, room: Int where 0 <= it <= 8, wants_wipe: Bool }
+// Found copies can leave a disk less than no room.
+data SampleDisk { copies: SampleCopies, room: Int where -4 <= it <= 8, wants_wipe: Bool }
 
 type Sample = List<SampleDisk> where it.size <= 6
 
@@ -133,7 +147,8 @@ fn shop_from(sample: [SampleDisk]) -> Shelves {
     copies = each.copies.map(
       one => held(if one.job == 4 { also_gone } else { one.job }, one.bytes, one.condition)
     )
-    disk(max(copies.sum(one => one.bytes) + each.room, 1), copies)
+    least = copies.map(one => one.bytes).max() else 1
+    disk(max(copies.sum(one => one.bytes) + each.room, least), copies)
   }))
 
   for at, each in sample {

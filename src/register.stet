@@ -46,8 +46,8 @@ fn read_disks(
     "select disk_id, job_id, bytes, condition from {copies} order by id"
   ) {
     edit disk = found.get(stored.disk_id) else panic("a copy is read along with its disk")
-    disk.add(stored.held) catch _ {
-      panic("the database keeps a disk's copies within its capacity")
+    disk.add_existing(stored.held) catch _ {
+      panic("a copy is only stored once its disk has accepted it")
     }
   }
 

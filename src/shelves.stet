@@ -34,12 +34,12 @@ pub type Disk {
   pub readonly is_sealed: Bool = false,  // Its wipe has been approved, and may happen at any time.
   used: Int,
 }
-  // A disk never holds more than its capacity.
-  claim @copies.sum(held => held.bytes) <= @capacity
+  claim every held in @copies { held.bytes <= @capacity }
   claim @used == @copies.sum(held => held.bytes)
 
 pub fn Disk.empty(capacity: ByteCount) -> Disk { Disk { capacity, copies: [], used: 0 } }
 
+// This is negative if more has been found on the disk than it should hold.
 pub fn Disk.room(self) -> Int { @capacity - @used }
 
 pub fn Disk.add(edit self, new: JobCopy) {
@@ -52,6 +52,21 @@ pub fn Disk.add(edit self, new: JobCopy) {
   if new.bytes > @room() { fail Refusal.no_room }
   @copies.push(new)
   @used += new.bytes
+}
+
+// A copy that's already on the disk needs no room, so this alone can take it past its capacity.
+pub fn Disk.add_existing(edit self, found: JobCopy) {
+  claim succeeds
+    == (not @is_sealed
+      and found.bytes <= @capacity
+      and (old @copies).sum(held => held.bytes) + found.bytes <= Int.max_value())
+  claim @copies == if succeeds { old @copies + [found] } else { old @copies }
+  claim @capacity == old @capacity and @is_sealed == old @is_sealed
+
+  if @is_sealed { fail Refusal.wipe_approved }
+  if found.bytes > @capacity { fail Refusal.no_room }
+  @used = @used.checked_add(found.bytes) else fail Refusal.no_room
+  @copies.push(found)
 }
 
 pub fn Disk.seal(edit self) { @is_sealed = true }
@@ -296,10 +311,11 @@ pub fn check_orders(take shop: Shelves, orders: [Order]) {
     }
   }
 
-  // All of the moves to a disk fit beside what it holds.
+  // All of the moves to a disk fit beside what it holds, found copies included.
   claim if succeeds {
     every id, disk in shop.disks {
-      disk.copies.sum(held => held.bytes) + orders.sum(order => order.bytes_to(id)) <= disk.capacity
+      arriving = orders.sum(order => order.bytes_to(id))
+      arriving == 0 or disk.copies.sum(held => held.bytes) + arriving <= disk.capacity
     }
   }
 
@@ -315,6 +331,7 @@ pub fn check_orders(take shop: Shelves, orders: [Order]) {
     invariant every id, was in start.disks {
       shop.disks[id].capacity == was.capacity
         and shop.disks[id].used == was.used + orders[..at].sum(each => each.bytes_to(id))
+        and (shop.disks[id].used == was.used or shop.disks[id].used <= was.capacity)
     }
 
     invariant every id, disk in shop.disks {

@@ -66,3 +66,10 @@ test "a move that failed can be tried again on the same disk, into its last room
   shelves.start_move(first_to_second)
   expect shelves.disks[2].room() == 0
 }
+
+test "a found copy is refused if the disk's total could no longer be counted" {
+  vast = JobCopy { job_id: 1, bytes: 1_000_000_000_000_000, condition: :unverified }
+  var disk = Disk.empty(vast.bytes)
+  for _ in 0..9223 { disk.add_existing(vast) }
+  expect disk.add_existing(vast) fails :no_room
+}

@@ -76,6 +76,14 @@ pub fn withdraw_if_unsafe(staff: Staff, edit tx: Tx, job_id: Int) {
   }
 }
 
+// Withdraws the approval of the disk's wipe, if it has one.
+pub fn unseal(staff: Staff, edit tx: Tx, disk_id: Int) {
+  id = tx.one<Int>(
+    "select id from {access.wipes(staff)} where disk_id = {disk_id} and state = 'approved'"
+  ) else return
+  _ = withdraw(staff, edit tx, id)
+}
+
 // A technician may already have begun, so no copy on the disk counts until it's verified again.
 fn withdraw(staff: Staff, edit tx: Tx, id: Int) -> Wipe {
   wipe = close(staff, edit tx, id, :withdrawn)
