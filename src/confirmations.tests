@@ -58,6 +58,21 @@ test "a move that no longer fits the register is refused" {
   })
 }
 
+test "a copy is moved to a disk that only has a smaller one of its job" {
+  with_server(() => {
+    ann = add_person("ann", "customer")
+    (gone, kept) = (add_job(ann), add_job(ann))
+    (from, to) = (add_disk("X", 1000), add_disk("Y", 1000))
+    _ = (add_copy(gone, from, 100), add_copy(kept, from, 800), add_copy(kept, to, 1))
+    erase(gone)
+    plan = manager().get("/jobs/{gone}/plan")
+    expect plan.json_at("steps") == "[{move_step(kept, from, to, 800)},{helpers.wipe_step(from)}]"
+    expect plan.json_at("stuck_disk_ids") == "[]"
+    expect confirm_move(kept, from, to, 800).status() == 201
+    expect confirm_move(kept, from, to, 800).text_at("code") == "already_there"
+  })
+}
+
 test "two moves can't take the same room, together or at once" {
   with_server(() => {
     ann = add_person("ann", "customer")

@@ -2,8 +2,8 @@ import keys
 import tasks
 import server/scenarios
 import ./helpers {
-  add_copy, add_disk, add_job, add_person, approve, complete, erase, manager, post_copy, report,
-  server_keys, wipe_step, with_server,
+  add_copy, add_disk, add_job, add_person, approve, complete, erase, finish_work, manager,
+  post_copy, report, server_keys, wipe_step, with_server,
 }
 
 with scenarios
@@ -137,5 +137,33 @@ test "a copy that's recorded just as its disk's wipe is approved isn't lost" {
     })
 
     expect statuses.sorted() == [201, 409]
+  })
+}
+
+// ## A spare's size
+
+test "a copy that's even one byte smaller isn't a spare" {
+  with_server(() => {
+    job = add_job(add_person("ann", "customer"))
+    (large, small) = (add_disk("X", 1000), add_disk("Y", 1000))
+    _ = (add_copy(job, large, 900), add_copy(job, small, 899))
+    expect approve(large).status() == 409 and approve(large).text_at("code") == "last_copy"
+    finish_work(approve(small))
+
+    _ = add_copy(job, small, 900)
+    expect approve(large).status() == 201
+  })
+}
+
+test "an approval is withdrawn when only a smaller copy is left to rely on" {
+  with_server(() => {
+    job = add_job(add_person("ann", "customer"))
+    disks = ["X", "Y", "Z"].map(label => add_disk(label, 1000))
+    (_, spare, _) =
+      (add_copy(job, disks[0], 900), add_copy(job, disks[1], 900), add_copy(job, disks[2], 1))
+    id = approve(disks[0]).int_at("wipe_ids.0")
+    expect report(spare, "unusable").status() == 200
+    expect manager().get("/wipes").text_at("items.0.state") == "withdrawn"
+    expect complete(id).text_at("code") == "wipe_withdrawn"
   })
 }
