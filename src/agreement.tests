@@ -214,8 +214,8 @@ fn expect_nothing_lost(before: Model, now: Model) {
   for at, item in before.items {
     was_destroyed = item.wipe is none and now.items[at].wipe is not none
     if was_destroyed and item.condition != :unusable and now.is_active(item.job) {
-      expect now.items.any(
-        other => other.job == item.job and other.condition == :verified and other.wipe is none
+      expect now.history(item.job).any(
+        other => other.bytes >= item.bytes and other.condition == :verified and other.wipe is none
       )
     }
   }

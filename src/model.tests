@@ -98,7 +98,7 @@ fn Model.is_needed(self, disk: Int) -> Bool {
   @on_disk(disk).any(item => {
     @is_active(item.job)
       and item.condition != :unusable
-      and not spares.any(spare => spare.job == item.job)
+      and not spares.any(spare => spare.job == item.job and spare.bytes >= item.bytes)
   })
 }
 
@@ -191,7 +191,10 @@ fn Model.start_move(edit self, by: Person, move: Move) {
       .any(item => item.job == job and item.bytes == bytes and item.condition == :verified),
     :no_source,
   )
-  need(@on_disk(to).all(item => item.job != job or item.condition == :unusable), :already_there)
+  need(
+    @on_disk(to).all(item => item.job != job or item.condition == :unusable or item.bytes < bytes),
+    :already_there,
+  )
   @place(Item { job, disk: to, bytes, condition: :expected, recorded_by: by, moved_from: from })
 }
 

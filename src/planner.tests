@@ -163,8 +163,10 @@ fn shop_from(sample: [SampleDisk]) -> Shelves {
 // The model is a list of what's where. It uses none of the rules in shelves.stet.
 data Item { disk_id: Int, job: Int, bytes: Int, condition: Condition }
 
-fn is_verified_somewhere(items: [Item], job: Int) -> Bool {
-  items.any(item => item.job == job and item.condition == :verified)
+fn has_spare(items: [Item], lost: Item) -> Bool {
+  items.any(
+    item => item.job == lost.job and item.bytes >= lost.bytes and item.condition == :verified
+  )
 }
 
 test "a plan loses no job, overfills no disk and leaves the job only where it says" (
@@ -203,9 +205,7 @@ test "a plan loses no job, overfills no disk and leaves the job only where it sa
         items.retain(item => item.disk_id != wipe.disk_id)
         expect lost.any(item => item.job == gone)
         for item in lost {
-          if 1 <= item.job <= 3 and item.condition != :unusable {
-            expect is_verified_somewhere(items, item.job)
-          }
+          if 1 <= item.job <= 3 and item.condition != :unusable { expect has_spare(items, item) }
         }
       }
     }

@@ -81,9 +81,11 @@ fn Disk.has_verified_copy(self, job: Int) -> Bool {
 
 fn Disk.expects_copy(self) -> Bool { @copies.any(held => held.condition == :expected) }
 
-// Whether the job's owner can count on this disk.
-spec fn Disk.keeps(self, job: Int) -> Bool {
-  not @is_sealed and any held in @copies { held.job_id == job and held.condition == :verified }
+// Whether the job's owner can count on this disk for a copy that's at least this large.
+spec fn Disk.keeps(self, job: Int, bytes: Int) -> Bool {
+  not @is_sealed and any held in @copies {
+    held.job_id == job and held.bytes >= bytes and held.condition == :verified
+  }
 }
 
 // ## Finding a job's disks
@@ -132,16 +134,16 @@ pub fn Shelves.new(take disks: Map<Int, Disk>, take erasing: Set<Int>) -> Shelve
   Shelves { disks, erasing, whereabouts }
 }
 
-spec fn Shelves.keeps(self, job: Int) -> Bool {
-  any _, disk in @disks { disk.keeps(job) }
+spec fn Shelves.keeps(self, job: Int, bytes: Int) -> Bool {
+  any _, disk in @disks { disk.keeps(job, bytes) }
 }
 
-spec fn Shelves.keeps_without(self, wiped: Int, job: Int) -> Bool {
-  any id, disk in @disks { id != wiped and disk.keeps(job) }
+spec fn Shelves.keeps_without(self, wiped: Int, job: Int, bytes: Int) -> Bool {
+  any id, disk in @disks { id != wiped and disk.keeps(job, bytes) }
 }
 
 fn Shelves.has_spare(self, wiped: Int, job: Int) -> Bool {
-  claim result == @keeps_without(wiped, job)
+  claim result == @keeps_without(wiped, job, 1)
 
   ids = @whereabouts.disk_ids.get(job) else return false
   ids.any(id => {
@@ -157,7 +159,9 @@ fn Shelves.has_spare(self, wiped: Int, job: Int) -> Bool {
 pub fn Shelves.can_spare(self, disk_id: Int) -> Bool {
   require @disks.has(disk_id)
   claim result == every held in @disks[disk_id].copies {
-    held.condition == :unusable or @erasing.has(held.job_id) or @keeps_without(disk_id, held.job_id)
+    held.condition == :unusable
+      or @erasing.has(held.job_id)
+      or @keeps_without(disk_id, held.job_id, held.bytes)
   }
 
   @disks[disk_id].copies.all(held => {
@@ -172,14 +176,14 @@ spec fn Shelves.allows_wipe(self, disk_id: Int) -> Bool {
     and every held in disk.copies {
       held.condition == :unusable
         or @erasing.has(held.job_id)
-        or @keeps_without(disk_id, held.job_id)
+        or @keeps_without(disk_id, held.job_id, held.bytes)
     }
 }
 
 fn Shelves.approve_wipe(edit self, disk_id: Int) {
-  // No active job loses its last verified copy, however many wipes are approved.
-  claim every job: Int {
-    if not @erasing.has(job) and (old self).keeps(job) { @keeps(job) }
+  // No active job is left with only smaller verified copies, however many wipes are approved.
+  claim every job: Int, bytes: Int {
+    if not @erasing.has(job) and (old self).keeps(job, bytes) { @keeps(job, bytes) }
   }
 
   // A wipe is approved whenever the disk is idle and can be spared, and only then.
@@ -265,9 +269,9 @@ pub type Order = move(Move) | wipe(Wipe)
 pub Order is Json { tag = :member("action") }
 
 pub fn Shelves.confirm(edit self, order: Order) {
-  // No active job loses its last verified copy, however many steps are confirmed.
-  claim every job: Int {
-    if not @erasing.has(job) and (old self).keeps(job) { @keeps(job) }
+  // No active job is left with only smaller verified copies, however many steps are confirmed.
+  claim every job: Int, bytes: Int {
+    if not @erasing.has(job) and (old self).keeps(job, bytes) { @keeps(job, bytes) }
   }
 
   claim identical(@erasing, old @erasing)
@@ -302,11 +306,12 @@ pub fn check_orders(take shop: Shelves, orders: [Order]) {
     }
   }
 
-  // An active job that had a verified copy to count on has one that none of the orders wipes.
-  claim every job: Int {
-    if succeeds and not shop.erasing.has(job) and shop.keeps(job) {
+  // An active job that had a verified copy to count on has one as large that none of the orders
+  // wipes.
+  claim every job: Int, bytes: Int {
+    if succeeds and not shop.erasing.has(job) and shop.keeps(job, bytes) {
       any id, disk in shop.disks {
-        disk.keeps(job) and not orders.has(:wipe(Wipe { disk_id: id }))
+        disk.keeps(job, bytes) and not orders.has(:wipe(Wipe { disk_id: id }))
       }
     }
   }
@@ -323,8 +328,8 @@ pub fn check_orders(take shop: Shelves, orders: [Order]) {
   for at, order in orders {
     invariant Shelves.confirm.calls.size == at
     invariant identical(shop.erasing, start.erasing)
-    invariant every job: Int {
-      if not start.erasing.has(job) and start.keeps(job) { shop.keeps(job) }
+    invariant every job: Int, bytes: Int {
+      if not start.erasing.has(job) and start.keeps(job, bytes) { shop.keeps(job, bytes) }
     }
 
     invariant every id: Int { shop.disks.has(id) == start.disks.has(id) }
@@ -335,9 +340,9 @@ pub fn check_orders(take shop: Shelves, orders: [Order]) {
     }
 
     invariant every id, disk in shop.disks {
-      every job: Int {
-        if disk.keeps(job) {
-          start.disks[id].keeps(job) and not orders[..at].has(:wipe(Wipe { disk_id: id }))
+      every job: Int, bytes: Int {
+        if disk.keeps(job, bytes) {
+          start.disks[id].keeps(job, bytes) and not orders[..at].has(:wipe(Wipe { disk_id: id }))
         }
       }
     }
@@ -365,7 +370,7 @@ pub fn Shelves.assume_wiped(edit self, disk_id: Int) {
   require @disks.get(disk_id) is some(disk) and disk.is_sealed
 
   // Carrying out an approved wipe takes nothing that a job was counting on.
-  claim every job: Int { @keeps(job) == (old self).keeps(job) }
+  claim every job: Int, bytes: Int { @keeps(job, bytes) == (old self).keeps(job, bytes) }
   claim @disks[disk_id].copies.is_empty() and not @disks[disk_id].is_sealed
   claim @disks[disk_id].capacity == (old @disks)[disk_id].capacity
 
