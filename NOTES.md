@@ -4,10 +4,6 @@
 - **Should a technician still hand out customers' tokens?** They may, so one can take a customer's
   new token and start an erasure with it, and `erasure_started_by` then names the customer. That gets
   round rule 8. The alternative is to let only a manager give a token.
-- **Is every copy a whole copy?** The spec speaks of "the only verified copy" of a job, so any one
-  verified copy is taken to be enough, whatever its size. So a copy of 1 byte lets one of 90 GB be
-  wiped, and a shop that splits a job over several disks has to record each part as a job. The
-  alternative is to count only a copy that's at least as large.
 - **Should an erasure call off the job's confirmed moves?** Here they stay listed as `expected`, since
   one may be under way, so a technician may still copy the files. That disk is then wiped like the
   rest. The alternative is to flag them in the list.
@@ -17,8 +13,8 @@
   retire a disk.
 
 ## Rules that must always hold
-1. No wipe is approved that would destroy the only verified copy of my active job. A copy on a disk
-   whose own wipe has been approved doesn't count as another.
+1. No approved wipe destroys a usable copy of my active job, unless it has a *spare*: a verified one,
+   at least as large, on another disk whose own wipe isn't approved.
 2. No disk is given more than it has room for, counting confirmed moves and found copies. Only a
    found copy, which is there already, can take a disk past its capacity.
 3. I get a statement of disposal only after every disk that held my job has been wiped, including
@@ -42,14 +38,15 @@
   A wipe that comes late also hints that its disk was shared. Both are accepted.
 - A technician who asks for an erasure gets 403, whatever the job's state, and even if there's no
   such job.
-- A wipe's approval is withdrawn at once if a later check leaves an active job on its disk with no
-  verified copy elsewhere.
+- A wipe's approval is withdrawn at once if a later check leaves an active job's usable copy on its
+  disk with no spare. One that's withdrawn by an upgrade has the admin, account 1, as its `closed_by`.
 - When an approval is withdrawn, the wipe may already have begun, so the disk's verified copies
   become unverified.
 - A move is only made from a verified copy of an active job, and to a disk that has no usable copy of
-  it. To call one off, report its copy unusable, since some of it may have been written.
+  it that's at least as large. To call one off, report its copy unusable, since some of it may have
+  been written.
 - A disk's wipe isn't approved while a move to it hasn't been reported on. A move from it doesn't
-  hold it up, if the job has a verified copy elsewhere.
+  hold it up, if that copy has a spare.
 - An unusable copy never holds up a wipe, even if it's an active job's last. It keeps its room, and
   counts as holding its job, until its disk is wiped.
 - A plan takes no room until its moves are confirmed, so two jobs' plans may offer the same room. The

@@ -15,6 +15,10 @@ That serves http://127.0.0.1:8080 on a development database, or on the one that 
 HOST and PORT change the address. ADMIN_TOKEN signs in as the first manager, account 1, which can't
 be given any other token.
 
+To upgrade, stop every older server before starting the new one, which brings the database up to date.
+That withdraws any approval that relied on too small a spare, so look at `GET /wipes` afterward. A
+build from before found copies won't start on that database again.
+
 Once it's listening, this erases job 1 from a disk that it shares with job 2:
 
     get() { curl -s "127.0.0.1:8080$1" -H "Authorization: Bearer $ADMIN_TOKEN"; echo; }
@@ -65,6 +69,10 @@ A list has up to 100 `items`, and a `next` to send as `?after=`. A write that's 
 `idempotency-key` header is done once. A step that breaks a rule gets 409, with a `code` such as
 `last_copy` or `no_room`. An approval can be withdrawn, so look at it again just before wiping.
 
+A wipe may only destroy an active job's usable copy if a verified one that's at least as large is on a
+disk that's staying. Size is all that's compared, so record a job that's split into parts as several
+jobs.
+
 A found copy is recorded even on a disk that's full, or whose wipe is approved, unless it's larger
 than the whole disk. That approval is withdrawn first. The disk's `used_bytes` may pass its capacity,
 and until it's wiped it then takes only found copies. Moves that were already confirmed to it stand.
@@ -84,13 +92,14 @@ A plan is made afresh each time, so ask again after each round of work. It has:
 A disk is *sealed* while its wipe is approved. These are proved of the register as a request reads it:
 
 - However many steps are confirmed together, an active job that had a verified copy on an unsealed
-  disk has one that none of them wipes.
+  disk has one at least as large that none of them wipes.
 - However many moves are confirmed together, none leaves its target over capacity, counting found
   copies and earlier moves.
-- A wipe is accepted exactly when its disk isn't sealed or awaiting a move, and each active job with
-  a usable copy on it has a verified one on another disk that isn't sealed.
+- A wipe is accepted exactly when its disk isn't sealed or awaiting a move, and each usable copy of
+  an active job on it has a verified one, at least as large, on another disk that isn't sealed.
 - A move is accepted exactly when its job isn't being erased, neither disk is sealed, the source has
-  a verified copy of that job and size, and the target has room and no usable copy of the job.
+  a verified copy of that job and size, and the target has room and no usable copy of the job that's
+  at least as large.
 - A confirmation tries the steps that were sent, in order, on the register that it read. It saves
   none until all are accepted, and then each once. Once a manager's request has been admitted and
   read, only those rules, a failure to read or save, or a limit on its time or memory can stop it.
@@ -101,7 +110,8 @@ The proofs stop at the SQL, since they can't see which rows it reads or writes. 
 database checks these at run time, before each commit, whoever writes:
 
 - No copy is larger than its disk, and each that wasn't found fits beside those recorded before it.
-- An active job with a usable copy on a sealed disk has a verified one on an unsealed disk.
+- An active job's usable copy on a sealed disk has a verified one, at least as large, on an unsealed
+  disk.
 - Each new wipe and each new move names a manager as the one who confirmed it.
 - A wipe is closed only once, in a later transaction than its approval. If it's done, it ends every
   copy on its disk, and if it's withdrawn, it leaves none there verified.

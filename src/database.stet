@@ -278,5 +278,44 @@ pub Migrations is db.Schema {
         """,
     ),
     db_rules.drop("sealed_disk_takes_no_copy"),
+    // Withdraws the approvals that the next rule refuses. A wipe has to name who closed it, so
+    // these name the admin.
+    db.step(
+      "withdraw_wipes_with_small_spares",
+      """
+        with withdrawn as (
+          update wipe set state = 'withdrawn', closed_by = 1, closed_at = now()
+          where state = 'approved' and exists (
+            select 1 from job_copy held join job on job.id = held.job_id
+            where held.disk_id = wipe.disk_id and held.wipe_id is null
+              and held.condition <> 'unusable' and job.state = 'active'
+              and not exists (
+                select 1 from job_copy spare
+                where spare.job_id = job.id and spare.wipe_id is null
+                  and spare.condition = 'verified' and spare.bytes >= held.bytes
+                  and spare.disk_id not in (select disk_id from wipe where state = 'approved')))
+          returning disk_id)
+        update job_copy set condition = 'unverified', checked_by = null, checked_at = null
+        where disk_id in (select disk_id from withdrawn) and wipe_id is null and condition = 'verified'
+        """,
+    ),
+    db_rules.always(
+      "wipe_leaves_a_spare_as_large",
+      "job",
+      """
+        state <> 'active' or not exists (
+          select 1 from job_copy held join wipe on wipe.disk_id = held.disk_id
+          where held.job_id = job.id and held.wipe_id is null and held.condition <> 'unusable'
+            and wipe.state = 'approved'
+            and not exists (
+              select 1 from job_copy spare
+              where spare.job_id = job.id and spare.wipe_id is null
+                and spare.condition = 'verified' and spare.bytes >= held.bytes
+                and not exists (
+                  select 1 from wipe other
+                  where other.disk_id = spare.disk_id and other.state = 'approved')))
+        """,
+    ),
+    db_rules.drop("wipe_spares_active_jobs"),
   ]
 }

@@ -5,7 +5,7 @@ import server/scenarios
 import server/test_db
 import ./helpers {
   add_copy, add_disk, add_job, add_person, approve, erase, finish_work, post_copy, report,
-  server_keys, with_server,
+  server_keys, with_server, with_upgraded_server,
 }
 
 with scenarios
@@ -64,9 +64,11 @@ test "the database refuses a wipe that's unsafe, or that no manager approved" {
       .contains("wipe_starts_approved")
     expect outcome("insert into wipe (disk_id, approved_by) values (1, 1)") == "saved"
     expect outcome("insert into wipe (disk_id, approved_by) values (2, 1)")
-      .contains("wipe_spares_active_jobs")
+      .contains("wipe_leaves_a_spare_as_large")
     expect outcome("update job_copy set condition = 'unusable' where disk_id = 2")
-      .contains("wipe_spares_active_jobs")
+      .contains("wipe_leaves_a_spare_as_large")
+    expect outcome("update job_copy set bytes = 29 where disk_id = 2")
+      .contains("wipe_leaves_a_spare_as_large")
   })
 }
 
@@ -238,5 +240,50 @@ test "the database refuses to store a token for the admin" {
     expect outcome("update account set token_hash = 'x' where id = 1")
       .contains("admin_has_no_stored_token")
     expect outcome("update account set token_hash = 'x' where id = 2") == "saved"
+  })
+}
+
+// ## Upgrading
+
+const steps_before_found_copies = 28
+
+// Each job's first copy is on the disk of the same number, and those disks are sealed. Job 1 has
+// only a small spare, and another that's sealed. Job 2's is as large, job 3 is being erased, job
+// 4's large copy is unusable, and job 5's spares are unverified or wiped.
+const shop_with_small_spares: List<Sql> = [
+  "insert into account (name, role) values ('ann', 'customer')",
+  "insert into disk (label, shelf, capacity_bytes) select 'D-' || n, 'A', 5000 from generate_series(1, 8) n",
+  "insert into job (customer_id, title, retain_until) select 2, 'Laptop', '2030-01-01' from generate_series(1, 5)",
+  "update job set state = 'erasing', erasure_reason = 'requested', erasure_started_at = now() where id = 3",
+  """
+    insert into job_copy (job_id, disk_id, bytes, condition, recorded_by, checked_by, checked_at)
+    select *, 1, 1, now() from (values
+      (1, 1, 900, 'verified'), (1, 6, 900, 'verified'), (1, 7, 899, 'verified'),
+      (2, 2, 900, 'verified'), (2, 1, 900, 'verified'), (2, 7, 900, 'verified'),
+      (3, 3, 900, 'verified'),
+      (4, 4, 900, 'unusable'), (4, 7, 1, 'verified'),
+      (5, 5, 900, 'unverified'), (5, 7, 1, 'verified'), (5, 7, 900, 'unverified'),
+      (5, 8, 900, 'verified')) copies
+    """,
+  "insert into wipe (disk_id, approved_by) select id, 1 from disk where id <> 7 order by id",
+  """
+    with done as (
+      update wipe set state = 'done', closed_by = 1, closed_at = now() where disk_id = 8 returning id)
+    update job_copy set wipe_id = (select id from done) where disk_id = 8
+    """,
+]
+
+fn ids(query: Sql) -> Text { test_db.rows(query).map(row => row[0] else "null").join(" ") }
+
+test "upgrading withdraws each approval that relied on a small spare, and no other" {
+  with_upgraded_server(steps_before_found_copies, shop_with_small_spares, () => {
+    expect helpers.complete(1).text_at("code") == "wipe_withdrawn"
+    expect ids("select disk_id from wipe where state = 'withdrawn' order by id") == "1 5 6"
+    expect ids("select disk_id from wipe where state = 'approved' order by id") == "2 3 4"
+    expect ids("select id from job_copy where condition = 'unverified' order by id")
+      == "1 2 5 10 12"
+    expect ids(
+      "select id from job_copy where checked_by is null and checked_at is null order by id"
+    ) == "1 2 5"
   })
 }

@@ -2,6 +2,7 @@
 // network and clock.
 import json
 import keys { FakeKeys }
+import sql
 import server/db { Schema }
 import server/scenarios { Reply, TestClient, as_user }
 import server/test_db
@@ -16,6 +17,11 @@ pub fn server_keys() -> FakeKeys {
 }
 
 pub fn with_server(scene: fn()) { test_db.run(server.main, database.Migrations.steps, scene) }
+
+// The rows are stored after only the first of the migrations, and the server then runs the rest.
+pub fn with_upgraded_server(old_steps: Size, rows: [Sql], scene: fn()) {
+  test_db.run(server.main, database.Migrations.steps[..old_steps], inserts: rows, scene)
+}
 
 fn with_token(name: Str, token: Str) -> TestClient {
   as_user(name).with_header("authorization", "Bearer {token}")

@@ -66,7 +66,9 @@ fn rehearse(edit shop: Shelves, step: Step) {
     :check(check) => shop.assume_verified(check.disk_id, check.job_id)
     :move(move) => {
       shop.confirm(:move(move))
-      shop.assume_verified(move.to_disk_id, move.job_id)
+
+      // The target may have smaller copies of the job, and nobody has checked those.
+      shop.assume_verified(move.to_disk_id, move.job_id, at_least: move.bytes)
     }
     :wipe(wipe) => {
       shop.confirm(:wipe(wipe))
@@ -156,16 +158,25 @@ fn places_by_job(shop: Shelves) -> Map<Int, List<Place>> {
 data Clearing { disk_id: Int, checks: List<Check>, to_move: List<JobCopy> }
 
 fn clearing_of(shop: Shelves, places: Map<Int, List<Place>>, disk_id: Int) -> Clearing {
-  var checks = Set<Check>(), to_move = List<JobCopy>(), jobs = Set<Int>()
+  var checks = Set<Check>(), to_move = List<JobCopy>()
+  var largest = Map<Int, Int>()  // By job. A spare for its largest copy here will do for the rest.
   for held in shop.disks[disk_id].copies {
     if held.condition == :expected { checks.add(Check { job_id: held.job_id, disk_id }) }
-    if held.condition != :unusable { jobs.add(held.job_id) }
+    if held.condition != :unusable {
+      largest[held.job_id] = max(largest.get(held.job_id) else 0, held.bytes)
+    }
   }
 
-  for job_id in jobs {
-    // Checking a copy that's already elsewhere takes no room, so it's better than a move.
+  for job_id, bytes in largest {
+    // A smaller copy is never chosen, since the one here is large enough. Checking a copy that's
+    // already elsewhere takes no room, so it's better than a move.
     best = (places.get(job_id) else continue).min_by(
-      place => (place.disk_id == disk_id, place.held.condition != :verified, -place.held.bytes)
+      place => (
+        place.held.bytes < bytes,
+        place.disk_id == disk_id,
+        place.held.condition != :verified,
+        -place.held.bytes,
+      )
     ) else panic("a job is only listed along with a copy")
     if best.held.condition != :verified { checks.add(Check { job_id, disk_id: best.disk_id }) }
     if best.disk_id == disk_id { to_move.push(best.held) }

@@ -111,6 +111,20 @@ test "without room, a plan does what it can and names the rest" {
   expect plan(shop_of(disks), gone).stuck_disk_ids == [1]
 }
 
+test "a job's largest copy on the disk is the one that's moved, even if it has to be checked" {
+  mixed = disk(100, [held(gone, 10), held(1, 20), held(1, 30, :unverified), held(1, 40, :unusable)])
+  disks = [mixed, disk(100, [held(1, 29)])]
+  expect planned(disks) == "check 1 on 1, move 1 from 1 to 2, wipe 1"
+  expect plan(shop_of(disks), gone).steps[1] is :move(Move { bytes: 30, .. })
+  expect planned(disks + [disk(30, [held(1, 30, :unverified)])]) == "check 1 on 3, wipe 1"
+}
+
+test "a move doesn't stand in for the report on a smaller one to the same disk" {
+  first = disk(100, [held(gone, 80), held(1, 20)])
+  second = disk(100, [held(gone, 10), held(1, 5, :expected), held(2, 30)])
+  expect planned([first, second]).starts_with("move 1 from 1 to 2, wipe 1, check 1 on 2")
+}
+
 test "nothing is moved to a disk that's over its capacity, until it has been wiped" {
   first = disk(100, [held(gone, 10), held(1, 1)])
   expect planned([first, disk(100, [held(2, 60), held(3, 60)])]) == ""
@@ -203,7 +217,7 @@ test "a plan loses no job, overfills no disk and leaves the job only where it sa
       :wipe(wipe) | :finish_wipe(wipe) => {
         lost = items.filter(item => item.disk_id == wipe.disk_id)
         items.retain(item => item.disk_id != wipe.disk_id)
-        expect lost.any(item => item.job == gone)
+        expect lost.any(item => item.job == gone) and lost.all(item => item.condition != :expected)
         for item in lost {
           if 1 <= item.job <= 3 and item.condition != :unusable { expect has_spare(items, item) }
         }

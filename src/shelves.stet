@@ -18,11 +18,11 @@ pub table Refusal | message: Literal {
   no_such_disk    | "There's no such disk."
   no_room         | "The disk doesn't have room for that copy."
   wipe_approved   | "The disk's wipe has been approved, so nothing may be put on it or rely on it."
-  last_copy       | "An active job on the disk has no verified copy on a disk that's staying."
+  last_copy       | "An active job on the disk has no verified copy as large on a disk that's staying."
   move_under_way  | "A move to the disk has to be reported on before the disk is wiped."
   job_not_active  | "A job that's being erased isn't copied."
   no_source       | "The disk has no verified copy of that job and size."
-  already_there   | "The disk already has a copy of that job."
+  already_there   | "The disk already has a copy of that job that's at least as large."
 }
 
 // ## One disk
@@ -71,12 +71,12 @@ pub fn Disk.add_existing(edit self, found: JobCopy) {
 
 pub fn Disk.seal(edit self) { @is_sealed = true }
 
-pub fn Disk.has_usable_copy(self, job: Int) -> Bool {
-  @copies.any(held => held.job_id == job and held.condition != :unusable)
+pub fn Disk.has_usable_copy(self, job: Int, at_least: ByteCount) -> Bool {
+  @copies.any(held => held.job_id == job and held.bytes >= at_least and held.condition != :unusable)
 }
 
-fn Disk.has_verified_copy(self, job: Int) -> Bool {
-  @copies.any(held => held.job_id == job and held.condition == :verified)
+fn Disk.has_verified_copy(self, job: Int, at_least: ByteCount) -> Bool {
+  @copies.any(held => held.job_id == job and held.bytes >= at_least and held.condition == :verified)
 }
 
 fn Disk.expects_copy(self) -> Bool { @copies.any(held => held.condition == :expected) }
@@ -142,20 +142,20 @@ spec fn Shelves.keeps_without(self, wiped: Int, job: Int, bytes: Int) -> Bool {
   any id, disk in @disks { id != wiped and disk.keeps(job, bytes) }
 }
 
-fn Shelves.has_spare(self, wiped: Int, job: Int) -> Bool {
-  claim result == @keeps_without(wiped, job, 1)
+fn Shelves.has_spare(self, wiped: Int, job: Int, bytes: ByteCount) -> Bool {
+  claim result == @keeps_without(wiped, job, bytes)
 
   ids = @whereabouts.disk_ids.get(job) else return false
   ids.any(id => {
     id != wiped
       and @disks.get(id) is some(disk)
       and not disk.is_sealed
-      and disk.has_verified_copy(job)
+      and disk.has_verified_copy(job, at_least: bytes)
   })
 }
 
-// Whether every active job that has a usable copy on the disk has a verified one that will outlast
-// it.
+// Whether each usable copy of an active job on the disk has a verified one, at least as large, that
+// will outlast it.
 pub fn Shelves.can_spare(self, disk_id: Int) -> Bool {
   require @disks.has(disk_id)
   claim result == every held in @disks[disk_id].copies {
@@ -165,7 +165,9 @@ pub fn Shelves.can_spare(self, disk_id: Int) -> Bool {
   }
 
   @disks[disk_id].copies.all(held => {
-    held.condition == :unusable or @erasing.has(held.job_id) or @has_spare(disk_id, held.job_id)
+    held.condition == :unusable
+      or @erasing.has(held.job_id)
+      or @has_spare(disk_id, held.job_id, held.bytes)
   })
 }
 
@@ -221,7 +223,9 @@ spec fn Disk.can_give(self, move: Move) -> Bool {
 spec fn Disk.can_take(self, move: Move) -> Bool {
   not @is_sealed
     and @copies.sum(held => held.bytes) + move.bytes <= @capacity
-    and every held in @copies { held.job_id != move.job_id or held.condition == :unusable }
+    and every held in @copies {
+      held.job_id != move.job_id or held.bytes < move.bytes or held.condition == :unusable
+    }
 }
 
 spec fn Shelves.allows_move(self, move: Move) -> Bool {
@@ -256,7 +260,7 @@ fn Shelves.start_move(edit self, move: Move) {
   if not source.copies.has(move.copy_in(:verified)) { fail Refusal.no_source }
 
   edit target = @disks.get(move.to_disk_id) else fail Refusal.no_such_disk
-  if target.has_usable_copy(move.job_id) { fail Refusal.already_there }
+  if target.has_usable_copy(move.job_id, at_least: move.bytes) { fail Refusal.already_there }
   target.add(move.copy_in(:expected))
   @whereabouts.add(move.job_id, move.to_disk_id)
 }
@@ -354,16 +358,18 @@ pub fn check_orders(take shop: Shelves, orders: [Order]) {
 // ## What technicians then do
 // The planner looks ahead with these. What really happens is saved by copies.stet and wipes.stet.
 
-fn Disk.assume_verified(edit self, job: Int) {
+fn Disk.assume_verified(edit self, job: Int, at_least: ByteCount) {
   for edit held in @copies {
-    if held.job_id == job and held.condition != :unusable { held.condition = :verified }
+    if held.job_id == job and held.bytes >= at_least and held.condition != :unusable {
+      held.condition = :verified
+    }
   }
 }
 
-pub fn Shelves.assume_verified(edit self, disk_id: Int, job: Int) {
+pub fn Shelves.assume_verified(edit self, disk_id: Int, job: Int, at_least: ByteCount = 1) {
   require @disks.has(disk_id)
 
-  @disks[disk_id].assume_verified(job)
+  @disks[disk_id].assume_verified(job, at_least)
 }
 
 pub fn Shelves.assume_wiped(edit self, disk_id: Int) {
