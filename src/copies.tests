@@ -48,6 +48,18 @@ test "when three technicians fill a disk at once, only those that fit are record
   })
 }
 
+test "a confirmed move stays listed once its job's erasure starts, and says so" {
+  with_server(() => {
+    job = add_job(add_person("ann", "customer"))
+    (from, to) = (add_disk("X", 1000), add_disk("Y", 1000))
+    _ = add_copy(job, from, 300)
+    expect helpers.confirm(manager(), [move_step(job, from, to, 300)]).status() == 201
+    expect manager().get("/copies?condition=expected").text_at("items.0.job_state") == "active"
+    erase(job)
+    expect manager().get("/copies?condition=expected").text_at("items.0.job_state") == "erasing"
+  })
+}
+
 // ## Found copies
 
 test "a copy that's found on a full disk is recorded, and its job's statement waits for it" {
