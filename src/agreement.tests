@@ -179,7 +179,7 @@ fn expect_same_rows(shop: Model) {
     == List.filled_by(shop.jobs.size, at => {
       job = shop.jobs[at]
       reason = job.erased_because else return "{job.customer.id} active 0"
-      "{job.customer.id} {if shop.is_disposed(at + 1) { "disposed" } else { "erasing" }} {reason}"
+      "{job.customer.id} {shop.state_of(at + 1)} {reason}"
     })
 }
 
@@ -195,12 +195,22 @@ fn expect_same_statement(shop: Model, job: Int, customer: TestClient) {
   expect listed == shop.history(job).map(item => ("D-{item.disk}", item.bytes))
 }
 
-// Asks about the disks, and about each job that has changed since `before`.
+fn expect_same_copy(shop: Model, shown: json.Node) {
+  item = shop.items[shown.at("id").int() - 1]
+  expect shown.at("job_id").int() == item.job
+    and shown.at("condition").text() == item.condition.name
+  expect shown.at("job_state").opt_text() == some(shop.state_of(item.job))
+}
+
+// Asks about the disks and the copies, and about each job that has changed since `before`.
 fn expect_same_replies(before: Model, now: Model, clients: [TestClient]) {
   disks = manager().get("/disks")
   for at in 0..now.capacities.size {
     expect disks.int_at("items.{at}.used_bytes") == now.on_disk(at + 1).sum(item => item.bytes)
   }
+
+  listed = json.parse(manager().get("/copies").body)
+  for shown in listed.at("items").items() { expect_same_copy(now, shown) }
 
   for at, job in now.jobs {
     if before.jobs.get(at) != some(job) or before.history(at + 1) != now.history(at + 1) {
@@ -267,6 +277,10 @@ fn compare_run(seed: u64, length: Size) -> (Model, Set<Refusal>) {
 
     adds_rows = request is :add_job(_) | :record(_, _, _) | :find(_, _, _) | :confirm(_)
     expect reply.status() == if adds_rows { 201 } else { 200 }
+
+    if request is :record(_, _, _) | :find(_, _, _) | :check(_, _) {
+      expect_same_copy(next, json.parse(reply.body).root())
+    }
 
     expect_same_rows(next)
     expect_same_replies(shop, next, clients)

@@ -83,6 +83,10 @@ pub fn Model.is_disposed(self, job: Int) -> Bool {
   not @is_active(job) and @history(job).all(item => item.wipe is not none)
 }
 
+pub fn Model.state_of(self, job: Int) -> Text {
+  if @is_active(job) { "active" } else if @is_disposed(job) { "disposed" } else { "erasing" }
+}
+
 fn Model.is_sealed(self, disk: Int) -> Bool {
   @wipes.any(wipe => wipe.disk == disk and wipe.state == :approved)
 }
