@@ -55,7 +55,7 @@ A manager may do all that a technician may. Customers only reach their own jobs.
 | `GET /jobs?state=`, `GET /jobs/:id` | Anyone signed in | A job is `active`, `erasing` or `disposed` |
 | `PUT /jobs/:id/retention` | Manager | Sets an active job's `retain_until` |
 | `POST /copies` | Technician | Records a copy, which starts `unverified`. Add `"found": true` for one that's already on the disk |
-| `GET /copies?job_id=&disk_id=&condition=` | Technician | Says where copies are. Those that are `expected` are the moves to make. If the job's erasure has since started, report one `unusable` instead |
+| `GET /copies?job_id=&disk_id=&condition=` | Technician | Says where copies are, each with its `job_state`. Those that are `expected` are the moves to make, but if one's job is `erasing`, report it `unusable` instead |
 | `POST /copies/:id/check` | Technician | Reports a copy or a move as `verified` or `unusable` |
 | `POST /jobs/:id/erasure` | Anyone signed in | Starts the job's erasure |
 | `GET /jobs/:id/plan` | Technician | Plans what's left of it |

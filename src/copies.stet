@@ -24,6 +24,7 @@ pub fn add_routes(edit router: http.Router<Login>) {
 pub data Listing is Json, Row {
   id: Int,
   job_id: Int,
+  job_state: jobs.State,
   bytes: Int,
   condition: Condition,
   disk_id: Id<Disks>,
@@ -38,8 +39,10 @@ pub data Listing is Json, Row {
 
 fn listings(staff: Staff) -> sql.Rows<Listing> {
   """
-    select job_copy.*, disk.label as disk_label, disk.shelf
-    from {access.copies(staff)} join {access.disks(staff)} on disk.id = job_copy.disk_id
+    select job_copy.*, job.state as job_state, disk.label as disk_label, disk.shelf
+    from {access.copies(staff)}
+      join {access.jobs(staff)} on job.id = job_copy.job_id
+      join {access.disks(staff)} on disk.id = job_copy.disk_id
     """
 }
 
