@@ -54,7 +54,8 @@ test "a move that no longer fits the register is refused" {
     _ = report(source + 1, "unusable")
     finish_work(confirm_ready(job))
     expect manager().get("/jobs/{job}").text_at("state") == "disposed"
-    expect confirm_move(job, from, to, 60).text_at("code") == "no_source"
+    expect confirm_move(job, from, to, 60).text_at("code") == "job_not_active"
+    expect confirm_move(99, from, to, 60).text_at("code") == "no_source"
   })
 }
 
