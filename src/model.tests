@@ -187,8 +187,8 @@ fn Model.start_move(edit self, by: Person, move: Move) {
   Move { job, from, to, bytes } = move
   need(from <= @capacities.size, :not_found)
 
-  // A job that's unknown or disposed of has no copy, and is refused for that.
-  need(job > @jobs.size or @is_disposed(job) or @is_active(job), :job_not_active)
+  // A job that's unknown has no copy, and is refused for that.
+  need(job > @jobs.size or @is_active(job), :job_not_active)
   need(not @is_sealed(from), :wipe_approved)
   need(
     @on_disk(from)
