@@ -97,7 +97,7 @@ A disk is *sealed* while its wipe is approved. These are proved of the register 
   copies and earlier moves.
 - A wipe is accepted exactly when its disk isn't sealed or awaiting a move, and each usable copy of
   an active job on it has a verified one, at least as large, on another disk that isn't sealed.
-- A move is accepted exactly when its job isn't being erased, neither disk is sealed, the source has
+- A move is accepted exactly when its job is active, neither disk is sealed, the source has
   a verified copy of that job and size, and the target has room and no usable copy of the job that's
   at least as large.
 - A confirmation tries the steps that were sent, in order, on the register that it read. It saves

@@ -47,7 +47,9 @@ fn confirm(manager: Manager, edit tx: Tx, wanted: Wanted) -> Created<Confirmed> 
       or wipes.save_approval failed
   }
 
-  shop = register.load(manager.staff, edit tx)
+  moved_jobs =
+    wanted.steps.filter_map(order => if order is :move(move) { move.job_id } else { none })
+  shop = register.load(manager.staff, edit tx, moved_jobs)
   shelves.check_orders(shop, wanted.steps) catch refusal { fail register.refuse(refusal) }
 
   var confirmed = Confirmed {}

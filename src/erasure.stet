@@ -45,7 +45,8 @@ fn begin<W: sql.Ownership>(edit tx: Tx, wanted: sql.Writable<Jobs, W>, reason: R
 
 // A job that's on many disks takes seconds to plan, so that's done outside the snapshot.
 fn show_plan(staff: Staff, request: http.Request, id: Int) -> Plan {
-  (job, shop) = db.snapshot(tx => (jobs.find(staff, edit tx, id), register.load(staff, edit tx)))
+  (job, shop) =
+    db.snapshot(tx => (jobs.find(staff, edit tx, id), register.load(staff, edit tx, [id])))
   match job.state {
     :active => fail error.conflict("The job's erasure hasn't started.", code: "job_active")
     :erasing => request.compute(() => planner.plan(shop, id))

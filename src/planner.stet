@@ -20,7 +20,7 @@ pub data Plan is Json {
 }
 
 pub fn plan(shop: Shelves, job: Int) -> Plan {
-  require shop.erasing.has(job)
+  require shop.inactive.has(job)
 
   Schedule { steps, stuck_disk_ids } = schedule(shop, job)
   var confirmed = copy shop
@@ -146,7 +146,7 @@ fn places_by_job(shop: Shelves) -> Map<Int, List<Place>> {
   for disk_id, disk in shop.disks {
     if disk.is_sealed { continue }
     for held in disk.copies {
-      if held.condition == :unusable or shop.erasing.has(held.job_id) { continue }
+      if held.condition == :unusable or shop.inactive.has(held.job_id) { continue }
       places.get_or_insert(held.job_id, []).push(Place { disk_id, held })
     }
   }
@@ -194,7 +194,7 @@ fn spaces_in(shop: Shelves) -> List<Space> {
     Space {
       disk_id,
       room: disk.room(),
-      is_due: disk.copies.any(held => shop.erasing.has(held.job_id)),
+      is_due: disk.copies.any(held => shop.inactive.has(held.job_id)),
     }
   })
 }

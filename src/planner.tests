@@ -293,7 +293,7 @@ test "a disk isn't stuck if its active copies fit another, at the start or once 
     made = plan(shop, gone)
     for stuck in made.stuck_disk_ids {
       needed = shop.disks[stuck].copies
-        .filter(one => one.condition != :unusable and not shop.erasing.has(one.job_id))
+        .filter(one => one.condition != :unusable and not shop.inactive.has(one.job_id))
         .sum(one => one.bytes)
       arriving = made.steps.sum(step => {
         if step is :move(move) and move.to_disk_id == stuck { move.bytes } else { 0 }

@@ -5,17 +5,19 @@ import server/db { Tx }
 import ./access { Copies, Disks, Jobs, Staff }
 import ./shelves { ByteCount, Disk, JobCopy, Refusal, Shelves }
 
-pub fn load(staff: Staff, edit tx: Tx) -> Shelves {
+// Disposed jobs have no copies and pile up for good, so the only ones read are those asked about.
+pub fn load(staff: Staff, edit tx: Tx, asked_about: [Int]) -> Shelves {
   (disks, copies) = (access.disks(staff).read_only(), access.copies(staff).read_only())
-  Shelves(read_disks(staff, edit tx, disks, copies), read_erasing(edit tx, access.jobs(staff)))
+  jobs = access.jobs(staff).where_any(["state = 'erasing'", "id = any({asked_about})"])
+  Shelves(read_disks(staff, edit tx, disks, copies), read_inactive(edit tx, jobs))
 }
 
 // The shelves as if they held only this job, so they say nothing about room.
 pub fn load_job(staff: Staff, edit tx: Tx, id: Int) -> Shelves {
   copies = access.copies(staff).where("job_id = {id}").read_only()
   disks = access.disks(staff).where("id in (select job_copy.disk_id from {copies})").read_only()
-  erasing = read_erasing(edit tx, access.jobs(staff).where("id = {id}"))
-  Shelves(read_disks(staff, edit tx, disks, copies), erasing)
+  inactive = read_inactive(edit tx, access.jobs(staff).where("id = {id}"))
+  Shelves(read_disks(staff, edit tx, disks, copies), inactive)
 }
 
 pub fn load_disk(staff: Staff, edit tx: Tx, id: Int) -> Disk {
@@ -24,8 +26,8 @@ pub fn load_disk(staff: Staff, edit tx: Tx, id: Int) -> Disk {
   error.found(read_disks(staff, edit tx, disk, copies).swap_remove(id))
 }
 
-fn read_erasing(edit tx: Tx, jobs: sql.Writable<Jobs, sql.Everyone>) -> Set<Int> {
-  Set.of(tx.all<Int>("select id from {jobs} where state = 'erasing'"))
+fn read_inactive(edit tx: Tx, jobs: sql.Writable<Jobs, sql.Everyone>) -> Set<Int> {
+  Set.of(tx.all<Int>("select id from {jobs} where state <> 'active'"))
 }
 
 data StoredDisk is Row { id: Int, capacity_bytes: ByteCount }

@@ -20,7 +20,7 @@ pub table Refusal | message: Literal {
   wipe_approved   | "The disk's wipe has been approved, so nothing may be put on it or rely on it."
   last_copy       | "An active job on the disk has no verified copy as large on a disk that's staying."
   move_under_way  | "A move to the disk has to be reported on before the disk is wiped."
-  job_not_active  | "A job that's being erased isn't copied."
+  job_not_active  | "A job that's being erased, or has been, isn't copied."
   no_source       | "The disk has no verified copy of that job and size."
   already_there   | "The disk already has a copy of that job that's at least as large."
 }
@@ -120,18 +120,18 @@ fn Whereabouts.add_disk(edit self, disk_id: Int, disk: Disk) {
 
 // ## All of the disks
 
-// A job that has a copy here is active, unless it's in `erasing`.
+// A job that has a copy here is active, unless it's in `inactive`.
 pub type Shelves {
   pub readonly disks: Map<Int, Disk>,
-  pub readonly erasing: Set<Int>,
+  pub readonly inactive: Set<Int>,
   whereabouts: Whereabouts,
 }
   claim every id, disk in @disks { @whereabouts.covers(id, disk) }
 
-pub fn Shelves.new(take disks: Map<Int, Disk>, take erasing: Set<Int>) -> Shelves {
+pub fn Shelves.new(take disks: Map<Int, Disk>, take inactive: Set<Int>) -> Shelves {
   var whereabouts = Whereabouts {}
   for id, disk in disks { whereabouts.add_disk(id, disk) }
-  Shelves { disks, erasing, whereabouts }
+  Shelves { disks, inactive, whereabouts }
 }
 
 spec fn Shelves.keeps(self, job: Int, bytes: Int) -> Bool {
@@ -160,13 +160,13 @@ pub fn Shelves.can_spare(self, disk_id: Int) -> Bool {
   require @disks.has(disk_id)
   claim result == every held in @disks[disk_id].copies {
     held.condition == :unusable
-      or @erasing.has(held.job_id)
+      or @inactive.has(held.job_id)
       or @keeps_without(disk_id, held.job_id, held.bytes)
   }
 
   @disks[disk_id].copies.all(held => {
     held.condition == :unusable
-      or @erasing.has(held.job_id)
+      or @inactive.has(held.job_id)
       or @has_spare(disk_id, held.job_id, held.bytes)
   })
 }
@@ -177,7 +177,7 @@ spec fn Shelves.allows_wipe(self, disk_id: Int) -> Bool {
     and (every held in disk.copies { held.condition != :expected })
     and every held in disk.copies {
       held.condition == :unusable
-        or @erasing.has(held.job_id)
+        or @inactive.has(held.job_id)
         or @keeps_without(disk_id, held.job_id, held.bytes)
     }
 }
@@ -185,7 +185,7 @@ spec fn Shelves.allows_wipe(self, disk_id: Int) -> Bool {
 fn Shelves.approve_wipe(edit self, disk_id: Int) {
   // No active job is left with only smaller verified copies, however many wipes are approved.
   claim every job: Int, bytes: Int {
-    if not @erasing.has(job) and (old self).keeps(job, bytes) { @keeps(job, bytes) }
+    if not @inactive.has(job) and (old self).keeps(job, bytes) { @keeps(job, bytes) }
   }
 
   // A wipe is approved whenever the disk is idle and can be spared, and only then.
@@ -198,7 +198,7 @@ fn Shelves.approve_wipe(edit self, disk_id: Int) {
   }
 
   claim every id: Int { id == disk_id or @disks.get(id) == (old @disks).get(id) }
-  claim identical(@erasing, old @erasing)
+  claim identical(@inactive, old @inactive)
 
   disk = @disks.get(disk_id) else fail Refusal.no_such_disk
   if disk.is_sealed { fail Refusal.wipe_approved }
@@ -229,7 +229,7 @@ spec fn Disk.can_take(self, move: Move) -> Bool {
 }
 
 spec fn Shelves.allows_move(self, move: Move) -> Bool {
-  not @erasing.has(move.job_id)
+  not @inactive.has(move.job_id)
     and @disks.get(move.from_disk_id) is some(source)
     and source.can_give(move)
     and @disks.get(move.to_disk_id) is some(target)
@@ -251,11 +251,11 @@ fn Shelves.start_move(edit self, move: Move) {
     id == move.to_disk_id or @disks.get(id) == (old @disks).get(id)
   }
 
-  // No move starts for a job that's being erased.
-  claim if succeeds { not @erasing.has(move.job_id) }
+  // No move starts for a job that's being erased, or has been.
+  claim if succeeds { not @inactive.has(move.job_id) }
 
   source = @disks.get(move.from_disk_id) else fail Refusal.no_such_disk
-  if @erasing.has(move.job_id) { fail Refusal.job_not_active }
+  if @inactive.has(move.job_id) { fail Refusal.job_not_active }
   if source.is_sealed { fail Refusal.wipe_approved }
   if not source.copies.has(move.copy_in(:verified)) { fail Refusal.no_source }
 
@@ -275,10 +275,10 @@ pub Order is Json { tag = :member("action") }
 pub fn Shelves.confirm(edit self, order: Order) {
   // No active job is left with only smaller verified copies, however many steps are confirmed.
   claim every job: Int, bytes: Int {
-    if not @erasing.has(job) and (old self).keeps(job, bytes) { @keeps(job, bytes) }
+    if not @inactive.has(job) and (old self).keeps(job, bytes) { @keeps(job, bytes) }
   }
 
-  claim identical(@erasing, old @erasing)
+  claim identical(@inactive, old @inactive)
   claim succeeds == match order {
     :move(move) => (old self).allows_move(move)
     :wipe(wipe) => (old self).allows_wipe(wipe.disk_id)
@@ -313,7 +313,7 @@ pub fn check_orders(take shop: Shelves, orders: [Order]) {
   // An active job that had a verified copy to count on has one as large that none of the orders
   // wipes.
   claim every job: Int, bytes: Int {
-    if succeeds and not shop.erasing.has(job) and shop.keeps(job, bytes) {
+    if succeeds and not shop.inactive.has(job) and shop.keeps(job, bytes) {
       any id, disk in shop.disks {
         disk.keeps(job, bytes) and not orders.has(:wipe(Wipe { disk_id: id }))
       }
@@ -331,9 +331,9 @@ pub fn check_orders(take shop: Shelves, orders: [Order]) {
   spec start = shop
   for at, order in orders {
     invariant Shelves.confirm.calls.size == at
-    invariant identical(shop.erasing, start.erasing)
+    invariant identical(shop.inactive, start.inactive)
     invariant every job: Int, bytes: Int {
-      if not start.erasing.has(job) and start.keeps(job, bytes) { shop.keeps(job, bytes) }
+      if not start.inactive.has(job) and start.keeps(job, bytes) { shop.keeps(job, bytes) }
     }
 
     invariant every id: Int { shop.disks.has(id) == start.disks.has(id) }
