@@ -57,13 +57,19 @@ A manager may do all that a technician may. Customers only reach their own jobs.
 | `POST /copies` | Technician | Records a copy, which starts `unverified`. Add `"found": true` for one that's already on the disk |
 | `GET /copies?job_id=&disk_id=&condition=` | Technician | Says where copies are, each with its `job_state`. Those that are `expected` are the moves to make, but if one's job is `erasing`, report it `unusable` instead |
 | `POST /copies/:id/check` | Technician | Reports a copy or a move as `verified` or `unusable` |
-| `POST /jobs/:id/erasure` | Anyone signed in | Starts the job's erasure |
+| `POST /jobs/:id/erasure` | Its customer, or a manager | Starts the job's erasure, which can't be called off |
 | `GET /jobs/:id/plan` | Technician | Plans what's left of it |
 | `POST /confirmations` | Manager | Confirms all of `steps` or none, and returns the new `copy_ids` and `wipe_ids` |
 | `GET /wipes?disk_id=&state=` | Technician | Those that are `approved` are the wipes to do |
 | `POST /wipes/:id/completion` | Technician | Reports a wipe done |
 | `POST /wipes/:id/withdrawal` | Manager | Takes back a wipe's approval |
 | `GET /jobs/:id/statement` | Anyone signed in | Lists each copy that the job had, its disk and when that was wiped |
+
+A job's `erasure_started_by` is the account that first asked. It's absent if retention ended the job,
+or if the erasure began before that was recorded.
+
+Whoever replaces an account's token is given the new one, and so can act in that name. A manager can
+do that to anyone but account 1, and a technician to any customer.
 
 A list has up to 100 `items`, and a `next` to send as `?after=`. A write that's repeated with the same
 `idempotency-key` header is done once. A step that breaks a rule gets 409, with a `code` such as
@@ -119,6 +125,7 @@ database checks these at run time, before each commit, whoever writes:
   never deleted.
 - A copy is only marked wiped in the transaction that finishes a wipe of its disk, so an earlier wipe
   can't count for it. Every copy of a disposed job is marked wiped.
+- An erasure that starts by request names the job's customer or a manager, and keeps that name.
 - Account 1 has no stored token.
 
 The rules on how a row is added or changed say nothing of writes from before their migrations ran.

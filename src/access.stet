@@ -93,6 +93,22 @@ pub User is verbs.Caller<Login> {
   }
 }
 
+// Anyone but a technician.
+pub check CustomerOrManager { pub readonly user: User }
+
+pub CustomerOrManager is verbs.Caller<Login> {
+  checks = ["token", "not a technician"]
+  fn admit(take by: http.MaybeStaff<Login>, given: (), edit tx: Tx) -> CustomerOrManager {
+    user = User.admit(by, given, edit tx)
+    if user.staff is some(staff) and not staff.is_manager() { fail error.forbidden() }
+    CustomerOrManager { user }
+  }
+}
+
+pub fn User.account_id(self) -> Int { @caller.id.account_id }
+
+fn Staff.is_manager(self) -> Bool { @by.role == Int(Role.manager) }
+
 pub fn account_id(staff: Staff) -> Int { staff.by.id.account_id }
 
 // ## Tables
@@ -107,11 +123,7 @@ Accounts is tables.OfMember {
 // A technician only reaches customers' accounts, and so can't make themselves a manager.
 pub fn managed_accounts(staff: Staff) -> sql.Writable<Accounts, sql.Everyone> {
   accounts = Accounts.whole().for_staff(staff.by)
-  if staff.by.role == Int(Role.manager) {
-    accounts
-  } else {
-    accounts.restrict_to("role = 'customer'")
-  }
+  if staff.is_manager() { accounts } else { accounts.restrict_to("role = 'customer'") }
 }
 
 pub type Disks {}
@@ -133,6 +145,7 @@ pub type Jobs {}
 Jobs is tables.OfMember {
   name = "job"
   member_column = "customer_id"
+  may_cross = ["erasure_started_by"]
 }
 
 pub Jobs is row_ids.Table {
@@ -140,7 +153,10 @@ pub Jobs is row_ids.Table {
   fn column() -> row_ids.Column { Jobs.whole().ids_in("id") }
 }
 
-pub fn jobs(staff: Staff) -> sql.Writable<Jobs, sql.Everyone> { Jobs.whole().for_staff(staff.by) }
+pub fn jobs(staff: Staff) -> sql.Writable<Jobs, sql.Everyone> {
+  tables.any_owner_references<Jobs>()  // A job may name the manager who started its erasure.
+  Jobs.whole().for_staff(staff.by)
+}
 
 pub fn own_jobs(user: User) -> sql.Writable<Jobs> { Jobs.writable(user.caller.owner()) }
 

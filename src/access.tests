@@ -45,6 +45,7 @@ fn set_up_customer(name: Str) -> Customer {
       (technician, "/confirmations"),
       (technician, "/wipes/:id/withdrawal"),
       (technician, "/jobs/:id/retention"),
+      (technician, "/jobs/:id/erasure"),
     ],
     never_changes: [
       ([technician], "select id from wipe"),

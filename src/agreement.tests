@@ -175,11 +175,11 @@ fn expect_same_rows(shop: Model) {
     == shop.wipes.map(
       wipe => "{wipe.disk} {wipe.state} {wipe.approved_by.id} {wipe.closed_by?.id else 0}"
     )
-  expect saved("select customer_id, state, erasure_reason from job order by id")
+  expect saved("select customer_id, state, erasure_reason, erasure_started_by from job order by id")
     == List.filled_by(shop.jobs.size, at => {
       job = shop.jobs[at]
-      reason = job.erased_because else return "{job.customer.id} active 0"
-      "{job.customer.id} {shop.state_of(at + 1)} {reason}"
+      reason = job.erased_because else return "{job.customer.id} active 0 0"
+      "{job.customer.id} {shop.state_of(at + 1)} {reason} {job.erased_by?.id else 0}"
     })
 }
 
@@ -250,12 +250,20 @@ fn expect_no_false_statement(shop: Model, by: Person, request: Request) {
   }
 }
 
-// Returns the register at the end, and the refusals that were met. Disks are few and small, so that
-// room runs short and they're used again.
-fn compare_run(seed: u64, length: Size) -> (Model, Set<Refusal>) {
+// What a run has met with.
+data Coverage {
+  refusals: Set<Refusal> = Set(),
+  withdrawing: List<Request> = [],  // The requests that withdrew an approval.
+}
+
+fn withdrawals(shop: Model) -> Int { shop.wipes.count(wipe => wipe.state == :withdrawn) }
+
+// Returns the register at the end. Disks are few and small, so that room runs short and they're
+// used again.
+fn compare_run(seed: u64, length: Size) -> (Model, Coverage) {
   roles = ["manager", "technician", "customer", "customer"]
   clients = [manager()] + roles.map(role => add_person(role, role).client)
-  var rng = random.new(seed), shop = Model { capacities: [4, 6, 8, 10] }, met = Set<Refusal>()
+  var rng = random.new(seed), shop = Model { capacities: [4, 6, 8, 10] }, met = Coverage {}
   for at, capacity in shop.capacities { _ = add_disk("D-{at + 1}", capacity) }
 
   for turn in 0..length {
@@ -271,7 +279,7 @@ fn compare_run(seed: u64, length: Size) -> (Model, Set<Refusal>) {
     next = shop.after(by, request) catch refusal {
       expect_refusal(reply, refusal)
       expect_same_rows(shop)
-      met.add(refusal)
+      met.refusals.add(refusal)
       continue
     }
 
@@ -286,6 +294,7 @@ fn compare_run(seed: u64, length: Size) -> (Model, Set<Refusal>) {
     expect_same_replies(shop, next, clients)
     expect_nothing_lost(shop, next)
     expect_safe_arrivals(shop, next)
+    if withdrawals(next) > withdrawals(shop) { met.withdrawing.push(request) }
     shop = next
   }
 
@@ -301,10 +310,10 @@ test "the server agrees with a plain model, on any run of requests" (seed: u64) 
 test "the server agrees with a plain model, on a long run that meets every refusal" {
   set_time_limit(5m)
   with_server(() => {
-    (shop, met) = compare_run(1, 600)
-    expect met == Set.of(Refusal.all)
-
-    // A technician can only withdraw an approval by a check.
+    (shop, met) = compare_run(2, 600)
+    expect met.refusals == Set.of(Refusal.all)
+    expect met.withdrawing.any(request => request is :check(_, _))
+    expect met.withdrawing.any(request => request is :find(_, _, _))
     expect shop.wipes.any(wipe => wipe.state == :withdrawn and wipe.closed_by == some(:technician))
     expect shop.items.any(item => item.moved_from is not none and shop.is_disposed(item.job))
     expect shop.jobs.any(job => job.erased_because == some(:retention_ended))

@@ -317,5 +317,28 @@ pub Migrations is db.Schema {
         """,
     ),
     db_rules.drop("wipe_spares_active_jobs"),
+    db.step(
+      "add_erasure_started_by",
+      """
+        alter table job
+          add erasure_started_by bigint references account,
+          add constraint only_a_request_has_a_starter
+            check (erasure_started_by is null or erasure_reason is not distinct from 'requested')
+        """,
+    ),
+    db_rules.on_update(
+      "erasure_is_by_customer_or_manager",
+      "job",
+      """
+        old.state <> 'active' or new.erasure_reason is distinct from 'requested' or exists (
+          select 1 from account
+          where id = new.erasure_started_by and (id = new.customer_id or role = 'manager'))
+        """,
+    ),
+    db_rules.on_update(
+      "erasure_keeps_its_starter",
+      "job",
+      "old.state = 'active' or new.erasure_started_by is not distinct from old.erasure_started_by",
+    ),
   ]
 }

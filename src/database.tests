@@ -243,6 +243,28 @@ test "the database refuses to store a token for the admin" {
   })
 }
 
+fn start_erasure(reason: Str, by: Int?) -> Sql {
+  """
+    update job set state = 'erasing', erasure_reason = {reason}, erasure_started_at = now(),
+      erasure_started_by = {by}
+    where id = 2
+    """
+}
+
+test "the database refuses a request for erasure that names neither the customer nor a manager" {
+  with_shop(() => {
+    others: List<Int?> = [add_person("tom", "technician").id, add_person("bo", "customer").id, none]
+    for other in others {
+      expect outcome(start_erasure("requested", other))
+        .contains("erasure_is_by_customer_or_manager")
+    }
+
+    expect outcome(start_erasure("retention_ended", 1)).contains("only_a_request_has_a_starter")
+    expect outcome(start_erasure("requested", 2)) == "saved"
+    expect outcome("update job set erasure_started_by = 1").contains("erasure_keeps_its_starter")
+  })
+}
+
 // ## Upgrading
 
 const steps_before_found_copies = 28
@@ -285,5 +307,14 @@ test "upgrading withdraws each approval that relied on a small spare, and no oth
     expect ids(
       "select id from job_copy where checked_by is null and checked_at is null order by id"
     ) == "1 2 5"
+  })
+}
+
+test "an erasure from before the upgrade can be finished, and names nobody" {
+  with_upgraded_server(steps_before_found_copies, shop_with_small_spares, () => {
+    erase(3)
+    expect helpers.complete(3).status() == 200
+    statement = helpers.manager().get("/jobs/3/statement")
+    expect statement.status() == 200 and not statement.contains("erasure_started_by")
   })
 }

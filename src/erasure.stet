@@ -6,7 +6,7 @@ import server/db { Tx }
 import server/http
 import server/jobs_sql
 import server/verbs { Verbs }
-import ./access { Jobs, Login, Staff, User }
+import ./access { CustomerOrManager, Jobs, Login, Staff }
 import ./jobs { Job, Reason }
 import ./planner { Plan }
 import ./register
@@ -18,12 +18,13 @@ pub fn add_routes(edit router: http.Router<Login>) {
   router.background(watch_retention)
 }
 
-// Staff may pass on a request that came by phone or by letter. A second request changes nothing.
-fn request_erasure(user: User, edit tx: Tx, id: Int) -> Job {
+// A manager may pass on a request that came by phone or letter. A second request changes nothing.
+fn request_erasure(caller: CustomerOrManager, edit tx: Tx, id: Int) -> Job {
+  user = caller.user
   if user.staff is some(staff) {
-    begin(edit tx, access.jobs(staff).where("id = {id}"), :requested)
+    begin(edit tx, access.jobs(staff).where("id = {id}"), :requested, user.account_id())
   } else {
-    begin(edit tx, access.own_jobs(user).where("id = {id}"), :requested)
+    begin(edit tx, access.own_jobs(user).where("id = {id}"), :requested, user.account_id())
   }
 
   error.found(tx.find<Job>(access.visible_jobs(user), id))
@@ -31,13 +32,19 @@ fn request_erasure(user: User, edit tx: Tx, id: Int) -> Job {
 
 fn watch_retention() {
   jobs_sql.every("end retention periods", 1m, tx => {
-    begin(edit tx, access.jobs_past_retention(), :retention_ended)
+    begin(edit tx, access.jobs_past_retention(), :retention_ended, started_by: none)
   })
 }
 
-fn begin<W: sql.Ownership>(edit tx: Tx, wanted: sql.Writable<Jobs, W>, reason: Reason) {
+fn begin<W: sql.Ownership>(
+  edit tx: Tx,
+  wanted: sql.Writable<Jobs, W>,
+  reason: Reason,
+  started_by: Int?,
+) {
   ids = tx.execute_all<Int>("""
-    update {wanted} set state = 'erasing', erasure_reason = {reason}, erasure_started_at = now()
+    update {wanted} set state = 'erasing', erasure_reason = {reason}, erasure_started_at = now(),
+      erasure_started_by = {started_by}
     where state = 'active' returning id
     """)
   statements.issue_due(edit tx, wanted.where("id = any({ids})"))

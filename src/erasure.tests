@@ -28,6 +28,29 @@ test "a customer has their own job erased, and nobody else's" {
   })
 }
 
+test "only its customer or a manager starts a job's erasure, and it names the first who asked" {
+  with_server(() => {
+    (ann, tom) = (add_person("ann", "customer"), add_person("tom", "technician"))
+    (job, disk, meg) = (add_job(ann), add_disk("X", 1000), add_person("meg", "manager"))
+    _ = add_copy(job, disk, 300)
+    path = "/jobs/{job}/erasure"
+    expect tom.client.post(path, "").status() == 403 and is_active(job)
+    expect not manager().get("/jobs/{job}").contains("erasure_started_by")
+
+    expect ann.client.post(path, "").int_at("erasure_started_by") == ann.id
+    expect meg.client.post(path, "").int_at("erasure_started_by") == ann.id
+    expect tom.client.post(path, "").status() == 403
+    expect tom.client.post("/jobs/99/erasure", "").status() == 403
+    expect meg.client.post("/jobs/{add_job(ann)}/erasure", "").int_at("erasure_started_by")
+      == meg.id
+
+    // An erasure that goes on after a copy is found is still the same one.
+    finish_work(confirm_ready(job))
+    expect helpers.post_found(job, disk, 1).text_at("job_state") == "erasing"
+    expect meg.client.post(path, "").int_at("erasure_started_by") == ann.id
+  })
+}
+
 test "an erasure starts when the retention period ends, and no sooner" {
   with_server(() => {
     ann = add_person("ann", "customer")
@@ -36,6 +59,8 @@ test "an erasure starts when the retention period ends, and no sooner" {
     expect is_active(job)
     expect becomes_true(4m, () => not is_active(job))
     expect reason_of(job) == "retention_ended"
+    erase(job)
+    expect not manager().get("/jobs/{job}").contains("erasure_started_by")
   })
 }
 

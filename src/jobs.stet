@@ -33,6 +33,7 @@ pub data Job is Json, Row {
   state: State,
   erasure_reason: Reason?,
   erasure_started_at: Moment?,
+  erasure_started_by: Int?,  // It's none if retention ended the job, or an older build started it.
   disposed_at: Moment?,
 }
 

@@ -28,7 +28,7 @@ pub table Person | id: Int {
   bo             | 5
 }
 
-pub data Job { customer: Person, erased_because: Reason? = none }
+pub data Job { customer: Person, erased_because: Reason? = none, erased_by: Person? = none }
 
 pub data Item {
   job: Int,
@@ -117,7 +117,7 @@ pub fn Person.may_send(self, request: Request) -> Bool {
     :confirm(_) | :withdraw(_) | :let_expire(_) => self is :admin | :manager
     :add_job(_) | :record(_, _, _) | :find(_, _, _) | :check(_, _) | :complete(_) =>
       self is :admin | :manager | :technician
-    :erase(_) => true
+    :erase(_) => self != :technician
   }
 }
 
@@ -145,7 +145,10 @@ pub fn Model.after(self, by: Person, request: Request) -> Model {
     :erase(job) => {
       need(job <= @jobs.size, :not_found)
       if by is :ann | :bo { need(@jobs[job - 1].customer == by, :not_found) }
-      if @is_active(job) { next.jobs[job - 1].erased_because = :requested }
+      if @is_active(job) {
+        next.jobs[job - 1].erased_because = :requested
+        next.jobs[job - 1].erased_by = by
+      }
     }
     :let_expire(job) => {
       need(job <= @jobs.size, :not_found)
