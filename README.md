@@ -145,5 +145,5 @@ The rest is only tested:
 - Requests that race or crash.
 
 test/large_shop.py runs the built program with 2,000 disks and 49,000 copies. There a plan takes
-about 0.05 s, or 0.3 s for a job that's on 200 disks. Confirming 1,000 wipes takes about 5 s, and
+about 0.05 s, or 0.3 s for a job that's on 200 disks. Confirming 1,000 wipes takes about 1 s, and
 other writes may wait for it.

@@ -299,21 +299,18 @@ pub Migrations is db.Schema {
         where disk_id in (select disk_id from withdrawn) and wipe_id is null and condition = 'verified'
         """,
     ),
+    // It compares the job's largest usable copy on a sealed disk with its largest verified one
+    // elsewhere. A join, or a search for each copy's spare, is too slow for a job on many disks.
     db_rules.always(
       "wipe_leaves_a_spare_as_large",
       "job",
       """
-        state <> 'active' or not exists (
-          select 1 from job_copy held join wipe on wipe.disk_id = held.disk_id
-          where held.job_id = job.id and held.wipe_id is null and held.condition <> 'unusable'
-            and wipe.state = 'approved'
-            and not exists (
-              select 1 from job_copy spare
-              where spare.job_id = job.id and spare.wipe_id is null
-                and spare.condition = 'verified' and spare.bytes >= held.bytes
-                and not exists (
-                  select 1 from wipe other
-                  where other.disk_id = spare.disk_id and other.state = 'approved')))
+        state <> 'active' or (
+          select coalesce(max(held.bytes) filter (where held.condition <> 'unusable' and exists (
+              select 1 from wipe where wipe.disk_id = held.disk_id and wipe.state = 'approved')), 0)
+            <= coalesce(max(held.bytes) filter (where held.condition = 'verified' and not exists (
+              select 1 from wipe where wipe.disk_id = held.disk_id and wipe.state = 'approved')), 0)
+          from job_copy held where held.job_id = job.id and held.wipe_id is null)
         """,
     ),
     db_rules.drop("wipe_spares_active_jobs"),

@@ -98,6 +98,24 @@ def try_largest_confirmations():
         assert refusal["code"] == "last_copy", refusal
 
 
+def withdraw_hundreds_of_wipes():
+    """They all rely on one spare, which comes after hundreds of copies that are too small."""
+    disks = list(SPARE_DISKS[1:])  # WIDESPREAD_JOB is still active, and needs the first.
+    new_job = {"customer_id": 2, "title": "Job", "retain_until": "9999-01-01T00:00:00Z"}
+    job = call("POST", "/jobs", new_job)["id"]
+    sql(f"""
+        insert into job_copy (job_id, disk_id, bytes, condition, recorded_by)
+          select {job}, n + step, case step when 0 then 3e9 else 1 end, 'verified', 1
+          from unnest(array{disks}) n, generate_series(0, 1) step""")
+    spare = call("POST", "/copies", {"job_id": job, "disk_id": DISKS, "bytes": 3 * 10**9})["id"]
+    call("POST", f"/copies/{spare}/check", {"condition": "verified"})
+    wipes = [{"action": "wipe", "disk_id": id} for id in disks]
+    call("POST", "/confirmations", {"steps": wipes})
+    call("POST", f"/copies/{spare}/check", {"condition": "unusable"})
+    assert call("GET", "/wipes?state=approved")["items"] == []
+    call("POST", f"/copies/{spare}/check", {"condition": "verified"})
+
+
 def keep_recording(disk, stop, failures):
     while not stop.wait(0.2):
         try:
@@ -110,12 +128,14 @@ def main():
     wait_for_server()
     fill_shop()
     try_largest_confirmations()
+    withdraw_hundreds_of_wipes()
     stop, failures = threading.Event(), []
     for disk in range(DISKS - 3, DISKS + 1):
         threading.Thread(target=keep_recording, args=(disk, stop, failures), daemon=True).start()
 
     confirm_hundreds_of_wipes()
-    assert len(erase(CROWDED_JOB)["wiped_copies"]) == 1
+    call("POST", "/copies", {"job_id": CROWDED_JOB, "disk_id": 1, "bytes": 10**15, "found": True})
+    assert len(erase(CROWDED_JOB)["wiped_copies"]) == 2
     call("POST", f"/jobs/{SCATTERED_JOB}/erasure")
     plan = call("GET", f"/jobs/{SCATTERED_JOB}/plan")
     assert sum(step["action"] == "wipe" for step in plan["steps"]) == SCATTERED_DISKS
