@@ -262,12 +262,13 @@ test "doing whatever is ready finishes a plan that wasn't stuck" (
 // Above, a job nearly always has a spare copy. Here most have to move, and disks differ in size.
 
 fn crowded_disks(edit rng: Rng) -> List<Disk> {
+  last_job = if rng.chance(0.7) { 40 } else { 13 }  // With few jobs, each has copies of many sizes.
   List.filled_by(rng.between(2, 5), _ => {
     var made = Disk.empty(rng.between(2, 40))
     if rng.chance(0.6) { made.add(held(gone, 1)) }
     for _ in 0..rng.below(7) {
       condition: Condition = if rng.chance(0.8) { :verified } else { Condition.all[rng.below(4)] }
-      one = held(rng.between(also_gone, 40), rng.between(1, 15), condition)
+      one = held(rng.between(also_gone, last_job), rng.between(1, 15), condition)
       if one.bytes <= made.room() { made.add(one) }
     }
 
