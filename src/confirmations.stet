@@ -31,6 +31,13 @@ fn confirm(manager: Manager, edit tx: Tx, wanted: Wanted) -> Created<Confirmed> 
     orders == wanted.steps and last register.load returned loaded and identical(shop, loaded)
   }
 
+  // The register is asked about each job that's to be moved, or a disposed one would seem active.
+  claim before register.load(_, _, asked_about) {
+    every order in wanted.steps {
+      if order is :move(move) { asked_about.has(move.job_id) }
+    }
+  }
+
   // Nothing is saved until all of them are accepted. Then each is saved once, in order.
   claim before wipes.save_approval(_, _, disk_id) {
     is_next_to_save(wanted.steps, :wipe(shelves.Wipe { disk_id }))
