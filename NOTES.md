@@ -4,9 +4,6 @@
 - **Should a technician still hand out customers' tokens?** They may, so one can take a customer's
   new token and start an erasure with it, and `erasure_started_by` then names the customer. That gets
   round rule 8. The alternative is to let only a manager give a token.
-- **Should an erasure call off the job's confirmed moves?** Here they stay listed as `expected`, since
-  one may be under way, so a technician may still copy the files. That disk is then wiped like the
-  rest. The alternative is to flag them in the list.
 - **What about a disk that's destroyed, and not wiped?** The spec has only wipes, so a disk can't be
   retired, and a job on it gets no statement unless a wipe is reported. Plans offer its room even
   after moves to it have failed. The owner has left this for now. The alternative is to let a manager
@@ -30,7 +27,8 @@
 
 ## Other rules
 - An active job's only copy is protected even if it's unverified.
-- An erasure can't be called off.
+- An erasure can't be called off. Its job's confirmed moves stay listed as `expected`, since one may
+  be under way, and their disks are then wiped like the rest.
 - A copy that was recorded by mistake can't be struck out. It can be reported unusable, and stays
   until its disk is wiped.
 - A manager may replace another's token, as that's the way to dismiss someone.

@@ -15,10 +15,6 @@ That serves http://127.0.0.1:8080 on a development database, or on the one that 
 HOST and PORT change the address. ADMIN_TOKEN signs in as the first manager, account 1, which can't
 be given any other token.
 
-To upgrade, stop every older server before starting the new one, which brings the database up to date.
-That withdraws any approval that relied on too small a spare, so look at `GET /wipes` afterward. A
-build from before found copies won't start on that database again.
-
 Once it's listening, this erases job 1 from a disk that it shares with job 2:
 
     get() { curl -s "127.0.0.1:8080$1" -H "Authorization: Bearer $ADMIN_TOKEN"; echo; }
@@ -40,6 +36,10 @@ Once it's listening, this erases job 1 from a disk that it shares with job 2:
     post /confirmations '{"steps": [{"action": "wipe", "disk_id": 1}]}'
     post /wipes/1/completion
     get /jobs/1/statement
+
+To upgrade, stop every older server before starting the new one, which migrates the database. That
+withdraws any approval that relied on too small a spare, so look at `GET /wipes` afterward. A build
+from before found copies won't start on that database again.
 
 ## Routes
 
@@ -103,14 +103,14 @@ A disk is *sealed* while its wipe is approved. These are proved of the register 
   copies and earlier moves.
 - A wipe is accepted exactly when its disk isn't sealed or awaiting a move, and each usable copy of
   an active job on it has a verified one, at least as large, on another disk that isn't sealed.
-- A move is accepted exactly when its job is active, neither disk is sealed, the source has
-  a verified copy of that job and size, and the target has room and no usable copy of the job that's
-  at least as large.
+- A move is accepted exactly when its job is active, neither disk is sealed, the source has a
+  verified copy of that job and size, and the target has room and no usable copy of the job that's at
+  least as large.
 - A confirmation tries the steps that were sent, in order, on the register that it read. It saves
   none until all are accepted, and then each once. Once a manager's request has been admitted and
   read, only those rules, a failure to read or save, or a limit on its time or memory can stop it.
-- A job that's found has a statement exactly when it's marked disposed and each copy in its history
-  is marked wiped. That lists them all, each with its disk, its size and both its times.
+- A job that the caller can see has a statement exactly when it's marked disposed and each copy in
+  its history is marked wiped. That lists them all, each with its disk, its size and both its times.
 
 The proofs stop at the SQL, since they can't see which rows it reads or writes. So the
 database checks these at run time, before each commit, whoever writes:
@@ -133,9 +133,10 @@ Plans are checked at run time too: each is played through under the proved rules
 
 The rest is only tested:
 
-- Reading and saving the register, recording and checking copies, withdrawing approvals, retention
-  and marking a job disposed. Besides the scenes, src/agreement.tests draws runs of requests, and
-  compares the answers, the saved rows and the statements with a plain model's.
+- Reading and saving the register, recording and checking copies (found ones too), withdrawing
+  approvals, upgrading, retention and marking a job disposed. Besides the scenes, src/agreement.tests
+  draws runs of requests, and compares the answers, the saved rows, the listed copies and the
+  statements with a plain model's.
 - Who may do what, on every route, and that each refuses a token that was replaced as it arrived.
 - That a label isn't recorded twice. The proofs take two ids to be two disks.
 - That a customer's replies, refusals included, are the same whether or not another customer has a
