@@ -1,17 +1,14 @@
 # Notes
 
 ## Open questions
-- **Should a technician still hand out customers' tokens?** They may, so one can take a customer's
-  new token and start an erasure with it, and `erasure_started_by` then names the customer. That gets
-  round rule 8. The alternative is to let only a manager give a token.
-- **What about a disk that's destroyed, and not wiped?** The spec has only wipes, so a disk can't be
-  retired, and a job on it gets no statement unless a wipe is reported. Plans offer its room even
-  after moves to it have failed. The owner has left this for now. The alternative is to let a manager
-  retire a disk.
+- **Should the tokens that technicians handed out be ended?** They still work, as the owner asked, so
+  a technician who kept a customer's token can still start an erasure in that name, until a manager
+  replaces it. The register doesn't say who gave a token.
 
 ## Rules that must always hold
-1. No approved wipe destroys a usable copy of my active job, unless it has a *spare*: a verified one,
-   at least as large, on another disk whose own wipe isn't approved.
+1. No approved wipe destroys a usable copy of my active job, unless it has *spares* on `keep_copies`
+   different disks. A spare is a verified copy, at least as large, on another disk whose own wipe
+   isn't approved.
 2. No disk is given more than it has room for, counting confirmed moves and found copies. Only a
    found copy, which is there already, can take a disk past its capacity.
 3. I get a statement of disposal only after every disk that held my job has been wiped, including
@@ -24,6 +21,12 @@
    done ends every copy on its disk.
 7. A token that's been replaced stops working, even for a request that was still arriving.
 8. Only I or a manager can ask for my job's erasure, and the job names the account that first asked.
+9. My active job is listed as *short* exactly when fewer than `keep_copies` unsealed disks have a
+   verified copy that's as large as its largest usable one.
+10. A repair never overfills a disk, and if its steps go well my job lacks exactly `missing` safe
+    copies.
+11. Only a manager gives a token.
+12. Only a wipe disposes of a copy. Destroying its disk doesn't.
 
 ## Other rules
 - An active job's only copy is protected even if it's unverified.
@@ -36,19 +39,24 @@
   A wipe that comes late also hints that its disk was shared. Both are accepted.
 - A technician who asks for an erasure gets 403, whatever the job's state, and even if there's no
   such job.
-- A wipe's approval is withdrawn at once if a later check leaves an active job's usable copy on its
-  disk with no spare. One that's withdrawn by an upgrade has the admin, account 1, as its `closed_by`.
+- A wipe's approval is withdrawn at once if a later check, or a raised `keep_copies`, leaves an active
+  job's usable copy on its disk with too few spares. Whoever caused that is its `closed_by`. One
+  that's withdrawn by an upgrade has the admin, account 1.
 - When an approval is withdrawn, the wipe may already have begun, so the disk's verified copies
   become unverified.
 - A move is only made from a verified copy of an active job, and to a disk that has no usable copy of
   it that's at least as large. To call one off, report its copy unusable, since some of it may have
   been written.
 - A disk's wipe isn't approved while a move to it hasn't been reported on. A move from it doesn't
-  hold it up, if that copy has a spare.
+  hold it up, if that copy has its spares.
 - An unusable copy never holds up a wipe, even if it's an active job's last. It keeps its room, and
   counts as holding its job, until its disk is wiped.
-- A plan takes no room until its moves are confirmed, so two jobs' plans may offer the same room. The
-  second to be confirmed is refused, and that job's next plan goes round it.
+- A plan or a repair takes no room until its moves are confirmed, so two jobs' may offer the same
+  room. The second to be confirmed is refused, and that job's next one goes round it.
+- A plan gives each of its wipes all the spares that it needs, even for a job that was already short.
+  It checks copies that are elsewhere before it makes any, and makes no more than that wipe needs.
+- A repair checks full-size copies before it moves any, and does no more of either than is needed. It
+  only moves to a disk that holds a job being erased if no other will do.
 - A plan only wipes disks that hold its job, and doesn't count on the room that another disk's
   approved wipe will free. A manager may confirm any other move or wipe that's safe.
 - A copy that's recorded after its job was disposed of withdraws the statement. There's a new one once
