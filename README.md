@@ -48,7 +48,7 @@ A manager may do all that a technician may. Customers only reach their own jobs.
 | Route | Who | What it does |
 |-|-|-|
 | `GET`, `POST /accounts` | Technician | Lists or adds accounts: `customer`, `technician` or `manager`. A technician only reaches customers' |
-| `POST /accounts/:id/token` | Technician | Gives the account a bearer token, and ends its last one |
+| `POST /accounts/:id/token` | Manager | Gives the account a bearer token, and ends its last one |
 | `GET`, `POST /disks`, `GET /disks/:id` | Technician | Lists, records or shows disks, with their `used_bytes` |
 | `PUT /disks/:id/shelf` | Technician | Sets its `shelf` |
 | `POST /jobs` | Technician | Records a job |
@@ -68,8 +68,8 @@ A manager may do all that a technician may. Customers only reach their own jobs.
 A job's `erasure_started_by` is the account that first asked. It's absent if retention ended the job,
 or if the erasure began before that was recorded.
 
-Whoever replaces an account's token is given the new one, and so can act in that name. A manager can
-do that to anyone but account 1, and a technician to any customer.
+A manager who replaces an account's token is given the new one, and so can act in the name of anyone
+but account 1.
 
 A list has up to 100 `items`, and a `next` to send as `?after=`. A write that's repeated with the same
 `idempotency-key` header is done once. A step that breaks a rule gets 409, with a `code` such as

@@ -42,6 +42,7 @@ fn set_up_customer(name: Str) -> Customer {
       "/jobs/:id/plan", "/jobs/:id/retention",
     ],
     refused: [
+      (technician, "/accounts/:id/token"),
       (technician, "/confirmations"),
       (technician, "/wipes/:id/withdrawal"),
       (technician, "/jobs/:id/retention"),
@@ -54,6 +55,7 @@ fn set_up_customer(name: Str) -> Customer {
         "select id from job_copy where (moved_from_disk_id is not null or condition = 'expected')",
       ),
       ([technician], "select id, role, token_hash::text from account where role <> 'customer'"),
+      ([technician], "select id, token_hash::text from account where token_hash is not null"),
       ([customer.client], "select wipe::text from wipe"),
       ([customer.client], "select job_copy::text from job_copy"),
     ],

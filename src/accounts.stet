@@ -1,4 +1,4 @@
-// Staff add accounts, and hand out their tokens.
+// Staff add accounts, and managers hand out their tokens.
 import error
 import json { Json }
 import sql { Row }
@@ -8,7 +8,7 @@ import server/http { Created }
 import server/owned
 import server/row
 import server/verbs { Verbs }
-import ./access { Login, Role, Staff }
+import ./access { Login, Manager, Role, Staff }
 
 pub fn add_routes(edit router: http.Router<Login>) {
   router.read("GET /accounts", list_accounts)
@@ -37,8 +37,8 @@ fn add_account(staff: Staff, edit tx: Tx, new: NewAccount) -> Created<Added> {
 }
 
 // The account's last token stops working.
-fn replace_token(staff: Staff, edit tx: Tx, id: Int) -> http.Response {
-  accounts = access.managed_accounts(staff)
+fn replace_token(manager: Manager, edit tx: Tx, id: Int) -> http.Response {
+  accounts = access.managed_accounts(manager.staff)
   if error.found(tx.find<Account>(accounts, id)).id == access.admin_id {
     fail error.conflict(
       "To replace the admin's token, change ADMIN_TOKEN.",

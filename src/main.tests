@@ -22,10 +22,20 @@ test "only staff add accounts, and a new token ends the last one" {
 
 test "a technician can't become a manager" {
   with_server(() => {
-    (ann, tom) = (add_person("ann", "customer"), add_person("tom", "technician"))
+    tom = add_person("tom", "technician")
     expect post_account(tom.client, "tom", "manager").status() == 403
-    expect tom.client.post("/accounts/1/token", "").status() == 404
-    expect tom.client.post("/accounts/{ann.id}/token", "").status() == 201
+    expect tom.client.post("/accounts/1/token", "").status() == 403
+  })
+}
+
+test "a technician can't give a token, and the one that a manager gave still works" {
+  with_server(() => {
+    (ann, tom) = (add_person("ann", "customer"), add_person("tom", "technician"))
+    for id in [ann.id, tom.id, 99] {
+      expect tom.client.post("/accounts/{id}/token", "").status() == 403
+    }
+
+    expect ann.client.get("/jobs").status() == 200
   })
 }
 
