@@ -57,7 +57,9 @@ fn confirm(manager: Manager, edit tx: Tx, wanted: Wanted) -> Created<Confirmed> 
   moved_jobs =
     wanted.steps.filter_map(order => if order is :move(move) { move.job_id } else { none })
   shop = register.load(manager.staff, edit tx, moved_jobs)
-  shelves.check_orders(shop, wanted.steps) catch refusal { fail register.refuse(refusal) }
+  shelves.check_orders(shop, wanted.steps) catch refused {
+    fail register.refuse(refused.refusal, step: refused.number)
+  }
 
   var confirmed = Confirmed {}
   for order in wanted.steps {

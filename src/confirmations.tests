@@ -88,6 +88,23 @@ test "two moves can't take the same room, together or at once" {
   })
 }
 
+test "a refusal names the first step that's refused, and the job that a wipe would lose" {
+  with_server(() => {
+    ann = add_person("ann", "customer")
+    jobs = [1, 2, 3, 4].map(_ => add_job(ann))
+    (x, y, z) = (add_disk("X", 1000), add_disk("Y", 1000), add_disk("Z", 1000))
+    _ = (add_copy(jobs[2], x, 400), add_copy(jobs[2], y, 400), add_copy(jobs[3], x, 400))
+    expect helpers.confirm(manager(), [z, x, 99].map(helpers.wipe_step)).text_at("error")
+      == "Refused at step 2. Active job 4 has no verified copy as large on a disk that's staying."
+    expect approve(99).text_at("error") == "Refused at step 1. There's no such disk."
+
+    move = move_step(jobs[3], x, y, 400)
+    expect helpers.confirm(manager(), [helpers.wipe_step(z), move, move]).contains("at step 3.")
+    expect post_copy(jobs[0], x, 201).text_at("error")
+      == "The disk doesn't have room for that copy."
+  })
+}
+
 // The access test can't watch these two routes' rows, since a request to either only works once.
 test "a technician can't start a move or a wipe, by a confirmation or by a report" {
   with_server(() => {

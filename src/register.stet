@@ -1,5 +1,5 @@
 // Reads the stored disks and copies into the types that shelves.stet has rules for.
-import error
+import error { Sentence }
 import sql { Row }
 import server/db { Tx }
 import ./access { Copies, Disks, Jobs, Staff }
@@ -60,7 +60,24 @@ fn read_disks(
   found
 }
 
-pub fn refuse(refusal: Refusal) -> error.Error {
+// Each refusal's code, and its reason.
+table explain(refusal: Refusal) -> (Sentence, Sentence) {
+  :no_such_disk   => ("no_such_disk", "There's no such disk.")
+  :no_room        => ("no_room", "The disk doesn't have room for that copy.")
+  :wipe_approved  => ("wipe_approved", "The disk's wipe has been approved, so nothing may be put on it or rely on it.")
+  :last_copy(id)  => ("last_copy", "Active job {id} has no verified copy as large on a disk that's staying.")
+  :move_under_way => ("move_under_way", "A move to the disk has to be reported on before the disk is wiped.")
+  :job_not_active => ("job_not_active", "A job that's being erased, or has been, isn't copied.")
+  :no_source      => ("no_source", "The disk has no verified copy of that job and size.")
+  :already_there  => ("already_there", "The disk already has a copy of that job that's at least as large.")
+}
+
+pub fn refuse(refusal: Refusal, step: Int? = none) -> error.Error {
   status: u16 = if refusal == :no_such_disk { 404 } else { 409 }
-  error.new(status, "{refusal.message}", code: "{refusal}")
+  (code, reason) = explain(refusal)
+  error.new(
+    status,
+    if step is some(number) { "Refused at step {number}. {reason}" } else { reason },
+    code,
+  )
 }

@@ -14,16 +14,15 @@ pub Condition is Row
 
 pub data JobCopy is Row { job_id: Int, bytes: ByteCount, condition: Condition }
 
-pub table Refusal | message: Literal {
-  no_such_disk    | "There's no such disk."
-  no_room         | "The disk doesn't have room for that copy."
-  wipe_approved   | "The disk's wipe has been approved, so nothing may be put on it or rely on it."
-  last_copy       | "An active job on the disk has no verified copy as large on a disk that's staying."
-  move_under_way  | "A move to the disk has to be reported on before the disk is wiped."
-  job_not_active  | "A job that's being erased, or has been, isn't copied."
-  no_source       | "The disk has no verified copy of that job and size."
-  already_there   | "The disk already has a copy of that job that's at least as large."
-}
+pub type Refusal =
+  | no_such_disk
+  | no_room
+  | wipe_approved
+  | last_copy(job_id: Int)
+  | move_under_way
+  | job_not_active
+  | no_source
+  | already_there
 
 // ## One disk
 
@@ -154,21 +153,22 @@ fn Shelves.has_spare(self, wiped: Int, job: Int, bytes: ByteCount) -> Bool {
   })
 }
 
-// Whether each usable copy of an active job on the disk has a verified one, at least as large, that
-// will outlast it.
-pub fn Shelves.can_spare(self, disk_id: Int) -> Bool {
+// Says why the disk can't be spared. It's none if each usable copy of an active job on the disk has
+// a verified one, at least as large, that will outlast it.
+pub fn Shelves.lack_of_spares(self, disk_id: Int) -> Refusal? {
   require @disks.has(disk_id)
-  claim result == every held in @disks[disk_id].copies {
+  claim (result is none) == every held in @disks[disk_id].copies {
     held.condition == :unusable
       or @inactive.has(held.job_id)
       or @keeps_without(disk_id, held.job_id, held.bytes)
   }
 
-  @disks[disk_id].copies.all(held => {
-    held.condition == :unusable
-      or @inactive.has(held.job_id)
-      or @has_spare(disk_id, held.job_id, held.bytes)
-  })
+  for held in @disks[disk_id].copies {
+    if held.condition == :unusable or @inactive.has(held.job_id) { continue }
+    if not @has_spare(disk_id, held.job_id, held.bytes) { return :last_copy(held.job_id) }
+  }
+
+  none
 }
 
 spec fn Shelves.allows_wipe(self, disk_id: Int) -> Bool {
@@ -205,7 +205,7 @@ fn Shelves.approve_wipe(edit self, disk_id: Int) {
 
   // Otherwise the technician might make the copy after the wipe, and no record of it would be left.
   if disk.expects_copy() { fail Refusal.move_under_way }
-  if not @can_spare(disk_id) { fail Refusal.last_copy }
+  if @lack_of_spares(disk_id) is some(refusal) { fail refusal }
   @disks[disk_id].seal()
 }
 
@@ -294,6 +294,8 @@ spec fn Order.bytes_to(self, disk_id: Int) -> Int {
   if self is :move(move) and move.to_disk_id == disk_id { move.bytes } else { 0 }
 }
 
+pub data RefusedStep { number: Int, refusal: Refusal }  // Steps are counted from 1.
+
 // Fails unless each of the orders is safe once those before it have been confirmed.
 pub fn check_orders(take shop: Shelves, orders: [Order]) {
   // The rules are asked about each order in turn, and nothing else refuses one.
@@ -351,7 +353,7 @@ pub fn check_orders(take shop: Shelves, orders: [Order]) {
       }
     }
 
-    shop.confirm(order)
+    shop.confirm(order) catch refusal { fail RefusedStep { number: at + 1, refusal } }
   }
 }
 

@@ -20,19 +20,19 @@ test "an active job's copy may only be wiped if it has a verified one on another
   if there == :verified {
     shelves.approve_wipe(1)
   } else {
-    expect shelves.approve_wipe(1) fails :last_copy
+    expect shelves.approve_wipe(1) fails :last_copy(1)
   }
 }
 
 test "a second copy on the same disk doesn't count" {
   var shelves = shelves_of([[copy_of(1), copy_of(1)]])
-  expect shelves.approve_wipe(1) fails :last_copy
+  expect shelves.approve_wipe(1) fails :last_copy(1)
 }
 
 test "two wipes can't each rely on the other's copy" {
   var shelves = shelves_of([[copy_of(1)], [copy_of(1)]])
   shelves.approve_wipe(1)
-  expect shelves.approve_wipe(2) fails :last_copy
+  expect shelves.approve_wipe(2) fails :last_copy(1)
   expect shelves.approve_wipe(1) fails :wipe_approved
 }
 

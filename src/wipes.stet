@@ -72,7 +72,7 @@ pub fn withdraw_if_unsafe(staff: Staff, edit tx: Tx, job_id: Int) {
 
   shop = register.load_job(staff, edit tx, job_id)
   for wipe in approved {
-    if not shop.can_spare(wipe.disk_id) { _ = withdraw(staff, edit tx, wipe.id) }
+    if shop.lack_of_spares(wipe.disk_id) is not none { _ = withdraw(staff, edit tx, wipe.id) }
   }
 }
 
