@@ -62,14 +62,15 @@ fn read_disks(
 
 // Each refusal's code, and its reason.
 table explain(refusal: Refusal) -> (Sentence, Sentence) {
-  :no_such_disk   => ("no_such_disk", "There's no such disk.")
-  :no_room        => ("no_room", "The disk doesn't have room for that copy.")
-  :wipe_approved  => ("wipe_approved", "The disk's wipe has been approved, so nothing may be put on it or rely on it.")
-  :last_copy(id)  => ("last_copy", "Active job {id} has no verified copy as large on a disk that's staying.")
-  :move_under_way => ("move_under_way", "A move to the disk has to be reported on before the disk is wiped.")
-  :job_not_active => ("job_not_active", "A job that's being erased, or has been, isn't copied.")
-  :no_source      => ("no_source", "The disk has no verified copy of that job and size.")
-  :already_there  => ("already_there", "The disk already has a copy of that job that's at least as large.")
+  :no_such_disk       => ("no_such_disk", "There's no such disk.")
+  :no_room            => ("no_room", "The disk doesn't have room for that copy.")
+  :wipe_approved      => ("wipe_approved", "The disk's wipe has been approved, so nothing may be put on it or rely on it.")
+  :last_copy(id)      => ("last_copy", "Active job {id} has no verified copy as large on a disk that's staying.")
+  :too_few_copies(id) => ("too_few_copies", "Active job {id} would be left with fewer verified copies as large than it keeps.")
+  :move_under_way     => ("move_under_way", "A move to the disk has to be reported on before the disk is wiped.")
+  :job_not_active     => ("job_not_active", "A job that's being erased, or has been, isn't copied.")
+  :no_source          => ("no_source", "The disk has no verified copy of that job and size.")
+  :already_there      => ("already_there", "The disk already has a copy of that job that's at least as large.")
 }
 
 pub fn refuse(refusal: Refusal, step: Int? = none) -> error.Error {

@@ -5,6 +5,9 @@ import sql { Row }
 // Up to a petabyte, which any reader of JSON can hold exactly.
 pub type ByteCount = Int where 1 <= it <= 1_000_000_000_000_000
 
+// How many disks a job is to be kept on.
+pub type KeepCopies = Int where 1 <= it <= 5
+
 // An expected copy is a confirmed move's, which no technician has reported on yet.
 // An unusable copy is damaged, lost or was never finished. Some of its files may still be there, so
 // it takes its room, and has to be wiped like any other.
@@ -19,6 +22,7 @@ pub type Refusal =
   | no_room
   | wipe_approved
   | last_copy(job_id: Int)
+  | too_few_copies(job_id: Int)
   | move_under_way
   | job_not_active
   | no_source
@@ -123,63 +127,83 @@ fn Whereabouts.add_disk(edit self, disk_id: Int, disk: Disk) {
 pub type Shelves {
   pub readonly disks: Map<Int, Disk>,
   pub readonly inactive: Set<Int>,
+  pub readonly keep_copies: Map<Int, KeepCopies>,  // A job that isn't listed keeps one.
   whereabouts: Whereabouts,
 }
   claim every id, disk in @disks { @whereabouts.covers(id, disk) }
 
-pub fn Shelves.new(take disks: Map<Int, Disk>, take inactive: Set<Int>) -> Shelves {
+pub fn Shelves.new(
+  take disks: Map<Int, Disk>,
+  take inactive: Set<Int>,
+  take keep_copies: Map<Int, KeepCopies> = Map(),
+) -> Shelves {
   var whereabouts = Whereabouts {}
   for id, disk in disks { whereabouts.add_disk(id, disk) }
-  Shelves { disks, inactive, whereabouts }
+  Shelves { disks, inactive, keep_copies, whereabouts }
 }
+
+pub fn Shelves.copies_to_keep(self, job: Int) -> KeepCopies { @keep_copies.get(job) else 1 }
 
 spec fn Shelves.keeps(self, job: Int, bytes: Int) -> Bool {
   any _, disk in @disks { disk.keeps(job, bytes) }
 }
 
-spec fn Shelves.keeps_without(self, wiped: Int, job: Int, bytes: Int) -> Bool {
-  any id, disk in @disks { id != wiped and disk.keeps(job, bytes) }
+// How many disks the job's owner could count on for a copy this large, without the wiped one.
+spec fn Shelves.spares(self, wiped: Int, job: Int, bytes: Int) -> Int {
+  @disks.count((id, disk) => id != wiped and disk.keeps(job, bytes))
 }
 
-fn Shelves.has_spare(self, wiped: Int, job: Int, bytes: ByteCount) -> Bool {
-  claim result == @keeps_without(wiped, job, bytes)
+// This stops once it has found as many as the job keeps.
+fn Shelves.count_spares(self, wiped: Int, job: Int, bytes: ByteCount) -> Int {
+  claim result == min(@spares(wiped, job, bytes), @copies_to_keep(job))
 
-  ids = @whereabouts.disk_ids.get(job) else return false
-  ids.any(id => {
-    id != wiped
-      and @disks.get(id) is some(disk)
-      and not disk.is_sealed
-      and disk.has_verified_copy(job, at_least: bytes)
-  })
+  wanted = @copies_to_keep(job)
+  var found = List<Int>()
+  for id in @whereabouts.disk_ids.get(job) else return 0 {
+    disk = @disks.get(id) else continue
+    if id != wiped and not disk.is_sealed and disk.has_verified_copy(job, at_least: bytes) {
+      found.push_unique(id)
+      if found.size == wanted { break }
+    }
+  }
+
+  found.size
 }
 
-// Says why the disk can't be spared. It's none if each usable copy of an active job on the disk has
-// a verified one, at least as large, that will outlast it.
+spec fn Shelves.protects(self, held: JobCopy) -> Bool {
+  held.condition != :unusable and not @inactive.has(held.job_id)
+}
+
+// Whether each usable copy of an active job on the disk has as many spares as its job keeps.
+spec fn Shelves.can_spare(self, disk_id: Int) -> Bool {
+  @disks.get(disk_id) is some(disk) and every held in disk.copies {
+    if @protects(held) {
+      @spares(disk_id, held.job_id, held.bytes) >= @copies_to_keep(held.job_id)
+    }
+  }
+}
+
+// Says why the disk can't be spared. A copy that has no spare outranks one that has too few.
 pub fn Shelves.lack_of_spares(self, disk_id: Int) -> Refusal? {
   require @disks.has(disk_id)
-  claim (result is none) == every held in @disks[disk_id].copies {
-    held.condition == :unusable
-      or @inactive.has(held.job_id)
-      or @keeps_without(disk_id, held.job_id, held.bytes)
-  }
+  claim (result is none) == @can_spare(disk_id)
 
+  var lack: Refusal? = none
   for held in @disks[disk_id].copies {
     if held.condition == :unusable or @inactive.has(held.job_id) { continue }
-    if not @has_spare(disk_id, held.job_id, held.bytes) { return :last_copy(held.job_id) }
+    spares = @count_spares(disk_id, held.job_id, held.bytes)
+    if spares == 0 { return :last_copy(held.job_id) }
+    if spares < @copies_to_keep(held.job_id) { lack = :too_few_copies(held.job_id) }
   }
 
-  none
+  lack
 }
 
 spec fn Shelves.allows_wipe(self, disk_id: Int) -> Bool {
   @disks.get(disk_id) is some(disk)
     and not disk.is_sealed
     and (every held in disk.copies { held.condition != :expected })
-    and every held in disk.copies {
-      held.condition == :unusable
-        or @inactive.has(held.job_id)
-        or @keeps_without(disk_id, held.job_id, held.bytes)
-    }
+    and @can_spare(disk_id)
 }
 
 fn Shelves.approve_wipe(edit self, disk_id: Int) {

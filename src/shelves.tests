@@ -3,7 +3,7 @@ fn copy_of(job_id: Int, condition: Condition = :verified) -> JobCopy {
 }
 
 // Disks are numbered from 1, and each has room for three copies. Job 0 is being erased.
-fn shelves_of(contents: [List<JobCopy>]) -> Shelves {
+fn shelves_of(contents: [List<JobCopy>], keep_copies: [(Int, KeepCopies)] = []) -> Shelves {
   var disks = Map<Int, Disk>()
   for at, copies in contents {
     var disk = Disk.empty(30)
@@ -11,7 +11,7 @@ fn shelves_of(contents: [List<JobCopy>]) -> Shelves {
     disks[at + 1] = disk
   }
 
-  Shelves(disks, Set.of([0]))
+  Shelves(disks, Set.of([0]), Map.of_pairs(keep_copies))
 }
 
 test "an active job's copy may only be wiped if it has a verified one on another disk" {
@@ -40,6 +40,29 @@ test "neither an unusable copy nor one that's being erased holds up a wipe" {
   var shelves = shelves_of([[copy_of(0), copy_of(1, :unusable)]])
   shelves.approve_wipe(1)
   expect shelves.approve_wipe(2) fails :no_such_disk
+}
+
+test "a wipe needs spares on as many disks as the job keeps, and each disk counts once" {
+  (keep, others) = (each(1..=5), each(1..=6))
+  twice = [copy_of(1), copy_of(1)]
+  var shelves = shelves_of(List.filled(1 + others, twice[..]), [(1, keep)])
+  if others >= keep {
+    shelves.approve_wipe(1)
+  } else {
+    expect shelves.approve_wipe(1) fails :too_few_copies(1)
+  }
+}
+
+test "a wipe can't take a spare that an approved one needs" {
+  var shelves = shelves_of([[copy_of(1)], [copy_of(1)], [copy_of(1)]], [(1, 2)])
+  shelves.approve_wipe(1)
+  expect shelves.approve_wipe(2) fails :too_few_copies(1)
+}
+
+test "a job that has no spare is named, and not one that has too few" {
+  (first, second) = each((1, 2), (2, 1))
+  var shelves = shelves_of([[copy_of(first), copy_of(second)], [copy_of(1)]], [(1, 2), (2, 2)])
+  expect shelves.approve_wipe(1) fails :last_copy(2)
 }
 
 const first_to_second = Move { job_id: 1, from_disk_id: 1, to_disk_id: 2, bytes: 10 }
