@@ -4,7 +4,7 @@
 // The choices here are heuristics. Each step is tried on a copy of the shelves, under the rules
 // that its confirmation will meet, so a mistake here is a panic and never an unsafe plan.
 import json { Json }
-import ./shelves { JobCopy, Move, Order, Shelves, Wipe }
+import ./shelves { JobCopy, KeepCopies, Move, Order, Shelves, Wipe }
 
 // A technician reports on the job's copies on the disk that are expected or unverified.
 pub data Check { job_id: Int, disk_id: Int }
@@ -38,9 +38,21 @@ data Schedule { steps: List<Step>, stuck_disk_ids: List<Int> }
 // a larger disk needs. Once the largest is wiped, each of the rest fits on the one before it.
 type Priority = least_to_move | largest_disk
 
+// Copies that can't share a disk are harder to pack, so an easier order may stop working when only
+// some of its moves have been confirmed. Where there are such copies, the largest disk goes first.
 fn schedule(shop: Shelves, job: Int) -> Schedule {
-  easiest = schedule_by(shop, job, :least_to_move)
-  if easiest.stuck_disk_ids.is_empty() { easiest } else { schedule_by(shop, job, :largest_disk) }
+  keeps_several = disks_holding(shop, job).any(id => {
+    shop.disks[id].copies.any(held => shop.copies_to_keep(held.job_id) > 1)
+  })
+
+  order: [Priority; 2] = if keeps_several {
+    [:largest_disk, :least_to_move]
+  } else {
+    [:least_to_move, :largest_disk]
+  }
+
+  first = schedule_by(shop, job, order[0])
+  if first.stuck_disk_ids.is_empty() { first } else { schedule_by(shop, job, order[1]) }
 }
 
 fn schedule_by(take shop: Shelves, job: Int, priority: Priority) -> Schedule {
@@ -114,7 +126,7 @@ fn next_stage(shop: Shelves, job: Int, priority: Priority) -> List<Step>? {
   places = places_by_job(shop)
   clearings = holding
     .map(id => clearing_of(shop, places, id))
-    .sorted_by(clearing => clearing.to_move.sum(held => held.bytes))
+    .sorted_by(clearing => clearing.to_move.sum(need => i128(need.held.bytes) * need.move_count()))
 
   anywhere = spaces_in(shop)
   match priority {
@@ -154,11 +166,16 @@ fn places_by_job(shop: Shelves) -> Map<Int, List<Place>> {
   places
 }
 
+// A copy that's wanted on more disks than have it.
+data Need { held: JobCopy, wanted: KeepCopies, spare_disk_ids: List<Int> }
+
+fn Need.move_count(self) -> Int { @wanted - @spare_disk_ids.size }
+
 // What has to be done before a disk can be wiped.
-data Clearing { disk_id: Int, checks: List<Check>, to_move: List<JobCopy> }
+data Clearing { disk_id: Int, checks: List<Check>, to_move: List<Need> }
 
 fn clearing_of(shop: Shelves, places: Map<Int, List<Place>>, disk_id: Int) -> Clearing {
-  var checks = Set<Check>(), to_move = List<JobCopy>()
+  var checks = Set<Check>(), to_move = List<Need>()
   var largest = Map<Int, Int>()  // By job. A spare for its largest copy here will do for the rest.
   for held in shop.disks[disk_id].copies {
     if held.condition == :expected { checks.add(Check { job_id: held.job_id, disk_id }) }
@@ -168,18 +185,28 @@ fn clearing_of(shop: Shelves, places: Map<Int, List<Place>>, disk_id: Int) -> Cl
   }
 
   for job_id, bytes in largest {
-    // A smaller copy is never chosen, since the one here is large enough. Checking a copy that's
-    // already elsewhere takes no room, so it's better than a move.
-    best = (places.get(job_id) else continue).min_by(
-      place => (
-        place.held.bytes < bytes,
-        place.disk_id == disk_id,
-        place.held.condition != :verified,
-        -place.held.bytes,
-      )
-    ) else panic("a job is only listed along with a copy")
-    if best.held.condition != :verified { checks.add(Check { job_id, disk_id: best.disk_id }) }
-    if best.disk_id == disk_id { to_move.push(best.held) }
+    copies = places.get(job_id) else continue
+    wanted = shop.copies_to_keep(job_id)
+    var spare_disk_ids = List<Int>()
+    while spare_disk_ids.size < wanted {
+      // The copy here always qualifies, so no smaller one is chosen, and no disk twice. Checking a
+      // copy that's already elsewhere takes no room, so it's better than a move.
+      best = copies.min_by(
+        place => (
+          place.held.bytes < bytes or spare_disk_ids.has(place.disk_id),
+          place.disk_id == disk_id,
+          place.held.condition != :verified,
+          -place.held.bytes,
+        )
+      ) else panic("a job is only listed along with a copy")
+      if best.held.condition != :verified { checks.add(Check { job_id, disk_id: best.disk_id }) }
+      if best.disk_id == disk_id {
+        to_move.push(Need { held: best.held, wanted, spare_disk_ids })
+        break
+      }
+
+      spare_disk_ids.push(best.disk_id)
+    }
   }
 
   Clearing { disk_id, checks: checks.keys(), to_move }
@@ -199,22 +226,38 @@ fn spaces_in(shop: Shelves) -> List<Space> {
   })
 }
 
-// Takes the largest copy first, and puts each where it leaves the least room.
+// Jobs that keep the most copies go first, since they have the least choice of disks. Among those
+// that keep as many, it takes the largest copy first.
 fn pack(clearing: Clearing, offered: [Space]) -> List<Move>? {
   var spaces = offered.filter(space => space.disk_id != clearing.disk_id)
   var moves = List<Move>()
-  for held in clearing.to_move.sorted_by(held => -held.bytes) {
-    at = try spaces.find_min_by(space => (space.room < held.bytes, space.is_due, space.room))
-    edit space = spaces[at]
-    if space.room < held.bytes { return none }
-    space.room -= held.bytes
-    moves.push(Move {
-      job_id: held.job_id,
-      from_disk_id: clearing.disk_id,
-      to_disk_id: space.disk_id,
-      bytes: held.bytes,
-    })
+  for need in clearing.to_move.sorted_by(need => (-need.wanted, -need.held.bytes)) {
+    placed = place_copies(edit spaces, clearing.disk_id, need)
+    if placed.size < need.move_count() { return none }
+    moves.extend(placed)
   }
 
   moves
+}
+
+// Makes as many of the moves as there's room for. Each goes where it leaves the least room, and
+// only to a disk that's due for a wipe if no other will do.
+fn place_copies(edit spaces: [Space], from_disk_id: Int, need: Need) -> List<Move> {
+  JobCopy { job_id, bytes, .. } = need.held
+  var moves = List<Move>(), taken = copy need.spare_disk_ids
+  while moves.size < need.move_count() {
+    at = spaces.find_min_by(space => (not space.suits(bytes, taken), space.is_due, space.room))
+      else break
+    edit space = spaces[at]
+    if not space.suits(bytes, taken) { break }
+    space.room -= bytes
+    taken.push(space.disk_id)
+    moves.push(Move { job_id, from_disk_id, to_disk_id: space.disk_id, bytes })
+  }
+
+  moves
+}
+
+fn Space.suits(self, bytes: Int, taken: [Int]) -> Bool {
+  @room >= bytes and not taken.has(@disk_id)
 }

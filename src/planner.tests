@@ -1,5 +1,5 @@
 import random { Rng }
-import ./shelves { ByteCount, Condition, Disk }
+import ./shelves { ByteCount, Condition, Disk, KeepCopies }
 
 const gone = 0       // The job that's planned for.
 const also_gone = 9  // Another that's being erased.
@@ -14,11 +14,13 @@ fn disk(capacity: ByteCount, copies: [JobCopy]) -> Disk {
   made
 }
 
-// Disks are numbered from 1.
-fn shop_of(disks: [Disk]) -> Shelves {
+// Disks are numbered from 1. `keeps` is for jobs 1, 2 and so on, and the rest keep one copy.
+fn shop_of(disks: [Disk], keeps: [KeepCopies] = []) -> Shelves {
   var numbered = Map<Int, Disk>()
   for at, each in disks { numbered[at + 1] = each }
-  Shelves(numbered, Set.of([gone, also_gone]))
+  var keep_copies = Map<Int, KeepCopies>()
+  for at, keep in keeps { keep_copies[at + 1] = keep }
+  Shelves(numbered, Set.of([gone, also_gone]), keep_copies)
 }
 
 fn words(step: Step) -> Text {
@@ -30,7 +32,9 @@ fn words(step: Step) -> Text {
   }
 }
 
-fn planned(disks: [Disk]) -> Text { plan(shop_of(disks), gone).steps.map(words).join(", ") }
+fn planned(disks: [Disk], keeps: [KeepCopies] = []) -> Text {
+  plan(shop_of(disks, keeps), gone).steps.map(words).join(", ")
+}
 
 test "only the jobs that have no other copy are moved" {
   shared_disk = disk(100, [
@@ -140,6 +144,60 @@ test "a disk that's over its capacity may need two of its size to clear it" {
 
 expect planned([]) == ""
 
+// ## Jobs that keep several copies
+
+test "a job's second copy is replaced before each wipe, and never on the disk that has the other" {
+  twin = disk(1000, [held(gone, 100), held(1, 400)])
+  expect planned([twin, twin, disk(1000, [])], [2])
+    == "move 1 from 1 to 3, wipe 1, move 1 from 2 to 1, wipe 2"
+  expect planned([twin, twin], [2]) == ""
+  expect plan(shop_of([twin, twin], [2]), gone).stuck_disk_ids == [1, 2]
+}
+
+test "a job that was already short gets all of its spares" {
+  (only, empty) = (disk(1000, [held(gone, 100), held(1, 400)]), disk(1000, []))
+  expect planned([only, empty, empty], [2]) == "move 1 from 1 to 2, move 1 from 1 to 3, wipe 1"
+  expect plan(shop_of([only, empty, empty], [2]), gone).ready is [:move(_), :move(_)]
+  expect plan(shop_of([only, empty], [2]), gone).stuck_disk_ids == [1]
+}
+
+test "copies that are elsewhere are checked before any is made, and no more than the wipe needs" {
+  disks = [
+    disk(100, [held(gone, 10), held(1, 20)]),
+    disk(100, [held(1, 20, :unverified), held(1, 20, :unverified)]),
+    disk(100, [held(1, 20, :expected)]),
+    disk(100, [held(1, 20), held(1, 30, :unverified)]),
+    disk(100, [held(1, 19), held(1, 20, :unusable)]),
+    disk(100, []),
+  ]
+  expect planned(disks, [1]) == "wipe 1"
+  expect planned(disks, [2]) == "check 1 on 2, wipe 1"
+  expect planned(disks, [4]) == "check 1 on 2, check 1 on 3, move 1 from 1 to 5, wipe 1"
+}
+
+test "a job that keeps several copies is placed before a larger one takes a disk that it needs" {
+  crowded = disk(1000, [held(gone, 100), held(1, 400), held(2, 500)])
+  expect planned([crowded, disk(1000, [held(1, 400)]), disk(500, [])], [2])
+    == "move 1 from 1 to 3, move 2 from 1 to 2, wipe 1"
+}
+
+test "one empty disk is enough even if the steps are confirmed one at a time" {
+  disks = [
+    disk(11, [held(gone, 1), held(3, 3), held(8, 7)]),
+    disk(43, [held(gone, 1), held(3, 3), held(4, 12), held(5, 7), held(6, 13), held(8, 7)]),
+    disk(24, [held(gone, 1), held(2, 13), held(3, 3), held(5, 7)]),
+    disk(50, [held(gone, 1), held(1, 2), held(4, 12), held(5, 7), held(6, 13), held(7, 15)]),
+    disk(50, []),
+  ]
+  expect_to_finish(shop_of(disks, [1, 1, 3, 2, 3, 2, 1, 2]), most_at_once: 1)
+}
+
+test "a disk is stuck if there's more to move off it than an Int can count" {
+  vast = 1_000_000_000_000_000
+  crammed = disk(vast, List.filled_by(2000, at => held(at, vast)))
+  expect plan(shop_of([crammed], List.filled(2000, KeepCopies(5))), gone).stuck_disk_ids == [1]
+}
+
 // ## Generated shops
 // There are few jobs and small disks, so that jobs share disks and room runs short.
 
@@ -155,16 +213,19 @@ data SampleDisk { copies: SampleCopies, room: Int where -4 <= it <= 8, wants_wip
 
 type Sample = List<SampleDisk> where it.size <= 6
 
+type SampleKeeps = List<KeepCopies> where it.size <= 3
+
 // Job 4 stands for the other one that's being erased.
-fn shop_from(sample: [SampleDisk]) -> Shelves {
-  var shop = shop_of(sample.map(each => {
+fn shop_from(sample: [SampleDisk], keeps: [KeepCopies] = []) -> Shelves {
+  disks = sample.map(each => {
     copies = each.copies.map(
       one => held(if one.job == 4 { also_gone } else { one.job }, one.bytes, one.condition)
     )
     least = copies.map(one => one.bytes).max() else 1
     disk(max(copies.sum(one => one.bytes) + each.room, least), copies)
-  }))
+  })
 
+  var shop = shop_of(disks, keeps)
   for at, each in sample {
     if each.wants_wipe {
       shop.confirm(:wipe(Wipe { disk_id: at + 1 })) catch _ {}
@@ -177,16 +238,24 @@ fn shop_from(sample: [SampleDisk]) -> Shelves {
 // The model is a list of what's where. It uses none of the rules in shelves.stet.
 data Item { disk_id: Int, job: Int, bytes: Int, condition: Condition }
 
-fn has_spare(items: [Item], lost: Item) -> Bool {
-  items.any(
-    item => item.job == lost.job and item.bytes >= lost.bytes and item.condition == :verified
-  )
+// How many other disks have a copy as large, in one of these conditions.
+fn count_spares(items: [Item], lost: Item, conditions: [Condition] = [:verified]) -> Int {
+  spares = items.filter(item => {
+    item.job == lost.job
+      and item.bytes >= lost.bytes
+      and item.disk_id != lost.disk_id
+      and conditions.has(item.condition)
+  })
+
+  Set.of(spares.map(item => item.disk_id)).size
 }
 
 test "a plan loses no job, overfills no disk and leaves the job only where it says" (
   sample: Sample,
+  drawn: SampleKeeps,
 ) {
-  shop = shop_from(sample)
+  keeps = if each(false, true) { drawn[..] } else { [] }
+  shop = shop_from(sample, keeps)
   var items = List<Item>()
   for disk_id, each in shop.disks {
     for one in each.copies {
@@ -210,6 +279,11 @@ test "a plan loses no job, overfills no disk and leaves the job only where it sa
         }
 
         expect items.has(source) and 1 <= move.job_id <= 3
+
+        // A copy is only made if those elsewhere have all been checked, and are too few.
+        expect count_spares(items, source, [:verified, :unverified, :expected])
+          == count_spares(items, source)
+        expect count_spares(items, source) < (keeps.get(move.job_id - 1) else 1)
         items.push(Item { ..source, disk_id: move.to_disk_id })
         expect items.filter(item => item.disk_id == move.to_disk_id).sum(item => item.bytes)
           <= shop.disks[move.to_disk_id].capacity
@@ -219,7 +293,9 @@ test "a plan loses no job, overfills no disk and leaves the job only where it sa
         items.retain(item => item.disk_id != wipe.disk_id)
         expect lost.any(item => item.job == gone) and lost.all(item => item.condition != :expected)
         for item in lost {
-          if 1 <= item.job <= 3 and item.condition != :unusable { expect has_spare(items, item) }
+          if 1 <= item.job <= 3 and item.condition != :unusable {
+            expect count_spares(items, item) >= (keeps.get(item.job - 1) else 1)
+          }
         }
       }
     }
@@ -235,12 +311,22 @@ test "one large empty disk is always enough" (sample: Sample) {
   expect plan(Shelves(disks, Set.of([gone, also_gone])), gone).stuck_disk_ids.is_empty()
 }
 
+test "as many large empty disks as any job keeps are enough, even if it's short" (
+  sample: Sample,
+  keeps: SampleKeeps,
+) {
+  empty = List.filled(keeps.max() else 1, disk(1000, []))
+  shop = shop_of(shop_from(sample, keeps).disks.values() + empty, keeps)
+  expect plan(shop, gone).stuck_disk_ids.is_empty()
+}
+
 // The shop asks for a new plan after each thing that it does. `choices` says who acts next.
 test "doing whatever is ready finishes a plan that wasn't stuck" (
   sample: Sample,
+  drawn: SampleKeeps,
   choices: List<Bool>,
 ) {
-  var shop = shop_from(sample)
+  var shop = shop_from(sample, if each(false, true) { drawn[..] } else { [] })
   if not plan(shop, gone).stuck_disk_ids.is_empty() { return }
   for turn in 0..200 {
     made = plan(shop, gone)
@@ -308,16 +394,54 @@ test "a disk isn't stuck if its active copies fit another, at the start or once 
   }
 }
 
+// Confirms what's ready, and asks again, until the job is gone.
+fn expect_to_finish(take shop: Shelves, most_at_once: Size = 1000) {
+  loop {
+    made = plan(shop, gone)
+    expect made.stuck_disk_ids == []
+    first = made.steps.first() else return
+    for order in made.ready.first_items(most_at_once) { shop.confirm(order) }
+    if made.ready.is_empty() { rehearse(edit shop, first) }
+  }
+}
+
 test "confirming all that's ready never leaves a plan stuck that wasn't" (seed: u64) {
   var rng = random.new(seed)
   for _ in 0..100 {
-    var shop = shop_of(crowded_disks(edit rng)), made = plan(shop, gone)
-    if not made.stuck_disk_ids.is_empty() { continue }
-    while made.steps.first() is some(first) {
-      for order in made.ready { shop.confirm(order) }
-      if made.ready.is_empty() { rehearse(edit shop, first) }
-      made = plan(shop, gone)
-      expect made.stuck_disk_ids == []
+    disks = crowded_disks(edit rng)
+    keeps = List.filled_by(40, _ => KeepCopies(if rng.chance(0.6) { 1 } else { rng.between(2, 3) }))
+    for shop in [shop_of(disks), shop_of(disks, keeps)] {
+      if plan(shop, gone).stuck_disk_ids.is_empty() { expect_to_finish(shop) }
     }
+  }
+}
+
+// Each job has a verified copy of its full size on as many disks as it keeps, and may have others.
+fn disks_with_none_short(edit rng: Rng, keeps: [KeepCopies]) -> List<Disk> {
+  var contents = List.filled(rng.between(5, 7), List<JobCopy>())
+  for edit copies in contents {
+    if rng.chance(0.7) { copies.push(held(gone, 1)) }
+  }
+
+  for at, keep in keeps {
+    bytes = rng.between(1, 15)
+    rng.shuffle(edit contents)
+    for edit copies in contents[..keep] { copies.push(held(at + 1, bytes)) }
+    if rng.chance(0.3) {
+      other = held(at + 1, rng.between(1, bytes), Condition.all[rng.below(4)])
+      contents[rng.below(contents.size)].push(other)
+    }
+  }
+
+  contents.map(copies => disk(copies.sum(one => one.bytes) + rng.between(1, 8), copies))
+}
+
+test "if no job is short, an empty disk as large as any other is enough to finish" (seed: u64) {
+  var rng = random.new(seed)
+  for _ in 0..10 {
+    keeps = List.filled_by(rng.between(1, 8), _ => KeepCopies(rng.between(1, 5)))
+    disks = disks_with_none_short(edit rng, keeps)
+    spare = disk(disks.map(each => each.capacity).max() else panic("a shop has disks"), [])
+    expect_to_finish(shop_of(disks + [spare], keeps), most_at_once: rng.between(1, 8))
   }
 }
