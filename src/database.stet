@@ -337,5 +337,37 @@ pub Migrations is db.Schema {
       "job",
       "old.state = 'active' or new.erasure_started_by is not distinct from old.erasure_started_by",
     ),
+    // An older build would plan wipes, and keep approvals, as if every job kept one copy.
+    db.step(
+      "add_keep_copies",
+      """
+        alter table job
+          add keep_copies integer not null default 1 check (keep_copies between 1 and 5);
+        create index job_keeping_several on job (id, keep_copies)
+          where state = 'active' and keep_copies > 1
+        """,
+    ).block_rollback(),
+    // It ranks the unsealed disks by the job's largest verified copy on each. The last one that the
+    // job keeps has to have a spare for its largest usable copy on a sealed disk.
+    db_rules.always(
+      "wipe_leaves_enough_spares",
+      "job",
+      """
+        state <> 'active' or (
+          select coalesce(max(place.usable) filter (where place.is_sealed), 0) <= coalesce((
+            array_agg(place.verified order by place.verified desc nulls last)
+              filter (where not place.is_sealed))[job.keep_copies], 0)
+          from (
+            select max(held.bytes) as usable,
+              max(held.bytes) filter (where held.condition = 'verified') as verified,
+              exists (
+                select 1 from wipe where wipe.disk_id = held.disk_id and wipe.state = 'approved'
+                ) as is_sealed
+            from job_copy held
+            where held.job_id = job.id and held.wipe_id is null and held.condition <> 'unusable'
+            group by held.disk_id) place)
+        """,
+    ),
+    db_rules.drop("wipe_leaves_a_spare_as_large"),
   ]
 }

@@ -64,11 +64,33 @@ test "the database refuses a wipe that's unsafe, or that no manager approved" {
       .contains("wipe_starts_approved")
     expect outcome("insert into wipe (disk_id, approved_by) values (1, 1)") == "saved"
     expect outcome("insert into wipe (disk_id, approved_by) values (2, 1)")
-      .contains("wipe_leaves_a_spare_as_large")
+      .contains("wipe_leaves_enough_spares")
     expect outcome("update job_copy set condition = 'unusable' where disk_id = 2")
-      .contains("wipe_leaves_a_spare_as_large")
+      .contains("wipe_leaves_enough_spares")
     expect outcome("update job_copy set bytes = 29 where disk_id = 2")
-      .contains("wipe_leaves_a_spare_as_large")
+      .contains("wipe_leaves_enough_spares")
+  })
+}
+
+test "the database refuses a wipe that has spares on fewer disks than a job keeps" {
+  with_shop(() => {
+    approval: Sql = "insert into wipe (disk_id, approved_by) values (1, 1)"
+    expect outcome("update job set keep_copies = 2") == "saved"
+    _ = (
+      add_copy(2, 2, 30),
+      add_copy(2, add_disk("D-3", 100), 29),
+      post_copy(2, 3, 30),
+      add_copy(2, 1, 1),
+    )
+    expect outcome(approval).contains("wipe_leaves_enough_spares")
+
+    _ = add_copy(2, 3, 30)
+    expect outcome(approval) == "saved"
+    expect outcome("update job set keep_copies = 3").contains("wipe_leaves_enough_spares")
+    for number in [0, 6] {
+      expect outcome("update job set keep_copies = {number} where id = 1")
+        .contains("job_keep_copies_check")
+    }
   })
 }
 
@@ -307,6 +329,12 @@ test "upgrading withdraws each approval that relied on a small spare, and no oth
     expect ids(
       "select id from job_copy where checked_by is null and checked_at is null order by id"
     ) == "1 2 5"
+  })
+}
+
+test "a job from before the upgrade keeps one copy" {
+  with_upgraded_server(steps_before_found_copies, shop_with_small_spares, () => {
+    expect helpers.manager().get("/jobs/2").int_at("keep_copies") == 1
   })
 }
 

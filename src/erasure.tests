@@ -1,8 +1,8 @@
 import keys
 import server/scenarios { becomes_true, day, kill, start, wait }
 import ./helpers {
-  add_copy, add_disk, add_job, add_person, confirm_ready, finish_work, erase, manager, post_job,
-  server_keys, with_server,
+  add_copy, add_disk, add_job, add_person, confirm_ready, finish_work, erase, manager, move_step,
+  post_job, server_keys, wipe_step, with_server,
 }
 
 with scenarios
@@ -94,8 +94,8 @@ test "a plan follows the work, even when a move fails" {
     expect manager().get(path).body == `{"steps":[],"ready":[],"stuck_disk_ids":[1]}`
 
     (tight, roomy) = (add_disk("D-2", 60), add_disk("D-3", 500))
-    move = helpers.move_step(kept, from, tight, 60)
-    expect manager().get(path).json_at("steps") == "[{move},{helpers.wipe_step(from)}]"
+    move = move_step(kept, from, tight, 60)
+    expect manager().get(path).json_at("steps") == "[{move},{wipe_step(from)}]"
     expect manager().get(path).json_at("ready") == "[{move}]"
 
     failed = confirm_ready(gone).int_at("copy_ids.0")
@@ -109,5 +109,41 @@ test "a plan follows the work, even when a move fails" {
     expect manager().get(path).text_at("steps.0.action") == "finish_wipe"
     finish_work(approval)
     expect manager().get(path).body == `{"steps":[],"ready":[],"stuck_disk_ids":[]}`
+  })
+}
+
+test "an erasure leaves another job both of its copies" {
+  with_server(() => {
+    ann = add_person("ann", "customer")
+    (a, b) = (add_job(ann), helpers.add_job_keeping(ann, 2))
+    (x, y) = (add_disk("X", 1000), add_disk("Y", 1000))
+    for disk in [x, y] { _ = (add_copy(a, disk, 100), add_copy(b, disk, 400)) }
+    erase(a)
+    expect manager().get("/jobs/{a}/plan").body == `{"steps":[],"ready":[],"stuck_disk_ids":[1,2]}`
+
+    z = add_disk("Z", 1000)
+    steps = [move_step(b, x, z, 400), wipe_step(x), move_step(b, y, x, 400), wipe_step(y)]
+    plan = manager().get("/jobs/{a}/plan")
+    expect plan.json_at("steps") == "[{steps.join(",")}]" and plan.json_at("stuck_disk_ids") == "[]"
+
+    for _ in steps { finish_work(confirm_ready(a)) }
+    expect ann.client.get("/jobs/{a}/statement").status() == 200
+    expect manager().get("/copies?job_id={b}&condition=verified").int_at("items.size") == 2
+  })
+}
+
+test "a plan tops up a job that was already short before it wipes its disk" {
+  with_server(() => {
+    ann = add_person("ann", "customer")
+    (a, b) = (add_job(ann), helpers.add_job_keeping(ann, 2))
+    (x, y) = (add_disk("X", 1000), add_disk("Y", 1000))
+    _ = (add_copy(a, x, 100), add_copy(b, x, 400))
+    erase(a)
+    expect manager().get("/jobs/{a}/plan").json_at("stuck_disk_ids") == "[{x}]"
+
+    moves = [y, add_disk("Z", 1000)].map(to => move_step(b, x, to, 400)).join(",")
+    plan = manager().get("/jobs/{a}/plan")
+    expect plan.json_at("steps") == "[{moves},{wipe_step(x)}]"
+    expect plan.json_at("ready") == "[{moves}]"
   })
 }

@@ -56,6 +56,16 @@ pub fn post_job(customer_id: Int, retain_until: Str = "2030-01-01T00:00:00Z") ->
 
 pub fn add_job(customer: Person) -> Int { post_job(customer.id).int_at("id") }
 
+// The number is JSON.
+pub fn post_job_keeping(customer: Person, number: Str) -> Reply {
+  fields = `"title":"Laptop","retain_until":"2030-01-01T00:00:00Z"`
+  manager().post("/jobs", "\{\"customer_id\":{customer.id},{fields},\"keep_copies\":{number}}")
+}
+
+pub fn add_job_keeping(customer: Person, number: Int) -> Int {
+  post_job_keeping(customer, "{number}").int_at("id")
+}
+
 pub fn erase(job: Int) {
   expect manager().post("/jobs/{job}/erasure", "").status() == 200
 }

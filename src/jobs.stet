@@ -1,4 +1,4 @@
-// Customers' jobs, and how long their files are kept.
+// Customers' jobs, how long their files are kept, and in how many copies.
 import error
 import json { Json }
 import sql { Row }
@@ -9,6 +9,7 @@ import server/row
 import server/row_ids { Id }
 import server/verbs { Verbs }
 import ./access { Jobs, Login, Manager, Staff, User }
+import ./shelves { KeepCopies }
 
 pub fn add_routes(edit router: http.Router<Login>) {
   router.change("POST /jobs", record_job)
@@ -30,6 +31,7 @@ pub data Job is Json, Row {
   customer_id: Int,
   title: Text,
   retain_until: Moment,
+  keep_copies: KeepCopies,
   state: State,
   erasure_reason: Reason?,
   erasure_started_at: Moment?,
@@ -55,15 +57,20 @@ pub fn find(staff: Staff, edit tx: Tx, id: Int) -> Job {
 
 type Title = Text where 1 <= it.char_count() <= 200
 
-data NewJob is Json { customer_id: Int, title: Title, retain_until: Moment }
+data NewJob is Json {
+  customer_id: Int,
+  title: Title,
+  retain_until: Moment,
+  keep_copies: KeepCopies = 1,
+}
 
 fn record_job(staff: Staff, edit tx: Tx, new: NewJob) -> Created<Job> {
   check_retention(edit tx, new.retain_until)
   customers = access.managed_accounts(staff).where("role = 'customer'")
   customer_id = error.found(tx.one<Int>("select id from {customers} where id = {new.customer_id}"))
   Created(row.required(tx.execute_one<Job>("""
-    insert into {access.jobs(staff)} (customer_id, title, retain_until)
-    values ({customer_id}, {new.title}, {new.retain_until}) returning *
+    insert into {access.jobs(staff)} (customer_id, title, retain_until, keep_copies)
+    values ({customer_id}, {new.title}, {new.retain_until}, {new.keep_copies}) returning *
     """)))
 }
 

@@ -34,3 +34,18 @@ test "only a manager changes a retention period" {
     expect manager().put(path, `{"retain_until":"2026-01-01T00:00:00Z"}`).status() == 400
   })
 }
+
+test "a job keeps from 1 to 5 copies, and 1 unless it says" {
+  with_server(() => {
+    ann = add_person("ann", "customer")
+    expect post_job(ann.id).int_at("keep_copies") == 1
+    for number in 1..=5 {
+      expect ann.client.get("/jobs/{helpers.add_job_keeping(ann, number)}").int_at("keep_copies")
+        == number
+    }
+
+    for number in ["0", "6", "-1", "1.5", "null", "true", `"2"`] {
+      expect (number, helpers.post_job_keeping(ann, number).status()) == (number, 400)
+    }
+  })
+}

@@ -3,21 +3,29 @@ import error { Sentence }
 import sql { Row }
 import server/db { Tx }
 import ./access { Copies, Disks, Jobs, Staff }
-import ./shelves { ByteCount, Disk, JobCopy, Refusal, Shelves }
+import ./shelves { ByteCount, Disk, JobCopy, KeepCopies, Refusal, Shelves }
 
 // Disposed jobs have no copies and pile up for good, so the only ones read are those asked about.
 pub fn load(staff: Staff, edit tx: Tx, asked_about: [Int]) -> Shelves {
   (disks, copies) = (access.disks(staff).read_only(), access.copies(staff).read_only())
   jobs = access.jobs(staff).where_any(["state = 'erasing'", "id = any({asked_about})"])
-  Shelves(read_disks(staff, edit tx, disks, copies), read_inactive(edit tx, jobs))
+  Shelves(
+    read_disks(staff, edit tx, disks, copies),
+    read_inactive(edit tx, jobs),
+    read_keep_copies(edit tx, access.jobs(staff)),
+  )
 }
 
 // The shelves as if they held only this job, so they say nothing about room.
 pub fn load_job(staff: Staff, edit tx: Tx, id: Int) -> Shelves {
   copies = access.copies(staff).where("job_id = {id}").read_only()
   disks = access.disks(staff).where("id in (select job_copy.disk_id from {copies})").read_only()
-  inactive = read_inactive(edit tx, access.jobs(staff).where("id = {id}"))
-  Shelves(read_disks(staff, edit tx, disks, copies), inactive)
+  job = access.jobs(staff).where("id = {id}")
+  Shelves(
+    read_disks(staff, edit tx, disks, copies),
+    read_inactive(edit tx, job),
+    read_keep_copies(edit tx, job),
+  )
 }
 
 pub fn load_disk(staff: Staff, edit tx: Tx, id: Int) -> Disk {
@@ -28,6 +36,15 @@ pub fn load_disk(staff: Staff, edit tx: Tx, id: Int) -> Disk {
 
 fn read_inactive(edit tx: Tx, jobs: sql.Writable<Jobs, sql.Everyone>) -> Set<Int> {
   Set.of(tx.all<Int>("select id from {jobs} where state <> 'active'"))
+}
+
+data StoredJob is Row { id: Int, keep_copies: KeepCopies }
+
+fn read_keep_copies(edit tx: Tx, jobs: sql.Writable<Jobs, sql.Everyone>) -> Map<Int, KeepCopies> {
+  stored = tx.all<StoredJob>(
+    "select id, keep_copies from {jobs} where state = 'active' and keep_copies > 1"
+  )
+  Map.of(stored, job => (job.id, job.keep_copies))
 }
 
 data StoredDisk is Row { id: Int, capacity_bytes: ByteCount }

@@ -2,8 +2,8 @@ import keys
 import tasks
 import server/scenarios
 import ./helpers {
-  add_copy, add_disk, add_job, add_person, approve, complete, erase, finish_work, manager,
-  post_copy, report, server_keys, wipe_step, with_server,
+  add_copy, add_disk, add_job, add_job_keeping, add_person, approve, complete, erase, finish_work,
+  manager, post_copy, report, server_keys, wipe_step, with_server,
 }
 
 with scenarios
@@ -165,5 +165,58 @@ test "an approval is withdrawn when only a smaller copy is left to rely on" {
     expect report(spare, "unusable").status() == 200
     expect manager().get("/wipes").text_at("items.0.state") == "withdrawn"
     expect complete(id).text_at("code") == "wipe_withdrawn"
+  })
+}
+
+// ## Jobs that keep several copies
+
+test "a wipe needs spares on as many disks as each job keeps, and its refusal names the job" {
+  with_server(() => {
+    ann = add_person("ann", "customer")
+    (_, b, c) = (add_job(ann), add_job_keeping(ann, 2), add_job_keeping(ann, 2))
+    (x, y) = (add_disk("X", 1000), add_disk("Y", 1000))
+    (z, w) = (add_disk("Z", 1000), add_disk("W", 1000))
+    _ = add_copy(b, x, 400)
+    for (disk, bytes) in [(y, 400), (y, 400), (z, 399)] {
+      _ = add_copy(b, disk, bytes)
+      refused = approve(x)
+      expect refused.status() == 409 and refused.text_at("code") == "too_few_copies"
+      expect refused.text_at("error").starts_with("Refused at step 1. Active job {b} ")
+    }
+
+    _ = add_copy(b, z, 400)
+    expect approve(x).status() == 201
+
+    _ = add_copy(c, w, 400)
+    expect approve(w).text_at("code") == "last_copy" and approve(w).contains("job {c} ")
+  })
+}
+
+test "of two wipes that would leave too few copies, only one is approved, together or at once" {
+  with_server(() => {
+    job = add_job_keeping(add_person("ann", "customer"), 2)
+    disks = ["X", "Y", "Z"].map(label => add_disk(label, 1000))
+    for disk in disks { _ = add_copy(job, disk, 400) }
+    refused = helpers.confirm(manager(), disks[..2].map(wipe_step))
+    expect refused.text_at("code") == "too_few_copies" and refused.contains("step 2.")
+    expect manager().get("/wipes").int_at("items.size") == 0
+
+    expect tasks.map_index(2, i => approve(disks[i]).status()).sorted() == [201, 409]
+  })
+}
+
+test "an approval is withdrawn when a check leaves it too few spares" {
+  with_server(() => {
+    (job, tom) =
+      (add_job_keeping(add_person("ann", "customer"), 2), add_person("tom", "technician"))
+    disks = ["X", "Y", "Z", "W"].map(label => add_disk(label, 1000))
+    copies = disks.map(disk => add_copy(job, disk, 400))
+    _ = (approve(disks[0]), report(copies[3], "unusable"))
+    expect manager().get("/wipes").text_at("items.0.state") == "approved"
+
+    _ = tom.client.post("/copies/{copies[1]}/check", `{"condition":"unusable"}`)
+    listed = manager().get("/wipes")
+    expect listed.text_at("items.0.state") == "withdrawn"
+      and listed.int_at("items.0.closed_by") == tom.id
   })
 }
