@@ -24,6 +24,7 @@ fn set_up_customer(name: Str) -> Customer {
   disks = [1, 2].map(n => add_disk("D-{customer.id}-{n}", 4))
   for job in jobs { _ = add_copy(job, disks[0], 1) }
   _ = manager().put("/jobs/{jobs[2]}/retention", `{"retain_until":"2031-01-01T00:00:00Z"}`)
+  _ = helpers.put_keep_copies(manager(), jobs[2], 1)
   _ = customer.client.get("/jobs?after={customer.client.get("/jobs?limit=1").text_at("next")}")
 
   erase(jobs[0])
@@ -39,13 +40,14 @@ fn set_up_customer(name: Str) -> Customer {
     staff: [manager(), technician],
     staff_only: [
       "/accounts/*", "/disks/*", "/copies/*", "/wipes/*", "/confirmations", "POST /jobs",
-      "/jobs/:id/plan", "/jobs/:id/retention",
+      "/jobs/:id/plan", "/jobs/:id/retention", "/jobs/:id/keep_copies",
     ],
     refused: [
       (technician, "/accounts/:id/token"),
       (technician, "/confirmations"),
       (technician, "/wipes/:id/withdrawal"),
       (technician, "/jobs/:id/retention"),
+      (technician, "/jobs/:id/keep_copies"),
       (technician, "/jobs/:id/erasure"),
     ],
     never_changes: [

@@ -147,3 +147,18 @@ test "a plan tops up a job that was already short before it wipes its disk" {
     expect plan.json_at("ready") == "[{moves}]"
   })
 }
+
+test "lowering a job's number frees a plan that was stuck for want of a disk" {
+  with_server(() => {
+    ann = add_person("ann", "customer")
+    (a, b) = (add_job(ann), helpers.add_job_keeping(ann, 2))
+    (x, y) = (add_disk("X", 1000), add_disk("Y", 1000))
+    for disk in [x, y] { _ = (add_copy(a, disk, 100), add_copy(b, disk, 400)) }
+    erase(a)
+    _ = helpers.put_keep_copies(manager(), b, 1)
+
+    plan = manager().get("/jobs/{a}/plan")
+    expect plan.json_at("steps") == "[{wipe_step(x)},{move_step(b, y, x, 400)},{wipe_step(y)}]"
+    expect plan.json_at("stuck_disk_ids") == "[]"
+  })
+}

@@ -66,6 +66,10 @@ pub fn add_job_keeping(customer: Person, number: Int) -> Int {
   post_job_keeping(customer, "{number}").int_at("id")
 }
 
+pub fn put_keep_copies(by: TestClient, job: Int, number: Int) -> Reply {
+  by.put("/jobs/{job}/keep_copies", json.object().put("keep_copies", number).finish())
+}
+
 pub fn erase(job: Int) {
   expect manager().post("/jobs/{job}/erasure", "").status() == 200
 }

@@ -10,12 +10,14 @@ import server/row_ids { Id }
 import server/verbs { Verbs }
 import ./access { Jobs, Login, Manager, Staff, User }
 import ./shelves { KeepCopies }
+import ./wipes
 
 pub fn add_routes(edit router: http.Router<Login>) {
   router.change("POST /jobs", record_job)
   router.read("GET /jobs", list_jobs)
   router.query("GET /jobs/:id", show_job)
   router.change("PUT /jobs/:id/retention", set_retention)
+  router.change("PUT /jobs/:id/keep_copies", set_keep_copies)
 }
 
 pub type State = active | erasing | disposed
@@ -55,6 +57,12 @@ pub fn find(staff: Staff, edit tx: Tx, id: Int) -> Job {
   error.found(tx.find<Job>(access.jobs(staff), id))
 }
 
+pub fn check_active(staff: Staff, edit tx: Tx, id: Int) {
+  if find(staff, edit tx, id).state != :active {
+    fail error.conflict("The job's erasure has already started.", code: "job_not_active")
+  }
+}
+
 type Title = Text where 1 <= it.char_count() <= 200
 
 data NewJob is Json {
@@ -78,12 +86,20 @@ data NewRetention is Json { retain_until: Moment }
 
 fn set_retention(manager: Manager, edit tx: Tx, id: Int, new: NewRetention) -> Job {
   check_retention(edit tx, new.retain_until)
-  if find(manager.staff, edit tx, id).state != :active {
-    fail error.conflict("The job's erasure has already started.", code: "job_not_active")
-  }
-
+  check_active(manager.staff, edit tx, id)
   jobs = access.jobs(manager.staff)
   tx.must_change("update {jobs} set retain_until = {new.retain_until} where id = {id}")
+  find(manager.staff, edit tx, id)
+}
+
+data NewKeepCopies is Json { keep_copies: KeepCopies }
+
+// This may leave the job short.
+fn set_keep_copies(manager: Manager, edit tx: Tx, id: Int, new: NewKeepCopies) -> Job {
+  check_active(manager.staff, edit tx, id)
+  jobs = access.jobs(manager.staff)
+  tx.must_change("update {jobs} set keep_copies = {new.keep_copies} where id = {id}")
+  wipes.withdraw_if_unsafe(manager.staff, edit tx, id)
   find(manager.staff, edit tx, id)
 }
 

@@ -1,6 +1,8 @@
 import keys
 import server/scenarios
-import ./helpers { add_job, add_person, manager, post_job, server_keys, with_server }
+import ./helpers {
+  add_job, add_person, manager, post_job, server_keys, put_keep_copies, with_server,
+}
 
 with scenarios
 with Keys, keys.KeyChecks = server_keys()
@@ -46,6 +48,31 @@ test "a job keeps from 1 to 5 copies, and 1 unless it says" {
 
     for number in ["0", "6", "-1", "1.5", "null", "true", `"2"`] {
       expect (number, helpers.post_job_keeping(ann, number).status()) == (number, 400)
+    }
+  })
+}
+
+test "only a manager changes how many copies a job keeps, and only while it's active" {
+  with_server(() => {
+    (ann, tom) = (add_person("ann", "customer"), add_person("tom", "technician"))
+    (job, empty) = (add_job(ann), add_job(ann))
+    _ = helpers.add_copy(job, helpers.add_disk("X", 1000), 400)
+    for other in [ann, tom] { expect put_keep_copies(other.client, job, 2).status() == 403 }
+    for number in [0, 6] {
+      expect put_keep_copies(manager(), job, number).status() == 400
+    }
+
+    expect manager().put("/jobs/{job}/keep_copies", "\{}").status() == 400
+    expect put_keep_copies(manager(), 99, 2).status() == 404
+
+    changed = put_keep_copies(manager(), job, 5)
+    expect changed.status() == 200 and changed.int_at("keep_copies") == 5
+    expect ann.client.get("/jobs/{job}").body == changed.body
+
+    for id in [job, empty] {
+      helpers.erase(id)
+      refused = put_keep_copies(manager(), id, 2)
+      expect refused.status() == 409 and refused.text_at("code") == "job_not_active"
     }
   })
 }

@@ -61,7 +61,8 @@ fn withdraw_wipe(manager: Manager, edit tx: Tx, id: Int) -> Wipe {
   withdraw(manager.staff, edit tx, id)
 }
 
-// An approval relies on copies elsewhere, so a new finding about one of a job's can undo it.
+// An approval relies on copies elsewhere, so a new finding about one of a job's can undo it, and so
+// can raising how many the job keeps.
 pub fn withdraw_if_unsafe(staff: Staff, edit tx: Tx, job_id: Int) {
   approved = tx.all<Wipe>("""
     select * from {access.wipes(staff)}

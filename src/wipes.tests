@@ -3,7 +3,7 @@ import tasks
 import server/scenarios
 import ./helpers {
   add_copy, add_disk, add_job, add_job_keeping, add_person, approve, complete, erase, finish_work,
-  manager, post_copy, report, server_keys, wipe_step, with_server,
+  manager, post_copy, report, server_keys, put_keep_copies, wipe_step, with_server,
 }
 
 with scenarios
@@ -218,5 +218,35 @@ test "an approval is withdrawn when a check leaves it too few spares" {
     listed = manager().get("/wipes")
     expect listed.text_at("items.0.state") == "withdrawn"
       and listed.int_at("items.0.closed_by") == tom.id
+  })
+}
+
+test "raising a job's number withdraws each approval that it leaves too few spares, and no other" {
+  with_server(() => {
+    (job, meg) = (add_job(add_person("ann", "customer")), add_person("meg", "manager"))
+    disks = ["X", "Y", "Z", "W"].map(label => add_disk(label, 1000))
+    for at, bytes in [400, 400, 100, 100] { _ = add_copy(job, disks[at], bytes) }
+    _ = (approve(disks[0]), approve(disks[2]))
+    expect put_keep_copies(meg.client, job, 2).status() == 200
+
+    listed = manager().get("/wipes")
+    expect listed.text_at("items.0.state") == "withdrawn"
+      and listed.int_at("items.0.closed_by") == meg.id
+    expect listed.text_at("items.1.state") == "approved"
+    expect manager().get("/copies?disk_id={disks[0]}").text_at("items.0.condition") == "unverified"
+  })
+}
+
+test "a wipe that's approved just as its job's number is raised doesn't stay approved" {
+  with_server(() => {
+    job = add_job(add_person("ann", "customer"))
+    disks = [add_disk("X", 1000), add_disk("Y", 1000)]
+    for disk in disks { _ = add_copy(job, disk, 400) }
+    statuses = tasks.map_index(2, i => {
+      (if i == 0 { approve(disks[0]) } else { put_keep_copies(manager(), job, 2) }).status()
+    })
+
+    expect statuses == [201, 200] or statuses == [409, 200]
+    expect manager().get("/wipes?state=approved").int_at("items.size") == 0
   })
 }
