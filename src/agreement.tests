@@ -39,9 +39,13 @@ fn draw_step(edit rng: Rng, shop: Model) -> Step {
   }
 }
 
+fn draw_keep(edit rng: Rng) -> Int {
+  if rng.chance(0.9) { rng.between(1, 2) } else { rng.between(3, 5) }
+}
+
 fn draw_request(edit rng: Rng, shop: Model) -> Request {
   if shop.jobs.count(job => job.erased_because is none) < 3 {
-    return :add_job(if rng.chance(0.5) { :ann } else { :bo })
+    return :add_job(if rng.chance(0.5) { :ann } else { :bo }, draw_keep(edit rng))
   }
 
   job = likely_id(edit rng, shop.jobs, each => each.erased_because is none)
@@ -49,7 +53,7 @@ fn draw_request(edit rng: Rng, shop: Model) -> Request {
   good = likely_id(edit rng, shop.items, item => item.wipe is none and item.condition == :verified)
   doubtful =
     likely_id(edit rng, shop.items, item => item.wipe is none and item.condition != :verified)
-  match rng.below(107) {
+  match rng.below(113) {
     0..=17 => :record(job, any_id(edit rng, shop.capacities.size), rng.between(1, 3))
     18..=37 => :check(doubtful, :verified)
     38..=45 => :check(good, :unusable)
@@ -60,6 +64,7 @@ fn draw_request(edit rng: Rng, shop: Model) -> Request {
     92..=94 => :withdraw(wipe)
     95..=98 => :erase(job)
     99 => :let_expire(job)
+    100..=105 => :set_keep(shop.job_at_risk() else job, draw_keep(edit rng))
     else => draw_find(edit rng, shop)
   }
 }
@@ -117,14 +122,16 @@ fn step_json(step: Step) -> Text {
 fn send(by: TestClient, request: Request) -> Reply {
   body = json.object()
   match request {
-    :add_job(customer) => by.post(
+    :add_job(customer, keep) => by.post(
       "/jobs",
       body
         .put("customer_id", customer.id)
         .put("title", "Laptop")
         .put("retain_until", "2030-01-01T00:00:00Z")
+        .put("keep_copies", keep)
         .finish(),
     )
+    :set_keep(job, keep) => helpers.put_keep_copies(by, job, keep)
     :record(job, disk, bytes) =>
       by.post("/copies", body.put("job_id", job).put("disk_id", disk).put("bytes", bytes).finish())
     :find(job, disk, bytes) => by.post(
@@ -154,6 +161,22 @@ fn expect_refusal(reply: Reply, refusal: Refusal) {
   }
 }
 
+// Its message names the first step that's refused, and a job that a wipe leaves too few spares.
+fn expect_named_cause(shop: Model, steps: [Step], reply: Reply) {
+  var next = copy shop
+  for at, step in steps {
+    next = next.after(:manager, :confirm([step])) catch refusal {
+      message = reply.text_at("error")
+      expect message.contains("step {at + 1}.")
+      if step is :wipe(disk) and refusal is :last_copy | :too_few_copies {
+        expect next.lacking(disk, refusal).any(job => message.contains("job {job} "))
+      }
+
+      return
+    }
+  }
+}
+
 // ## Comparing
 
 fn saved(query: Sql) -> List<Text> {
@@ -175,6 +198,7 @@ fn expect_same_rows(shop: Model) {
     == shop.wipes.map(
       wipe => "{wipe.disk} {wipe.state} {wipe.approved_by.id} {wipe.closed_by?.id else 0}"
     )
+  expect saved("select keep_copies from job order by id") == shop.jobs.map(job => "{job.keep}")
   expect saved("select customer_id, state, erasure_reason, erasure_started_by from job order by id")
     == List.filled_by(shop.jobs.size, at => {
       job = shop.jobs[at]
@@ -224,9 +248,10 @@ fn expect_nothing_lost(before: Model, now: Model) {
   for at, item in before.items {
     was_destroyed = item.wipe is none and now.items[at].wipe is not none
     if was_destroyed and item.condition != :unusable and now.is_active(item.job) {
-      expect now.history(item.job).any(
+      left = now.history(item.job).filter(
         other => other.bytes >= item.bytes and other.condition == :verified and other.wipe is none
       )
+      expect Set.of(left.map(other => other.disk)).size >= now.jobs[item.job - 1].keep
     }
   }
 }
@@ -278,12 +303,16 @@ fn compare_run(seed: u64, length: Size) -> (Model, Coverage) {
     expect_no_false_statement(shop, by, request)
     next = shop.after(by, request) catch refusal {
       expect_refusal(reply, refusal)
+      if request is :confirm(steps) and refusal != :forbidden {
+        expect_named_cause(shop, steps, reply)
+      }
+
       expect_same_rows(shop)
       met.refusals.add(refusal)
       continue
     }
 
-    adds_rows = request is :add_job(_) | :record(_, _, _) | :find(_, _, _) | :confirm(_)
+    adds_rows = request is :add_job(_, _) | :record(_, _, _) | :find(_, _, _) | :confirm(_)
     expect reply.status() == if adds_rows { 201 } else { 200 }
 
     if request is :record(_, _, _) | :find(_, _, _) | :check(_, _) {
@@ -310,10 +339,11 @@ test "the server agrees with a plain model, on any run of requests" (seed: u64) 
 test "the server agrees with a plain model, on a long run that meets every refusal" {
   set_time_limit(5m)
   with_server(() => {
-    (shop, met) = compare_run(2, 600)
+    (shop, met) = compare_run(1, 600)
     expect met.refusals == Set.of(Refusal.all)
     expect met.withdrawing.any(request => request is :check(_, _))
     expect met.withdrawing.any(request => request is :find(_, _, _))
+    expect met.withdrawing.any(request => request is :set_keep(_, _))
     expect shop.wipes.any(wipe => wipe.state == :withdrawn and wipe.closed_by == some(:technician))
     expect shop.items.any(item => item.moved_from is not none and shop.is_disposed(item.job))
     expect shop.jobs.any(job => job.erased_because == some(:retention_ended))

@@ -9,6 +9,7 @@ pub type Refusal =
   | no_room
   | wipe_approved
   | last_copy
+  | too_few_copies
   | move_under_way
   | job_not_active
   | no_source
@@ -28,7 +29,12 @@ pub table Person | id: Int {
   bo             | 5
 }
 
-pub data Job { customer: Person, erased_because: Reason? = none, erased_by: Person? = none }
+pub data Job {
+  customer: Person,
+  keep: Int,
+  erased_because: Reason? = none,
+  erased_by: Person? = none,
+}
 
 pub data Item {
   job: Int,
@@ -59,7 +65,8 @@ pub data Move { job: Int, from: Int, to: Int, bytes: Int }
 pub type Step = move(Move) | wipe(Int)
 
 pub type Request =
-  | add_job(Person)
+  | add_job(customer: Person, keep: Int)
+  | set_keep(job: Int, keep: Int)
   | record(job: Int, disk: Int, bytes: Int)
   | find(job: Int, disk: Int, bytes: Int)
   | check(item: Int, finding: Condition)
@@ -91,18 +98,39 @@ fn Model.is_sealed(self, disk: Int) -> Bool {
   @wipes.any(wipe => wipe.disk == disk and wipe.state == :approved)
 }
 
-fn Model.is_needed(self, disk: Int) -> Bool {
-  spares = @items.filter(item => {
+// An active job that has a usable copy on a sealed disk.
+pub fn Model.job_at_risk(self) -> Int? {
+  @items.first_where(item => {
+    item.wipe is none
+      and item.condition != :unusable
+      and @is_active(item.job)
+      and @is_sealed(item.disk)
+  })?.job
+}
+
+// The unsealed disks that have a verified copy of the job that's at least this large.
+fn Model.keepers(self, job: Int, bytes: Int) -> Set<Int> {
+  good = @history(job).filter(item => {
     item.wipe is none
       and item.condition == :verified
-      and item.disk != disk
+      and item.bytes >= bytes
       and not @is_sealed(item.disk)
   })
 
-  @on_disk(disk).any(item => {
-    @is_active(item.job)
-      and item.condition != :unusable
-      and not spares.any(spare => spare.job == item.job and spare.bytes >= item.bytes)
+  Set.of(good.map(item => item.disk))
+}
+
+// The active jobs that have a usable copy on the disk with no spare, for `last_copy`, or else with
+// fewer than they keep.
+pub fn Model.lacking(self, disk: Int, refusal: Refusal) -> List<Int> {
+  @on_disk(disk).filter_map(item => {
+    if not @is_active(item.job) or item.condition == :unusable { return none }
+    least = if refusal == :last_copy { 1 } else { @jobs[item.job - 1].keep }
+    if @keepers(item.job, item.bytes).count(other => other != disk) < least {
+      item.job
+    } else {
+      none
+    }
   })
 }
 
@@ -114,8 +142,8 @@ fn need(holds: Bool, refusal: Refusal) {
 
 pub fn Person.may_send(self, request: Request) -> Bool {
   match request {
-    :confirm(_) | :withdraw(_) | :let_expire(_) => self is :admin | :manager
-    :add_job(_) | :record(_, _, _) | :find(_, _, _) | :check(_, _) | :complete(_) =>
+    :confirm(_) | :withdraw(_) | :let_expire(_) | :set_keep(_, _) => self is :admin | :manager
+    :add_job(_, _) | :record(_, _, _) | :find(_, _, _) | :check(_, _) | :complete(_) =>
       self is :admin | :manager | :technician
     :erase(_) => self != :technician
   }
@@ -126,7 +154,13 @@ pub fn Model.after(self, by: Person, request: Request) -> Model {
   need(by.may_send(request), :forbidden)
   var next = copy self
   match request {
-    :add_job(customer) => next.jobs.push(Job { customer })
+    :add_job(customer, keep) => next.jobs.push(Job { customer, keep })
+    :set_keep(job, keep) => {
+      need(job <= @jobs.size, :not_found)
+      need(@is_active(job), :job_not_active)
+      next.jobs[job - 1].keep = keep
+      next.withdraw_needed(by)
+    }
     :record(job, disk, bytes) => {
       need(job <= @jobs.size, :not_found)
       next.place(Item { job, disk, bytes, condition: :unverified, recorded_by: by })
@@ -181,8 +215,14 @@ fn Model.check(edit self, by: Person, id: Int, finding: Condition) {
   need(id <= @items.size and @items[id - 1].wipe is none, :not_found)
   @items[id - 1].condition = finding
   @items[id - 1].checked_by = by
+  @withdraw_needed(by)
+}
+
+fn Model.withdraw_needed(edit self, by: Person) {
   for at, wipe in copy @wipes {
-    if wipe.state == :approved and @is_needed(wipe.disk) { @close(by, at + 1, :withdrawn) }
+    if wipe.state == :approved and not @lacking(wipe.disk, :too_few_copies).is_empty() {
+      @close(by, at + 1, :withdrawn)
+    }
   }
 }
 
@@ -209,7 +249,8 @@ fn Model.approve(edit self, by: Person, disk: Int) {
   need(disk <= @capacities.size, :not_found)
   need(not @is_sealed(disk), :wipe_approved)
   need(@on_disk(disk).all(item => item.condition != :expected), :move_under_way)
-  need(not @is_needed(disk), :last_copy)
+  need(@lacking(disk, :last_copy).is_empty(), :last_copy)
+  need(@lacking(disk, :too_few_copies).is_empty(), :too_few_copies)
   @wipes.push(Wipe { disk, approved_by: by })
 }
 
