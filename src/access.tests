@@ -40,7 +40,7 @@ fn set_up_customer(name: Str) -> Customer {
     staff: [manager(), technician],
     staff_only: [
       "/accounts/*", "/disks/*", "/copies/*", "/wipes/*", "/confirmations", "POST /jobs",
-      "/jobs/:id/plan", "/jobs/:id/retention", "/jobs/:id/keep_copies",
+      "/jobs/:id/plan", "/jobs/:id/retention", "/jobs/:id/keep_copies", "/shortfalls",
     ],
     refused: [
       (technician, "/accounts/:id/token"),

@@ -226,6 +226,19 @@ fn expect_same_copy(shop: Model, shown: json.Node) {
   expect shown.at("job_state").opt_text() == some(shop.state_of(item.job))
 }
 
+fn expect_same_shortfalls(shop: Model) {
+  page = json.parse(manager().get("/shortfalls").body)
+  var listed = List<(Int, Int, Int)>()
+  for shown in page.at("items").items() {
+    listed.push(
+      (shown.at("job_id").int(), shown.at("keep_copies").int(), shown.at("safe_copies").int())
+    )
+  }
+
+  expect listed
+    == shop.short_jobs().map(job => (job, shop.jobs[job - 1].keep, shop.safe_copies(job)))
+}
+
 // Asks about the disks and the copies, and about each job that has changed since `before`.
 fn expect_same_replies(before: Model, now: Model, clients: [TestClient]) {
   disks = manager().get("/disks")
@@ -321,6 +334,7 @@ fn compare_run(seed: u64, length: Size) -> (Model, Coverage) {
 
     expect_same_rows(next)
     expect_same_replies(shop, next, clients)
+    expect_same_shortfalls(next)
     expect_nothing_lost(shop, next)
     expect_safe_arrivals(shop, next)
     if withdrawals(next) > withdrawals(shop) { met.withdrawing.push(request) }

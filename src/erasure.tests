@@ -129,6 +129,7 @@ test "an erasure leaves another job both of its copies" {
     for _ in steps { finish_work(confirm_ready(a)) }
     expect ann.client.get("/jobs/{a}/statement").status() == 200
     expect manager().get("/copies?job_id={b}&condition=verified").int_at("items.size") == 2
+    expect manager().get("/shortfalls").int_at("items.size") == 0
   })
 }
 

@@ -16,6 +16,7 @@ import ./database
 import ./disks
 import ./erasure
 import ./jobs
+import ./shortfalls
 import ./statements
 import ./wipes
 
@@ -27,6 +28,7 @@ fn add_routes(edit router: http.Router<Login>) {
   copies.add_routes(edit router)
   wipes.add_routes(edit router)
   confirmations.add_routes(edit router)
+  shortfalls.add_routes(edit router)
   statements.add_routes(edit router)
   router.health("/healthz", () => true)
 }

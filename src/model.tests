@@ -120,6 +120,17 @@ fn Model.keepers(self, job: Int, bytes: Int) -> Set<Int> {
   Set.of(good.map(item => item.disk))
 }
 
+pub fn Model.safe_copies(self, job: Int) -> Int {
+  usable = @history(job).filter(item => item.wipe is none and item.condition != :unusable)
+  @keepers(job, usable.map(item => item.bytes).max() else return 0).size
+}
+
+pub fn Model.short_jobs(self) -> List<Int> {
+  List
+    .filled_by(@jobs.size, at => at + 1)
+    .filter(job => @is_active(job) and @safe_copies(job) < @jobs[job - 1].keep)
+}
+
 // The active jobs that have a usable copy on the disk with no spare, for `last_copy`, or else with
 // fewer than they keep.
 pub fn Model.lacking(self, disk: Int, refusal: Refusal) -> List<Int> {
