@@ -1,5 +1,5 @@
 // Works out the steps that take one job off every disk. It clears and wipes one disk at a time, so
-// that a wiped disk can take the next one's copies.
+// that a wiped disk can take the next one's copies. It also plans the repair of a job that's short.
 //
 // The choices here are heuristics. Each step is tried on a copy of the shelves, under the rules
 // that its confirmation will meet, so a mistake here is a panic and never an unsafe plan.
@@ -58,10 +58,7 @@ fn schedule(shop: Shelves, job: Int) -> Schedule {
 fn schedule_by(take shop: Shelves, job: Int, priority: Priority) -> Schedule {
   var steps = List<Step>()
   while next_stage(shop, job, priority) is some(stage) {
-    for step in stage {
-      rehearse(edit shop, step) catch _ { panic("the planner only proposes safe steps") }
-    }
-
+    rehearse_all(edit shop, stage)
     steps.extend(stage)
   }
 
@@ -70,6 +67,12 @@ fn schedule_by(take shop: Shelves, job: Int, priority: Priority) -> Schedule {
 
 fn disks_holding(shop: Shelves, job: Int) -> List<Int> {
   shop.disks.keys().filter(id => shop.disks[id].copies.any(held => held.job_id == job))
+}
+
+fn rehearse_all(edit shop: Shelves, steps: [Step]) {
+  for step in steps {
+    rehearse(edit shop, step) catch _ { panic("the planner only proposes safe steps") }
+  }
 }
 
 // Takes a step, supposing that the technician's part goes well.
@@ -260,4 +263,46 @@ fn place_copies(edit spaces: [Space], from_disk_id: Int, need: Need) -> List<Mov
 
 fn Space.suits(self, bytes: Int, taken: [Int]) -> Bool {
   @room >= bytes and not taken.has(@disk_id)
+}
+
+// ## Repairing a job
+
+pub data Repair is Json {
+  steps: List<Step>,   // Checks, and then moves.
+  ready: List<Order>,  // The moves that a manager can confirm now.
+  missing: Int,        // How many safe copies the job still lacks if every step goes well.
+}
+
+pub fn repair(shop: Shelves, job: Int) -> Repair {
+  require not shop.inactive.has(job)
+
+  steps = repair_steps(shop, job)
+  var repaired = copy shop, confirmed = copy shop
+  rehearse_all(edit repaired, steps)
+  (in_turn, early) = confirm_ready(edit confirmed, steps)
+  missing = max(shop.copies_to_keep(job) - repaired.safe_copies(job), 0)
+  Repair { steps, ready: in_turn + early, missing }
+}
+
+fn repair_steps(shop: Shelves, job: Int) -> List<Step> {
+  bytes = shop.full_size(job) else return []
+  places = places_by_job(shop)
+  full = (places.get(job) else return [])
+    .filter(place => place.held.bytes == bytes)
+    .sorted_by(place => place.held.condition != :verified)
+  source = full.first() else return []
+
+  wanted = shop.copies_to_keep(job)
+  var checks = List<Step>(), spare_disk_ids = List<Int>()
+  for Place { disk_id, held } in full {
+    if spare_disk_ids.size == wanted { break }
+    if spare_disk_ids.has(disk_id) { continue }
+    spare_disk_ids.push(disk_id)
+    if held.condition != :verified { checks.push(:check(Check { job_id: job, disk_id })) }
+  }
+
+  var spaces = spaces_in(shop)
+  moves =
+    place_copies(edit spaces, source.disk_id, Need { held: source.held, wanted, spare_disk_ids })
+  checks + moves.map(move => Step.move(move))
 }

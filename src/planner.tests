@@ -238,6 +238,17 @@ fn shop_from(sample: [SampleDisk], keeps: [KeepCopies] = []) -> Shelves {
 // The model is a list of what's where. It uses none of the rules in shelves.stet.
 data Item { disk_id: Int, job: Int, bytes: Int, condition: Condition }
 
+fn items_in(shop: Shelves) -> List<Item> {
+  var items = List<Item>()
+  for disk_id, each in shop.disks {
+    for one in each.copies {
+      items.push(Item { disk_id, job: one.job_id, bytes: one.bytes, condition: one.condition })
+    }
+  }
+
+  items
+}
+
 // How many other disks have a copy as large, in one of these conditions.
 fn count_spares(items: [Item], lost: Item, conditions: [Condition] = [:verified]) -> Int {
   spares = items.filter(item => {
@@ -256,13 +267,7 @@ test "a plan loses no job, overfills no disk and leaves the job only where it sa
 ) {
   keeps = if each(false, true) { drawn[..] } else { [] }
   shop = shop_from(sample, keeps)
-  var items = List<Item>()
-  for disk_id, each in shop.disks {
-    for one in each.copies {
-      items.push(Item { disk_id, job: one.job_id, bytes: one.bytes, condition: one.condition })
-    }
-  }
-
+  var items = items_in(shop)
   made = plan(shop, gone)
   for step in made.steps {
     match step {
@@ -444,4 +449,78 @@ test "if no job is short, an empty disk as large as any other is enough to finis
     spare = disk(disks.map(each => each.capacity).max() else panic("a shop has disks"), [])
     expect_to_finish(shop_of(disks + [spare], keeps), most_at_once: rng.between(1, 8))
   }
+}
+
+// ## Repairs
+
+fn repaired(disks: [Disk], keep: KeepCopies) -> Text {
+  made = repair(shop_of(disks, [keep]), 1)
+  "{made.steps.map(words).join(", ")}; {made.ready.size} ready, {made.missing} missing"
+}
+
+test "a repair checks before it moves, and only goes to a disk that's due for a wipe if it must" {
+  disks = [
+    disk(1000, [held(1, 400, :unverified)]),
+    disk(1000, [held(1, 400, :expected), held(1, 400)]),
+    disk(500, [held(gone, 100, :unusable)]),
+    disk(1000, [held(1, 399), held(1, 200, :unusable)]),
+    disk(399, []),
+  ]
+  expect repaired(disks, 1) == "; 0 ready, 0 missing"
+  expect repaired(disks, 2) == "check 1 on 1; 0 ready, 0 missing"
+  expect repaired(disks, 3) == "check 1 on 1, move 1 from 2 to 4; 1 ready, 0 missing"
+  expect repaired(disks, 5)
+    == "check 1 on 1, move 1 from 2 to 4, move 1 from 2 to 3; 2 ready, 1 missing"
+}
+
+test "a repair's move waits for the check of the only copy that it could be made from" {
+  disks = [disk(1000, [held(1, 900, :unverified)]), disk(1000, [held(1, 1)])]
+  expect repaired(disks, 2) == "check 1 on 1, move 1 from 1 to 2; 0 ready, 0 missing"
+}
+
+test "a repair overfills no disk, wastes no step, and leaves as few missing as it says and as can be" (
+  sample: Sample,
+  keep: KeepCopies,
+) {
+  shop = shop_from(sample, [keep])
+  made = repair(shop, 1)
+  usable = items_in(shop).filter(item => item.job == 1 and item.condition != :unusable)
+  bytes = usable.map(item => item.bytes).max() else {
+    expect made == Repair { steps: [], ready: [], missing: keep }
+    return
+  }
+
+  open = shop.disks.keys().filter(id => not shop.disks[id].is_sealed)
+  full = usable.filter(item => item.bytes == bytes and open.has(item.disk_id))
+  holders = Set.of(full.map(item => item.disk_id))
+  safe_now = Set.of(full.filter(item => item.condition == :verified).map(item => item.disk_id))
+  targets = open.filter(id => {
+    not holders.has(id)
+      and shop.disks[id].copies.sum(one => one.bytes) + bytes <= shop.disks[id].capacity
+  })
+
+  due = Set.of(
+    items_in(shop)
+      .filter(item => item.job == gone or item.job == also_gone)
+      .map(item => item.disk_id)
+  )
+  var safe = copy safe_now, moves = List<Order>()
+  for step in made.steps {
+    expect safe.size < keep
+    match step {
+      :check(check) =>
+        expect check.job_id == 1 and holders.has(check.disk_id) and safe.add(check.disk_id)
+      :move(move) => {
+        expect move.job_id == 1 and move.bytes == bytes and safe.has(move.from_disk_id)
+        expect safe.has_all(holders) and targets.has(move.to_disk_id) and safe.add(move.to_disk_id)
+        if due.has(move.to_disk_id) { expect targets.all(id => due.has(id) or safe.has(id)) }
+        moves.push(:move(move))
+      }
+      :wipe(_) | :finish_wipe(_) => expect false
+    }
+  }
+
+  expect made.missing == max(keep - safe.size, 0)
+  expect made.missing == max(keep - holders.size - targets.size, 0)
+  expect made.ready == if safe_now.is_empty() { [] } else { moves }
 }

@@ -170,6 +170,25 @@ fn Shelves.count_spares(self, wiped: Int, job: Int, bytes: ByteCount) -> Int {
   found.size
 }
 
+// The size of the job's largest usable copy.
+pub fn Shelves.full_size(self, job: Int) -> ByteCount? {
+  var largest: ByteCount? = none
+  for _, disk in @disks {
+    for held in disk.copies {
+      is_usable = held.job_id == job and held.condition != :unusable
+      if is_usable and held.bytes > (largest else 0) { largest = held.bytes }
+    }
+  }
+
+  largest
+}
+
+// How many unsealed disks have a verified copy of the job's full size.
+pub fn Shelves.safe_copies(self, job: Int) -> Int {
+  bytes = @full_size(job) else return 0
+  @disks.count((_, disk) => not disk.is_sealed and disk.has_verified_copy(job, at_least: bytes))
+}
+
 spec fn Shelves.protects(self, held: JobCopy) -> Bool {
   held.condition != :unusable and not @inactive.has(held.job_id)
 }
