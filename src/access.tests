@@ -41,6 +41,7 @@ fn set_up_customer(name: Str) -> Customer {
     staff_only: [
       "/accounts/*", "/disks/*", "/copies/*", "/wipes/*", "/confirmations", "POST /jobs",
       "/jobs/:id/plan", "/jobs/:id/retention", "/jobs/:id/keep_copies", "/shortfalls",
+      "/jobs/:id/repair",
     ],
     refused: [
       (technician, "/accounts/:id/token"),

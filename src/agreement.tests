@@ -53,7 +53,7 @@ fn draw_request(edit rng: Rng, shop: Model) -> Request {
   good = likely_id(edit rng, shop.items, item => item.wipe is none and item.condition == :verified)
   doubtful =
     likely_id(edit rng, shop.items, item => item.wipe is none and item.condition != :verified)
-  match rng.below(113) {
+  match rng.below(117) {
     0..=17 => :record(job, any_id(edit rng, shop.capacities.size), rng.between(1, 3))
     18..=37 => :check(doubtful, :verified)
     38..=45 => :check(good, :unusable)
@@ -65,6 +65,7 @@ fn draw_request(edit rng: Rng, shop: Model) -> Request {
     95..=98 => :erase(job)
     99 => :let_expire(job)
     100..=105 => :set_keep(shop.job_at_risk() else job, draw_keep(edit rng))
+    106..=109 => :confirm(repair_steps(edit rng, shop))
     else => draw_find(edit rng, shop)
   }
 }
@@ -83,7 +84,18 @@ fn draw_find(edit rng: Rng, shop: Model) -> Request {
 fn ready_steps(edit rng: Rng, shop: Model) -> List<Step> {
   left = shop.items.filter(item => item.wipe is none and not shop.is_active(item.job))
   chosen = rng.choice(left) else return []
-  plan = json.parse(manager().get("/jobs/{chosen.job}/plan").body)
+  ready_in(json.parse(manager().get("/jobs/{chosen.job}/plan").body), shop)
+}
+
+// The same for the repair of a job that's short.
+fn repair_steps(edit rng: Rng, shop: Model) -> List<Step> {
+  job = rng.choice(shop.short_jobs()) else return []
+  repair = json.parse(manager().get("/jobs/{job}/repair").body)
+  expect repair.at("missing").int() == shop.least_missing(job)
+  ready_in(repair, shop)
+}
+
+fn ready_in(plan: json.Doc, shop: Model) -> List<Step> {
   var steps = List<Step>()
   for step in plan.at("ready").items() {
     steps.push(

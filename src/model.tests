@@ -120,9 +120,27 @@ fn Model.keepers(self, job: Int, bytes: Int) -> Set<Int> {
   Set.of(good.map(item => item.disk))
 }
 
+fn Model.usable(self, job: Int) -> List<Item> {
+  @history(job).filter(item => item.wipe is none and item.condition != :unusable)
+}
+
+fn Model.full_size(self, job: Int) -> Int? { @usable(job).map(item => item.bytes).max() }
+
 pub fn Model.safe_copies(self, job: Int) -> Int {
-  usable = @history(job).filter(item => item.wipe is none and item.condition != :unusable)
-  @keepers(job, usable.map(item => item.bytes).max() else return 0).size
+  @keepers(job, @full_size(job) else return 0).size
+}
+
+// What the job would still lack if every unsealed disk that could have a safe copy had one.
+pub fn Model.least_missing(self, job: Int) -> Int {
+  var lacking = @jobs[job - 1].keep
+  bytes = @full_size(job) else return lacking
+  for at, capacity in @capacities {
+    has_copy = @usable(job).any(item => item.disk == at + 1 and item.bytes == bytes)
+    has_room = @on_disk(at + 1).sum(item => item.bytes) + bytes <= capacity
+    if not @is_sealed(at + 1) and (has_copy or has_room) { lacking -= 1 }
+  }
+
+  max(lacking, 0)
 }
 
 pub fn Model.short_jobs(self) -> List<Int> {

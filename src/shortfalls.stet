@@ -1,4 +1,5 @@
-// An active job is short if it has fewer safe copies than it keeps.
+// An active job is short if it has fewer safe copies than it keeps. Like an erasure's plan, its
+// repair is never stored.
 import json { Json }
 import sql { Row }
 import server/db { Page }
@@ -6,9 +7,16 @@ import server/http
 import server/owned
 import server/verbs { Verbs }
 import ./access { Login, Staff }
+import ./jobs
+import ./planner { Repair }
+import ./register
 
 pub fn add_routes(edit router: http.Router<Login>) {
   router.read("GET /shortfalls", list_shortfalls)
+  router.with(
+    http.Options { slow: :finish },
+    slow => slow.read("GET /jobs/:id/repair", show_repair),
+  )
 }
 
 // `safe_copies` counts the unsealed disks that have a verified copy of the job's full size, which
@@ -30,4 +38,13 @@ fn list_shortfalls(staff: Staff, paging: owned.Wanted<100>) -> Page<Shortfall> {
     where job.state = 'active' and counted.safe_copies < job.keep_copies
     """
   db.page<Shortfall>(short, "job_id", paging.page())
+}
+
+fn show_repair(staff: Staff, request: http.Request, id: Int) -> Repair {
+  shop = db.snapshot(tx => {
+    jobs.check_active(staff, edit tx, id)
+    register.load(staff, edit tx, [id])
+  })
+
+  request.compute(() => planner.repair(shop, id))
 }
