@@ -11,6 +11,7 @@ import urllib.request
 TOKEN = "a token for the large shop"
 DISKS, JOBS = 2_000, 25_000
 CROWDED_JOB, SCATTERED_JOB, WIDESPREAD_JOB = 1, 2, JOBS + 1
+SHARING_JOB = 2250  # Both of its disks come through the other erasures.
 SCATTERED_DISKS = 200
 SPARE_DISKS = range(300, DISKS - 10, 2)  # These can all be wiped at once.
 MOST_MOVES = 18_000  # About as many as fit in a request.
@@ -99,7 +100,10 @@ def try_largest_confirmations():
 
 
 def withdraw_hundreds_of_wipes():
-    """They all rely on one spare, which comes after hundreds of copies that are too small."""
+    """They all rely on one spare, which comes after hundreds of copies that are too small.
+
+    They're withdrawn by a raised number, and then by a check.
+    """
     disks = list(SPARE_DISKS[1:])  # WIDESPREAD_JOB is still active, and needs the first.
     new_job = {"customer_id": 2, "title": "Job", "retain_until": "9999-01-01T00:00:00Z"}
     job = call("POST", "/jobs", new_job)["id"]
@@ -111,9 +115,45 @@ def withdraw_hundreds_of_wipes():
     call("POST", f"/copies/{spare}/check", {"condition": "verified"})
     wipes = [{"action": "wipe", "disk_id": id} for id in disks]
     call("POST", "/confirmations", {"steps": wipes})
+    call("PUT", f"/jobs/{job}/keep_copies", {"keep_copies": 5})
+    assert call("GET", "/wipes?state=approved")["items"] == []
+    repair = call("GET", f"/jobs/{job}/repair")
+    assert [step["action"] for step in repair["steps"]] == ["check"] * 4 and not repair["missing"]
+    call("PUT", f"/jobs/{job}/keep_copies", {"keep_copies": 1})
+
+    call("POST", "/confirmations", {"steps": wipes})
     call("POST", f"/copies/{spare}/check", {"condition": "unusable"})
     assert call("GET", "/wipes?state=approved")["items"] == []
     call("POST", f"/copies/{spare}/check", {"condition": "verified"})
+
+
+def short_jobs():
+    ids, path = [], "/shortfalls"
+    while path:
+        page = call("GET", path)
+        ids += [item["job_id"] for item in page["items"]]
+        path = "next" in page and f"/shortfalls?after={page['next']}"
+    return ids
+
+
+def erase_among_jobs_that_keep_two():
+    """The erasure leaves no job short that wasn't, and the one that's repaired stays whole."""
+    sql(f"""
+        with done as (
+          update wipe set state = 'done', closed_by = 1, closed_at = now() where state = 'approved'
+          returning id, disk_id)
+        update job_copy set wipe_id = done.id from done
+          where job_copy.disk_id = done.disk_id and wipe_id is null;
+        update job set keep_copies = 2 where state = 'active' and id <= {JOBS};
+        analyze job, job_copy, wipe""")
+    short = short_jobs()
+    assert len(short) > 1000 and short == sorted(short)
+    repair = call("GET", f"/jobs/{short[0]}/repair")
+    for copy in call("POST", "/confirmations", {"steps": repair["ready"]})["copy_ids"]:
+        call("POST", f"/copies/{copy}/check", {"condition": "verified"})
+
+    erase(SHARING_JOB)
+    assert set(short_jobs()) <= set(short[1:])
 
 
 def keep_recording(disk, stop, failures):
@@ -143,6 +183,7 @@ def main():
     stop.set()
 
     assert not failures, failures
+    erase_among_jobs_that_keep_two()
     assert sql("""
         select count(*) from job where state = 'active' and not exists (
           select 1 from job_copy where job_id = job.id and condition = 'verified' and wipe_id is null
