@@ -142,10 +142,19 @@ pub fn Shelves.new(
   Shelves { disks, inactive, keep_copies, whereabouts }
 }
 
-pub fn Shelves.copies_to_keep(self, job: Int) -> KeepCopies { @keep_copies.get(job) else 1 }
+pub fn Shelves.copies_to_keep(self, job: Int) -> KeepCopies {
+  claim result == if @keep_copies.has(job) { @keep_copies[job] } else { 1 }
+
+  @keep_copies.get(job) else 1
+}
 
 spec fn Shelves.keeps(self, job: Int, bytes: Int) -> Bool {
   any _, disk in @disks { disk.keeps(job, bytes) }
+}
+
+// How many disks the job's owner can count on for a copy this large.
+spec fn Shelves.keepers(self, job: Int, bytes: Int) -> Int {
+  @disks.count((_, disk) => disk.keeps(job, bytes))
 }
 
 // How many disks the job's owner could count on for a copy this large, without the wiped one.
@@ -158,8 +167,15 @@ fn Shelves.count_spares(self, wiped: Int, job: Int, bytes: ByteCount) -> Int {
   claim result == min(@spares(wiped, job, bytes), @copies_to_keep(job))
 
   wanted = @copies_to_keep(job)
+  ids = @whereabouts.disk_ids.get(job) else return 0
   var found = List<Int>()
-  for id in @whereabouts.disk_ids.get(job) else return 0 {
+  for at, id in ids {
+    invariant found.size < wanted and found.all_distinct(each => each)
+    invariant every each in found { @is_spare(each, wiped, job, bytes) }
+    invariant every each in ids[..at] {
+      if @is_spare(each, wiped, job, bytes) { found.has(each) }
+    }
+
     disk = @disks.get(id) else continue
     if id != wiped and not disk.is_sealed and disk.has_verified_copy(job, at_least: bytes) {
       found.push_unique(id)
@@ -167,11 +183,47 @@ fn Shelves.count_spares(self, wiped: Int, job: Int, bytes: ByteCount) -> Int {
     }
   }
 
+  proof listed_spares(self, wiped, job, bytes, found)
   found.size
+}
+
+spec fn Shelves.is_spare(self, id: Int, wiped: Int, job: Int, bytes: Int) -> Bool {
+  id != wiped and @disks.get(id) is some(disk) and disk.keeps(job, bytes)
+}
+
+// A list of different spares is no longer than their count, and as long if it has them all.
+proof fn listed_spares(shop: Shelves, wiped: Int, job: Int, bytes: Int, found: [Int]) {
+  require found.all_distinct(id => id), every id in found { shop.is_spare(id, wiped, job, bytes) }
+  claim found.size <= shop.spares(wiped, job, bytes)
+  claim if every id, _ in shop.disks {
+    if shop.is_spare(id, wiped, job, bytes) { found.has(id) }
+  } {
+    found.size == shop.spares(wiped, job, bytes)
+  }
+
+  spec all = shop.disks.keys().filter(id => shop.is_spare(id, wiped, job, bytes))
+  prove all.size == shop.spares(wiped, job, bytes)
+  prove all.all_distinct(id => id)
+  pigeonhole(found, id => id, all)
+  if every id in all { found.has(id) } { pigeonhole(all, id => id, found) }
 }
 
 // The size of the job's largest usable copy.
 pub fn Shelves.full_size(self, job: Int) -> ByteCount? {
+  claim every _, disk in @disks {
+    every held in disk.copies {
+      if held.job_id == job and held.condition != :unusable { held.bytes <= (result else 0) }
+    }
+  }
+
+  claim if result is some(bytes) {
+    any _, disk in @disks {
+      any held in disk.copies {
+        held.job_id == job and held.condition != :unusable and held.bytes == bytes
+      }
+    }
+  }
+
   var largest: ByteCount? = none
   for _, disk in @disks {
     for held in disk.copies {
@@ -185,6 +237,8 @@ pub fn Shelves.full_size(self, job: Int) -> ByteCount? {
 
 // How many unsealed disks have a verified copy of the job's full size.
 pub fn Shelves.safe_copies(self, job: Int) -> Int {
+  claim result == if @full_size(job) is some(bytes) { @keepers(job, bytes) } else { 0 }
+
   bytes = @full_size(job) else return 0
   @disks.count((_, disk) => not disk.is_sealed and disk.has_verified_copy(job, at_least: bytes))
 }
@@ -202,10 +256,25 @@ spec fn Shelves.can_spare(self, disk_id: Int) -> Bool {
   }
 }
 
+// Whether a usable copy of this active job on the disk has fewer spares than that.
+spec fn Shelves.lacks(self, disk_id: Int, job: Int, least: Int) -> Bool {
+  @disks.get(disk_id) is some(disk) and any held in disk.copies {
+    held.job_id == job and @protects(held) and @spares(disk_id, job, held.bytes) < least
+  }
+}
+
 // Says why the disk can't be spared. A copy that has no spare outranks one that has too few.
 pub fn Shelves.lack_of_spares(self, disk_id: Int) -> Refusal? {
   require @disks.has(disk_id)
   claim (result is none) == @can_spare(disk_id)
+  claim result is none or result is some(:last_copy(_) | :too_few_copies(_))
+  claim (result is some(:last_copy(_))) == any held in @disks[disk_id].copies {
+    @protects(held) and @spares(disk_id, held.job_id, held.bytes) == 0
+  }
+
+  // The job that's named caused that refusal.
+  claim if result is some(:last_copy(job)) { @lacks(disk_id, job, 1) }
+  claim if result is some(:too_few_copies(job)) { @lacks(disk_id, job, @copies_to_keep(job)) }
 
   var lack: Refusal? = none
   for held in @disks[disk_id].copies {
@@ -231,6 +300,13 @@ fn Shelves.approve_wipe(edit self, disk_id: Int) {
     if not @inactive.has(job) and (old self).keeps(job, bytes) { @keeps(job, bytes) }
   }
 
+  // No wipe makes an active job short, or shorter than it was.
+  claim every job: Int, bytes: Int {
+    if not @inactive.has(job) {
+      @keepers(job, bytes) >= min((old self).keepers(job, bytes), @copies_to_keep(job))
+    }
+  }
+
   // A wipe is approved whenever the disk is idle and can be spared, and only then.
   claim succeeds == (old self).allows_wipe(disk_id)
   claim if succeeds {
@@ -241,7 +317,7 @@ fn Shelves.approve_wipe(edit self, disk_id: Int) {
   }
 
   claim every id: Int { id == disk_id or @disks.get(id) == (old @disks).get(id) }
-  claim identical(@inactive, old @inactive)
+  claim identical(@inactive, old @inactive) and identical(@keep_copies, old @keep_copies)
 
   disk = @disks.get(disk_id) else fail Refusal.no_such_disk
   if disk.is_sealed { fail Refusal.wipe_approved }
@@ -321,7 +397,23 @@ pub fn Shelves.confirm(edit self, order: Order) {
     if not @inactive.has(job) and (old self).keeps(job, bytes) { @keeps(job, bytes) }
   }
 
-  claim identical(@inactive, old @inactive)
+  claim every job: Int, bytes: Int {
+    if not @inactive.has(job) {
+      @keepers(job, bytes) >= min((old self).keepers(job, bytes), @copies_to_keep(job))
+    }
+  }
+
+  // Each copy that a wipe will destroy has its spares, and no step takes a copy off the register.
+  claim every id, was in old @disks {
+    every held in was.copies {
+      @disks[id].copies.has(held)
+        and if succeeds and order == :wipe(Wipe { disk_id: id }) and @protects(held) {
+          @keepers(held.job_id, held.bytes) >= @copies_to_keep(held.job_id)
+        }
+    }
+  }
+
+  claim identical(@inactive, old @inactive) and identical(@keep_copies, old @keep_copies)
   claim succeeds == match order {
     :move(move) => (old self).allows_move(move)
     :wipe(wipe) => (old self).allows_wipe(wipe.disk_id)
@@ -335,6 +427,10 @@ pub fn Shelves.confirm(edit self, order: Order) {
 
 spec fn Order.bytes_to(self, disk_id: Int) -> Int {
   if self is :move(move) and move.to_disk_id == disk_id { move.bytes } else { 0 }
+}
+
+spec fn Shelves.keepers_beyond(self, orders: [Order], job: Int, bytes: Int) -> Int {
+  @disks.count((id, disk) => disk.keeps(job, bytes) and not orders.has(:wipe(Wipe { disk_id: id })))
 }
 
 pub data RefusedStep { number: Int, refusal: Refusal }  // Steps are counted from 1.
@@ -365,6 +461,19 @@ pub fn check_orders(take shop: Shelves, orders: [Order]) {
     }
   }
 
+  // Each usable copy of an active job that the orders wipe has verified ones, at least as large, on
+  // as many unsealed disks as its job keeps, and none of the orders wipes those.
+  claim every id, disk in shop.disks {
+    every held in disk.copies {
+      if succeeds and orders.has(:wipe(Wipe { disk_id: id })) and shop.protects(held) {
+        shop.keepers_beyond(orders, held.job_id, held.bytes) >= shop.copies_to_keep(held.job_id)
+      }
+    }
+  }
+
+  // A refusal names the step that the rules refused.
+  claim if fails RefusedStep { number, .. } { number == Shelves.confirm.calls.size }
+
   // All of the moves to a disk fit beside what it holds, found copies included.
   claim if succeeds {
     every id, disk in shop.disks {
@@ -377,6 +486,7 @@ pub fn check_orders(take shop: Shelves, orders: [Order]) {
   for at, order in orders {
     invariant Shelves.confirm.calls.size == at
     invariant identical(shop.inactive, start.inactive)
+      and identical(shop.keep_copies, start.keep_copies)
     invariant every job: Int, bytes: Int {
       if not start.inactive.has(job) and start.keeps(job, bytes) { shop.keeps(job, bytes) }
     }
@@ -396,7 +506,20 @@ pub fn check_orders(take shop: Shelves, orders: [Order]) {
       }
     }
 
+    invariant every id, was in start.disks {
+      every held in was.copies {
+        shop.disks[id].copies.has(held)
+          and if orders[..at].has(:wipe(Wipe { disk_id: id })) and start.protects(held) {
+            shop.keepers(held.job_id, held.bytes) >= start.copies_to_keep(held.job_id)
+          }
+      }
+    }
+
     shop.confirm(order) catch refusal { fail RefusedStep { number: at + 1, refusal } }
+  }
+
+  prove every job: Int, bytes: Int {
+    shop.keepers(job, bytes) <= start.keepers_beyond(orders, job, bytes)
   }
 }
 
