@@ -202,7 +202,6 @@ proof fn listed_spares(shop: Shelves, wiped: Int, job: Int, bytes: Int, found: [
   }
 
   spec all = shop.disks.keys().filter(id => shop.is_spare(id, wiped, job, bytes))
-  prove all.size == shop.spares(wiped, job, bytes)
   prove all.all_distinct(id => id)
   pigeonhole(found, id => id, all)
   if every id in all { found.has(id) } { pigeonhole(all, id => id, found) }
