@@ -3,7 +3,8 @@
 A recovery shop's register of where customers' copies are kept. When a customer asks for a job to be
 erased, or its retention period ends, it plans which other jobs' copies have to move and which disks
 to wipe. A manager confirms the steps, technicians carry them out, and the customer gets a statement
-of disposal. It's an HTTP service on Postgres 14 or later. NOTES.md has its rules and open questions.
+of disposal. It also lists the jobs that have fewer copies than they should, and plans their repair.
+It's an HTTP service on Postgres 14 or later. NOTES.md has its rules and open questions.
 
 ## Running it
 
@@ -38,8 +39,9 @@ Once it's listening, this erases job 1 from a disk that it shares with job 2:
     get /jobs/1/statement
 
 To upgrade, stop every older server before starting the new one, which migrates the database. That
-withdraws any approval that relied on too small a spare, so look at `GET /wipes` afterward. A build
-from before found copies won't start on that database again.
+withdraws any approval that relied on too small a spare, so look at `GET /wipes` afterward. Jobs that
+are already stored keep 1 copy until a manager raises that. A build from before `keep_copies` won't
+start on that database again.
 
 ## Routes
 
@@ -51,14 +53,17 @@ A manager may do all that a technician may. Customers only reach their own jobs.
 | `POST /accounts/:id/token` | Manager | Gives the account a bearer token, and ends its last one |
 | `GET`, `POST /disks`, `GET /disks/:id` | Technician | Lists, records or shows disks, with their `used_bytes` |
 | `PUT /disks/:id/shelf` | Technician | Sets its `shelf` |
-| `POST /jobs` | Technician | Records a job |
+| `POST /jobs` | Technician | Records a job. Its `keep_copies` is from 1 to 5, and 1 if it's left out |
 | `GET /jobs?state=`, `GET /jobs/:id` | Anyone signed in | A job is `active`, `erasing` or `disposed` |
 | `PUT /jobs/:id/retention` | Manager | Sets an active job's `retain_until` |
+| `PUT /jobs/:id/keep_copies` | Manager | Sets an active job's `keep_copies`, and withdraws each approval that then has too few spares |
 | `POST /copies` | Technician | Records a copy, which starts `unverified`. Add `"found": true` for one that's already on the disk |
 | `GET /copies?job_id=&disk_id=&condition=` | Technician | Says where copies are, each with its `job_state`. Those that are `expected` are the moves to make, but if one's job is `erasing`, report it `unusable` instead |
 | `POST /copies/:id/check` | Technician | Reports a copy or a move as `verified` or `unusable` |
 | `POST /jobs/:id/erasure` | Its customer, or a manager | Starts the job's erasure, which can't be called off |
 | `GET /jobs/:id/plan` | Technician | Plans what's left of it |
+| `GET /shortfalls` | Technician | Lists the short jobs, each with its `job_id`, `keep_copies` and `safe_copies` |
+| `GET /jobs/:id/repair` | Technician | Plans how to top up an active job |
 | `POST /confirmations` | Manager | Confirms all of `steps` or none, and returns the new `copy_ids` and `wipe_ids` |
 | `GET /wipes?disk_id=&state=` | Technician | Those that are `approved` are the wipes to do |
 | `POST /wipes/:id/completion` | Technician | Reports a wipe done |
@@ -73,11 +78,13 @@ but account 1.
 
 A list has up to 100 `items`, and a `next` to send as `?after=`. A write that's repeated with the same
 `idempotency-key` header is done once. A step that breaks a rule gets 409, with a `code` such as
-`last_copy` or `no_room`. An approval can be withdrawn, so look at it again just before wiping.
+`last_copy` or `no_room`, and an `error` that names the first refused step, counting from 1. An
+approval can be withdrawn, so look at it again just before wiping.
 
-A wipe may only destroy an active job's usable copy if a verified one that's at least as large is on a
-disk that's staying. Size is all that's compared, so record a job that's split into parts as several
-jobs.
+A wipe may only destroy an active job's usable copy if each of `keep_copies` disks that are staying
+has a verified one that's at least as large. It gets `last_copy` if any copy has no such spare, and
+otherwise `too_few_copies`. Both name a job that caused it. Size is all that's compared, so record a
+job that's split into parts as several jobs.
 
 A found copy is recorded even on a disk that's full, or whose wipe is approved, unless it's larger
 than the whole disk. That approval is withdrawn first. The disk's `used_bytes` may pass its capacity,
@@ -89,20 +96,31 @@ A plan is made afresh each time, so ask again after each round of work. It has:
   on that job's copies on that disk, and a `finish_wipe` to do a wipe that's been approved.
 - `ready`, the steps that a manager can confirm now. Send them as they are. Many thousands may get
   413, or 503 while others are writing, so then send them in order, a part at a time.
-- `stuck_disk_ids`, the disks that it found no room to clear. It tries two orders of the disks, and
-  packs the largest copies first, which can miss a tight fit. Add an empty disk as large as the job's
-  largest, or more room if one is over its capacity, or confirm steps of your own.
+- `stuck_disk_ids`, the disks whose jobs it couldn't give enough spares. It tries two orders of the
+  disks, and packs first the jobs that keep the most copies and then the largest, which can miss a
+  tight fit. Add an empty disk as large as the job's largest, or confirm steps of your own. It takes
+  more room if a disk is over its capacity, and up to `keep_copies` disks if a job is short.
+
+A job's *full size* is that of its largest usable copy, and its `safe_copies` is the number of disks
+that are staying and have a verified copy of that size. An active job is *short* if that's below
+`keep_copies`. Its repair is also made afresh each time, and has:
+
+- `steps`: checks of its full-size copies, and then moves, no more of either than it needs.
+- `ready`, the moves that a manager can confirm now.
+- `missing`, how many safe copies it would still lack if every step went well. More disks with room
+  would lower that, unless the job has no usable copy at all.
 
 ## What's proved, and what isn't
 
 A disk is *sealed* while its wipe is approved. These are proved of the register as a request reads it:
 
-- However many steps are confirmed together, an active job that had a verified copy on an unsealed
-  disk has one at least as large that none of them wipes.
+- However many steps are confirmed together, each usable copy of an active job that they wipe has a
+  verified one, at least as large, on each of `keep_copies` unsealed disks that none of them wipes.
 - However many moves are confirmed together, none leaves its target over capacity, counting found
   copies and earlier moves.
 - A wipe is accepted exactly when its disk isn't sealed or awaiting a move, and each usable copy of
-  an active job on it has a verified one, at least as large, on another disk that isn't sealed.
+  an active job on it has a verified one, at least as large, on each of `keep_copies` other disks that
+  aren't sealed. One that lacks spares is refused as `last_copy` exactly when some copy has none.
 - A move is accepted exactly when its job is active, neither disk is sealed, the source has a
   verified copy of that job and size, and the target has room and no usable copy of the job that's at
   least as large.
@@ -116,8 +134,8 @@ The proofs stop at the SQL, since they can't see which rows it reads or writes. 
 database checks these at run time, before each commit, whoever writes:
 
 - No copy is larger than its disk, and each that wasn't found fits beside those recorded before it.
-- An active job's usable copy on a sealed disk has a verified one, at least as large, on an unsealed
-  disk.
+- An active job's usable copy on a sealed disk has a verified one, at least as large, on each of
+  `keep_copies` unsealed disks. That number is from 1 to 5.
 - Each new wipe and each new move names a manager as the one who confirmed it.
 - A wipe is closed only once, in a later transaction than its approval. If it's done, it ends every
   copy on its disk, and if it's withdrawn, it leaves none there verified.
@@ -129,7 +147,8 @@ database checks these at run time, before each commit, whoever writes:
 - Account 1 has no stored token.
 
 The rules on how a row is added or changed say nothing of writes from before their migrations ran.
-Plans are checked at run time too: each is played through under the proved rules before it's sent.
+Plans and repairs are checked at run time too: each is played through under the proved rules before
+it's sent, so none overfills a disk. A repair's `missing` is counted on the disks as that leaves them.
 
 The rest is only tested:
 
@@ -137,14 +156,19 @@ The rest is only tested:
   approvals, upgrading, retention and marking a job disposed. Besides the scenes, src/agreement.tests
   draws runs of requests, and compares the answers, the saved rows, the listed copies and the
   statements with a plain model's.
+- Which jobs are listed as short, and the step and the job in a refusal's message. Those runs compare
+  these too.
+- That a repair wastes no step, and that no checks and moves could leave fewer `missing`.
 - Who may do what, on every route, and that each refuses a token that was replaced as it arrived.
 - That a label isn't recorded twice. The proofs take two ids to be two disks.
 - That a customer's replies, refusals included, are the same whether or not another customer has a
   job, or has one erased, on the same disk. NOTES.md says what a job's id and a wipe's time give away.
-- That a plan finishes the job if no disk is over its capacity and there's an empty one as large as
-  any, and that confirming all that's `ready` doesn't leave it stuck.
+- That a plan finishes the job if no job is short, no disk is over its capacity and there's an empty
+  one as large as any. That it makes no more copies than each wipe needs, and that confirming all
+  that's `ready` doesn't leave it stuck. In a very tight shop, confirming only some of that can.
 - Requests that race or crash.
 
 test/large_shop.py runs the built program with 2,000 disks and 49,000 copies. There a plan takes
-about 0.05 s, or 0.3 s for a job that's on 200 disks. Confirming 1,000 wipes takes about 1 s, and
-other writes may wait for it.
+about 0.05 s, or 0.3 s for a job that's on 200 disks. A repair or a page of shortfalls takes up to
+0.1 s. Confirming 1,000 wipes takes about 1 s, and withdrawing as many about 3 s. Other writes may
+wait for those.
