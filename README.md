@@ -120,7 +120,7 @@ A disk is *sealed* while its wipe is approved. These are proved of the register 
   copies and earlier moves.
 - A wipe is accepted exactly when its disk isn't sealed or awaiting a move, and each usable copy of
   an active job on it has a verified one, at least as large, on each of `keep_copies` other disks that
-  aren't sealed. One that lacks spares is refused as `last_copy` exactly when some copy has none.
+  aren't sealed.
 - A move is accepted exactly when its job is active, neither disk is sealed, the source has a
   verified copy of that job and size, and the target has room and no usable copy of the job that's at
   least as large.
@@ -156,8 +156,8 @@ The rest is only tested:
   approvals, upgrading, retention and marking a job disposed. Besides the scenes, src/agreement.tests
   draws runs of requests, and compares the answers, the saved rows, the listed copies and the
   statements with a plain model's.
-- Which jobs are listed as short, and the step and the job in a refusal's message. Those runs compare
-  these too.
+- Which jobs are listed as short, and the code, the step and the job that a refusal is sent with.
+  Those runs compare these too.
 - That a repair wastes no step, and that no checks and moves could leave fewer `missing`.
 - Who may do what, on every route, and that each refuses a token that was replaced as it arrived.
 - That a label isn't recorded twice. The proofs take two ids to be two disks.
