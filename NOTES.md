@@ -1,9 +1,9 @@
 # Notes
 
 ## Open questions
-- **Should the tokens that technicians handed out be ended?** They still work, as the owner asked, so
-  a technician who kept a customer's token can still start an erasure in that name, until a manager
-  replaces it. The register doesn't say who gave a token.
+- **Should a copy that's found on a retired disk be refused?** A new copy there gets `disk_retired`.
+  One that's sent with `"found": true` is recorded, as `unusable`. If it were refused, its job could
+  get or keep a statement while an unwiped disk still held it, which rule 3 forbids.
 
 ## Rules that must always hold
 1. No approved wipe destroys a usable copy of my active job, unless it has *spares* on `keep_copies`
@@ -26,7 +26,10 @@
 10. A repair never overfills a disk, and if its steps go well my job lacks exactly `missing` safe
     copies.
 11. Only a manager gives a token.
-12. Only a wipe disposes of a copy. Destroying its disk doesn't.
+12. Only a wipe disposes of a copy. Destroying or retiring its disk doesn't.
+13. No move to a retired disk is ever planned or confirmed, and it takes no new copy.
+14. My job never counts on a copy that's on a retired disk. Every copy there is unusable.
+15. Only a manager retires a disk or puts it back in service. Wiping it does neither.
 
 ## Other rules
 - An active job's only copy is protected even if it's unverified.
@@ -35,13 +38,14 @@
 - A copy that was recorded by mistake can't be struck out. It can be reported unusable, and stays
   until its disk is wiped.
 - A manager may replace another's token, as that's the way to dismiss someone.
+- Tokens that technicians once handed out keep working. A manager replaces any that's in doubt.
 - Jobs are numbered in one series, so the gaps between a customer's ids count other customers' jobs.
   A wipe that comes late also hints that its disk was shared. Both are accepted.
 - A technician who asks for an erasure gets 403, whatever the job's state, and even if there's no
   such job.
-- A wipe's approval is withdrawn at once if a later check, or a raised `keep_copies`, leaves an active
-  job's usable copy on its disk with too few spares. Whoever caused that is its `closed_by`. One
-  that's withdrawn by an upgrade has the admin, account 1.
+- A wipe's approval is withdrawn at once if a later check, a raised `keep_copies` or another disk's
+  retirement leaves an active job's usable copy on its disk with too few spares. Whoever caused that
+  is its `closed_by`. One that's withdrawn by an upgrade has the admin, account 1.
 - When an approval is withdrawn, the wipe may already have begun, so the disk's verified copies
   become unverified.
 - A move is only made from a verified copy of an active job, and to a disk that has no usable copy of
@@ -51,6 +55,11 @@
   hold it up, if that copy has its spares.
 - An unusable copy never holds up a wipe, even if it's an active job's last. It keeps its room, and
   counts as holding its job, until its disk is wiped.
+- Retiring a disk leaves its own wipe approved, and its unusable copies with the `checked_by` that
+  they had. A move from it stays `expected`, since it may have been made before the disk died.
+- A plan wipes a retired disk that holds its job, and moves nothing off it first. So put a disk that
+  was retired by mistake back in service, and check its copies, before its wipe is done.
+- A copy that's found on a retired disk has no `checked_by` until someone reports on it.
 - A plan or a repair takes no room until its moves are confirmed, so two jobs' may offer the same
   room. The second to be confirmed is refused, and that job's next one goes round it.
 - A plan gives each of its wipes all the spares that it needs, even for a job that was already short.
