@@ -1,5 +1,6 @@
 // Works out the steps that take one job off every disk. It clears and wipes one disk at a time, so
-// that a wiped disk can take the next one's copies. It also plans the repair of a job that's short.
+// that a wiped disk can take the next one's copies, unless it's retired. It also plans the repair
+// of a job that's short.
 //
 // The choices here are heuristics. Each step is tried on a copy of the shelves, under the rules
 // that its confirmation will meet, so a mistake here is a panic and never an unsafe plan.
@@ -220,7 +221,7 @@ data Space { disk_id: Int, room: Int, is_due: Bool }
 
 fn spaces_in(shop: Shelves) -> List<Space> {
   shop.disks.filter_map((disk_id, disk) => {
-    if disk.is_sealed { return none }
+    if disk.is_sealed or disk.is_retired { return none }
     Space {
       disk_id,
       room: disk.room(),

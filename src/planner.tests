@@ -14,6 +14,13 @@ fn disk(capacity: ByteCount, copies: [JobCopy]) -> Disk {
   made
 }
 
+// The disk as it's read once it has been retired.
+fn retired(was: Disk) -> Disk {
+  var made = Disk.empty(was.capacity, is_retired: true)
+  for each in was.copies { made.add_existing(JobCopy { ..each, condition: :unusable }) }
+  made
+}
+
 // Disks are numbered from 1. `keeps` is for jobs 1, 2 and so on, and the rest keep one copy.
 fn shop_of(disks: [Disk], keeps: [KeepCopies] = []) -> Shelves {
   var numbered = Map<Int, Disk>()
@@ -142,6 +149,14 @@ test "a disk that's over its capacity may need two of its size to clear it" {
   expect planned([over, empty, empty]) == "move 1 from 1 to 2, move 2 from 1 to 3, wipe 1"
 }
 
+test "a retired disk is wiped with nothing moved off it, and takes nothing before or after that" {
+  (first, dead) =
+    (disk(100, [held(gone, 10), held(1, 40)]), retired(disk(500, [held(gone, 10), held(2, 10)])))
+  expect planned([first, dead]) == "wipe 2"
+  expect plan(shop_of([first, dead]), gone).stuck_disk_ids == [1]
+  expect planned([first, dead, disk(900, [])]) == "wipe 2, move 1 from 1 to 3, wipe 1"
+}
+
 expect planned([]) == ""
 
 // ## Jobs that keep several copies
@@ -209,7 +224,12 @@ data SampleCopy { job: SomeJob, bytes: Small, condition: Condition }
 type SampleCopies = List<SampleCopy> where it.size <= 5
 
 // Found copies can leave a disk less than no room.
-data SampleDisk { copies: SampleCopies, room: Int where -4 <= it <= 8, wants_wipe: Bool }
+data SampleDisk {
+  copies: SampleCopies,
+  room: Int where -4 <= it <= 8,
+  wants_wipe: Bool,
+  wear: Int where 0 <= it <= 3,  // At 3 it's retired, so that most disks are in service.
+}
 
 type Sample = List<SampleDisk> where it.size <= 6
 
@@ -222,7 +242,8 @@ fn shop_from(sample: [SampleDisk], keeps: [KeepCopies] = []) -> Shelves {
       one => held(if one.job == 4 { also_gone } else { one.job }, one.bytes, one.condition)
     )
     least = copies.map(one => one.bytes).max() else 1
-    disk(max(copies.sum(one => one.bytes) + each.room, least), copies)
+    made = disk(max(copies.sum(one => one.bytes) + each.room, least), copies)
+    if each.wear == 3 { retired(made) } else { made }
   })
 
   var shop = shop_of(disks, keeps)
@@ -284,6 +305,7 @@ test "a plan loses no job, overfills no disk and leaves the job only where it sa
         }
 
         expect items.has(source) and 1 <= move.job_id <= 3
+        expect not shop.disks[move.to_disk_id].is_retired
 
         // A copy is only made if those elsewhere have all been checked, and are too few.
         expect count_spares(items, source, [:verified, :unverified, :expected])
@@ -373,6 +395,17 @@ test "an empty disk as large as any other is always enough" (seed: u64) {
     disks = crowded_disks(edit rng)
     spare = disk(disks.map(each => each.capacity).max() else panic("a shop has disks"), [])
     expect plan(shop_of(disks + [spare]), gone).stuck_disk_ids == []
+  }
+}
+
+test "an empty disk as large as any in service is enough, however large the retired ones" (
+  seed: u64,
+) {
+  var rng = random.new(seed)
+  for _ in 0..100 {
+    (disks, dead) = (crowded_disks(edit rng), crowded_disks(edit rng).map(retired))
+    spare = disk(disks.map(each => each.capacity).max() else panic("a shop has disks"), [])
+    expect plan(shop_of(dead + disks + [spare]), gone).stuck_disk_ids == []
   }
 }
 
@@ -490,7 +523,8 @@ test "a repair overfills no disk, wastes no step, and leaves as few missing as i
     return
   }
 
-  open = shop.disks.keys().filter(id => not shop.disks[id].is_sealed)
+  open =
+    shop.disks.keys().filter(id => not shop.disks[id].is_sealed and not shop.disks[id].is_retired)
   full = usable.filter(item => item.bytes == bytes and open.has(item.disk_id))
   holders = Set.of(full.map(item => item.disk_id))
   safe_now = Set.of(full.filter(item => item.condition == :verified).map(item => item.disk_id))

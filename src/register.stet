@@ -82,6 +82,7 @@ table explain(refusal: Refusal) -> (Sentence, Sentence) {
   :no_such_disk       => ("no_such_disk", "There's no such disk.")
   :no_room            => ("no_room", "The disk doesn't have room for that copy.")
   :wipe_approved      => ("wipe_approved", "The disk's wipe has been approved, so nothing may be put on it or rely on it.")
+  :disk_retired       => ("disk_retired", "The disk is retired, so nothing may be put on it or rely on it.")
   :last_copy(id)      => ("last_copy", "Active job {id} has no verified copy as large on a disk that's staying.")
   :too_few_copies(id) => ("too_few_copies", "Active job {id} would be left with fewer verified copies as large than it keeps.")
   :move_under_way     => ("move_under_way", "A move to the disk has to be reported on before the disk is wiped.")

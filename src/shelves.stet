@@ -21,6 +21,7 @@ pub type Refusal =
   | no_such_disk
   | no_room
   | wipe_approved
+  | disk_retired
   | last_copy(job_id: Int)
   | too_few_copies(job_id: Int)
   | move_under_way
@@ -35,22 +36,33 @@ pub type Disk {
   pub readonly capacity: ByteCount,
   pub readonly copies: List<JobCopy>,
   pub readonly is_sealed: Bool = false,  // Its wipe has been approved, and may happen at any time.
+  pub readonly is_retired: Bool,         // It has died, and what's on it is written off.
   used: Int,
 }
   claim every held in @copies { held.bytes <= @capacity }
   claim @used == @copies.sum(held => held.bytes)
+  claim if @is_retired {
+    every held in @copies { held.condition == :unusable }
+  }
 
-pub fn Disk.empty(capacity: ByteCount) -> Disk { Disk { capacity, copies: [], used: 0 } }
+pub fn Disk.empty(capacity: ByteCount, is_retired: Bool = false) -> Disk {
+  Disk { capacity, copies: [], is_retired, used: 0 }
+}
 
 // This is negative if more has been found on the disk than it should hold.
 pub fn Disk.room(self) -> Int { @capacity - @used }
 
 pub fn Disk.add(edit self, new: JobCopy) {
   claim succeeds
-    == (not @is_sealed and (old @copies).sum(held => held.bytes) + new.bytes <= @capacity)
+    == (not @is_retired
+      and not @is_sealed
+      and (old @copies).sum(held => held.bytes) + new.bytes <= @capacity)
   claim @copies == if succeeds { old @copies + [new] } else { old @copies }
-  claim @capacity == old @capacity and @is_sealed == old @is_sealed
+  claim @capacity == old @capacity
+    and @is_sealed == old @is_sealed
+    and @is_retired == old @is_retired
 
+  if @is_retired { fail Refusal.disk_retired }
   if @is_sealed { fail Refusal.wipe_approved }
   if new.bytes > @room() { fail Refusal.no_room }
   @copies.push(new)
@@ -61,11 +73,15 @@ pub fn Disk.add(edit self, new: JobCopy) {
 pub fn Disk.add_existing(edit self, found: JobCopy) {
   claim succeeds
     == (not @is_sealed
+      and (not @is_retired or found.condition == :unusable)
       and found.bytes <= @capacity
       and (old @copies).sum(held => held.bytes) + found.bytes <= Int.max_value())
   claim @copies == if succeeds { old @copies + [found] } else { old @copies }
-  claim @capacity == old @capacity and @is_sealed == old @is_sealed
+  claim @capacity == old @capacity
+    and @is_sealed == old @is_sealed
+    and @is_retired == old @is_retired
 
+  if @is_retired and found.condition != :unusable { fail Refusal.disk_retired }
   if @is_sealed { fail Refusal.wipe_approved }
   if found.bytes > @capacity { fail Refusal.no_room }
   @used = @used.checked_add(found.bytes) else fail Refusal.no_room
@@ -340,6 +356,7 @@ spec fn Disk.can_give(self, move: Move) -> Bool {
 
 spec fn Disk.can_take(self, move: Move) -> Bool {
   not @is_sealed
+    and not @is_retired
     and @copies.sum(held => held.bytes) + move.bytes <= @capacity
     and every held in @copies {
       held.job_id != move.job_id or held.bytes < move.bytes or held.condition == :unusable
@@ -547,5 +564,5 @@ pub fn Shelves.assume_wiped(edit self, disk_id: Int) {
   claim @disks[disk_id].copies.is_empty() and not @disks[disk_id].is_sealed
   claim @disks[disk_id].capacity == (old @disks)[disk_id].capacity
 
-  @disks[disk_id] = Disk.empty(@disks[disk_id].capacity)
+  @disks[disk_id] = Disk.empty(@disks[disk_id].capacity, @disks[disk_id].is_retired)
 }

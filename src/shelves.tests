@@ -90,6 +90,28 @@ test "a move that failed can be tried again on the same disk, into its last room
   expect shelves.disks[2].room() == 0
 }
 
+test "a retired disk takes no move, even once it has been wiped" {
+  var disks = copy shelves_of([[copy_of(1)]]).disks
+  disks[2] = Disk.empty(30, is_retired: true)
+  var shelves = Shelves(disks, Set())
+  expect shelves.start_move(first_to_second) fails :disk_retired
+
+  shelves.approve_wipe(2)
+  shelves.assume_wiped(2)
+  expect shelves.start_move(first_to_second) fails :disk_retired
+}
+
+test "a retired disk takes no new copy, and only holds unusable ones" {
+  held = copy_of(1, each(Condition.all))
+  var disk = Disk.empty(30, is_retired: true)
+  expect disk.add(held) fails :disk_retired
+  if held.condition == :unusable {
+    disk.add_existing(held)
+  } else {
+    expect disk.add_existing(held) fails :disk_retired
+  }
+}
+
 test "a found copy is refused if the disk's total could no longer be counted" {
   vast = JobCopy { job_id: 1, bytes: 1_000_000_000_000_000, condition: :unverified }
   var disk = Disk.empty(vast.bytes)
