@@ -369,5 +369,17 @@ pub Migrations is db.Schema {
         """,
     ),
     db_rules.drop("wipe_leaves_a_spare_as_large"),
+    // An older build would plan moves to a retired disk.
+    db.step("add_disk_retired", "alter table disk add retired boolean not null default false")
+      .block_rollback(),
+    db_rules.always(
+      "retired_disk_has_no_usable_copy",
+      "disk",
+      """
+        not retired or not exists (
+          select 1 from job_copy
+          where disk_id = disk.id and wipe_id is null and condition <> 'unusable')
+        """,
+    ),
   ]
 }

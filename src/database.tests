@@ -257,6 +257,25 @@ test "the database refuses a move that starts as done, or comes from nowhere" {
   })
 }
 
+test "the database refuses a usable copy on a retired disk, and so a move to one" {
+  with_shop(() => {
+    retire: Sql = "update disk set retired = true where id in (1, 3)"
+    write_off: Sql = "update job_copy set condition = 'unusable' where disk_id = 1"
+    _ = add_disk("D-3", 100)
+    expect outcome(retire).contains("retired_disk_has_no_usable_copy")
+    expect outcome_of_all([retire, write_off]) == "saved"
+    changes: List<Sql> = [
+      "update job_copy set condition = 'verified' where id = 1",
+      doubt_copies,
+      record_copy,
+      confirm_move,
+    ]
+    for change in changes {
+      expect outcome(change).contains("retired_disk_has_no_usable_copy")
+    }
+  })
+}
+
 test "the database refuses to store a token for the admin" {
   with_shop(() => {
     expect outcome("update account set token_hash = 'x' where id = 1")
@@ -335,6 +354,13 @@ test "upgrading withdraws each approval that relied on a small spare, and no oth
 test "a job from before the upgrade keeps one copy" {
   with_upgraded_server(steps_before_found_copies, shop_with_small_spares, () => {
     expect helpers.manager().get("/jobs/2").int_at("keep_copies") == 1
+  })
+}
+
+test "a disk from before the upgrade is in service" {
+  with_upgraded_server(steps_before_found_copies, shop_with_small_spares, () => {
+    expect helpers.manager().get("/disks/7").json_at("retired") == "false"
+    expect post_copy(1, 7, 1).status() == 201
   })
 }
 

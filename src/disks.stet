@@ -24,6 +24,7 @@ data Disk is Json, Row {
   shelf: Text,
   capacity_bytes: Int,
   used_bytes: Int,
+  retired: Bool,
 }
 
 fn with_use(staff: Staff) -> sql.Rows<Disk> {

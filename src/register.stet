@@ -47,7 +47,7 @@ fn read_keep_copies(edit tx: Tx, jobs: sql.Writable<Jobs, sql.Everyone>) -> Map<
   Map.of(stored, job => (job.id, job.keep_copies))
 }
 
-data StoredDisk is Row { id: Int, capacity_bytes: ByteCount }
+data StoredDisk is Row { id: Int, capacity_bytes: ByteCount, retired: Bool }
 data StoredCopy is Row { disk_id: Int, held: JobCopy }
 
 fn read_disks(
@@ -57,8 +57,8 @@ fn read_disks(
   copies: sql.Rows<Copies>,
 ) -> Map<Int, Disk> {
   var found = Map<Int, Disk>()
-  for stored in tx.all<StoredDisk>("select id, capacity_bytes from {disks} order by id") {
-    found[stored.id] = Disk.empty(stored.capacity_bytes)
+  for stored in tx.all<StoredDisk>("select id, capacity_bytes, retired from {disks} order by id") {
+    found[stored.id] = Disk.empty(stored.capacity_bytes, is_retired: stored.retired)
   }
 
   for stored in tx.all<StoredCopy>(
