@@ -25,6 +25,7 @@ fn set_up_customer(name: Str) -> Customer {
   for job in jobs { _ = add_copy(job, disks[0], 1) }
   _ = manager().put("/jobs/{jobs[2]}/retention", `{"retain_until":"2031-01-01T00:00:00Z"}`)
   _ = helpers.put_keep_copies(manager(), jobs[2], 1)
+  _ = helpers.put_retired(manager(), add_disk("D-{customer.id}-dead", 4), true)
   _ = customer.client.get("/jobs?after={customer.client.get("/jobs?limit=1").text_at("next")}")
 
   erase(jobs[0])
@@ -45,6 +46,7 @@ fn set_up_customer(name: Str) -> Customer {
     ],
     refused: [
       (technician, "/accounts/:id/token"),
+      (technician, "/disks/:id/retired"),
       (technician, "/confirmations"),
       (technician, "/wipes/:id/withdrawal"),
       (technician, "/jobs/:id/retention"),
@@ -53,6 +55,7 @@ fn set_up_customer(name: Str) -> Customer {
     ],
     never_changes: [
       ([technician], "select id from wipe"),
+      ([technician], "select id from disk where retired"),
       (
         [technician],
         "select id from job_copy where (moved_from_disk_id is not null or condition = 'expected')",

@@ -108,12 +108,31 @@ data Check is Json { condition: Finding }
 // This is also how a move is reported. A copy may be checked again at any time, and the latest
 // finding counts.
 fn report_check(staff: Staff, edit tx: Tx, id: Int, check: Check) -> Listing {
-  job_id = find(staff, edit tx, id).job_id
+  held = find(staff, edit tx, id)
+  if check.condition == :verified and is_on_retired_disk(staff, edit tx, held) {
+    fail register.refuse(:disk_retired)
+  }
+
   tx.must_change("""
     update {access.copies(staff)}
     set condition = {check.condition}, checked_by = {access.account_id(staff)}, checked_at = now()
     where id = {id}
     """)
-  wipes.withdraw_if_unsafe(staff, edit tx, job_id)
+  wipes.withdraw_if_unsafe(staff, edit tx, [held.job_id])
   find(staff, edit tx, id)
+}
+
+fn is_on_retired_disk(staff: Staff, edit tx: Tx, held: Listing) -> Bool {
+  row.required(tx.one<Bool>("select retired from {access.disks(staff)} where id = {held.disk_id}"))
+}
+
+// Reports each usable copy on the disk unusable, and each move to it.
+pub fn write_off(manager: Manager, edit tx: Tx, disk_id: Int) {
+  staff = manager.staff
+  job_ids = tx.execute_all<Int>("""
+    update {access.copies(staff)}
+    set condition = 'unusable', checked_by = {access.account_id(staff)}, checked_at = now()
+    where disk_id = {disk_id} and condition <> 'unusable' returning job_id
+    """)
+  wipes.withdraw_if_unsafe(staff, edit tx, job_ids)
 }

@@ -1,4 +1,4 @@
-// The shared disks, and the shelves that they're on.
+// The shared disks, the shelves that they're on, and which have been retired.
 import error
 import json { Json }
 import sql { Row }
@@ -8,7 +8,8 @@ import server/http { Created }
 import server/owned
 import server/row_ids { Id }
 import server/verbs { Verbs }
-import ./access { Disks, Login, Staff }
+import ./access { Disks, Login, Manager, Staff }
+import ./copies
 import ./shelves { ByteCount }
 
 pub fn add_routes(edit router: http.Router<Login>) {
@@ -16,6 +17,7 @@ pub fn add_routes(edit router: http.Router<Login>) {
   router.read("GET /disks", list_disks)
   router.query("GET /disks/:id", show_disk)
   router.change("PUT /disks/:id/shelf", reshelve)
+  router.change("PUT /disks/:id/retired", set_retired)
 }
 
 data Disk is Json, Row {
@@ -85,4 +87,13 @@ data NewShelf is Json { shelf: Shelf }
 fn reshelve(staff: Staff, edit tx: Tx, id: Int, new: NewShelf) -> Disk {
   tx.must_change("update {access.disks(staff)} set shelf = {new.shelf} where id = {id}")
   show_disk(staff, edit tx, id)
+}
+
+data NewRetired is Json { retired: Bool }
+
+// A disk that's put back in service keeps its copies unusable, until they're checked again.
+fn set_retired(manager: Manager, edit tx: Tx, id: Int, new: NewRetired) -> Disk {
+  tx.must_change("update {access.disks(manager.staff)} set retired = {new.retired} where id = {id}")
+  if new.retired { copies.write_off(manager, edit tx, id) }
+  show_disk(manager.staff, edit tx, id)
 }

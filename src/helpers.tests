@@ -48,6 +48,10 @@ pub fn post_disk(label: Str, capacity: Int) -> Reply {
 
 pub fn add_disk(label: Str, capacity: Int) -> Int { post_disk(label, capacity).int_at("id") }
 
+pub fn put_retired(by: TestClient, disk: Int, retired: Bool) -> Reply {
+  by.put("/disks/{disk}/retired", json.object().put("retired", retired).finish())
+}
+
 // A scene begins on 2027-03-01.
 pub fn post_job(customer_id: Int, retain_until: Str = "2030-01-01T00:00:00Z") -> Reply {
   body = json.object().put("customer_id", customer_id).put("title", "Laptop")

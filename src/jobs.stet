@@ -99,7 +99,7 @@ fn set_keep_copies(manager: Manager, edit tx: Tx, id: Int, new: NewKeepCopies) -
   check_active(manager.staff, edit tx, id)
   jobs = access.jobs(manager.staff)
   tx.must_change("update {jobs} set keep_copies = {new.keep_copies} where id = {id}")
-  wipes.withdraw_if_unsafe(manager.staff, edit tx, id)
+  wipes.withdraw_if_unsafe(manager.staff, edit tx, [id])
   find(manager.staff, edit tx, id)
 }
 

@@ -16,15 +16,15 @@ pub fn load(staff: Staff, edit tx: Tx, asked_about: [Int]) -> Shelves {
   )
 }
 
-// The shelves as if they held only this job, so they say nothing about room.
-pub fn load_job(staff: Staff, edit tx: Tx, id: Int) -> Shelves {
-  copies = access.copies(staff).where("job_id = {id}").read_only()
+// The shelves as if they held only these jobs, so they say nothing about room.
+pub fn load_jobs(staff: Staff, edit tx: Tx, ids: [Int]) -> Shelves {
+  copies = access.copies(staff).where("job_id = any({ids})").read_only()
   disks = access.disks(staff).where("id in (select job_copy.disk_id from {copies})").read_only()
-  job = access.jobs(staff).where("id = {id}")
+  jobs = access.jobs(staff).where("id = any({ids})")
   Shelves(
     read_disks(staff, edit tx, disks, copies),
-    read_inactive(edit tx, job),
-    read_keep_copies(edit tx, job),
+    read_inactive(edit tx, jobs),
+    read_keep_copies(edit tx, jobs),
   )
 }
 

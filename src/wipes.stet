@@ -63,15 +63,15 @@ fn withdraw_wipe(manager: Manager, edit tx: Tx, id: Int) -> Wipe {
 
 // An approval relies on copies elsewhere, so a new finding about one of a job's can undo it, and so
 // can raising how many the job keeps.
-pub fn withdraw_if_unsafe(staff: Staff, edit tx: Tx, job_id: Int) {
+pub fn withdraw_if_unsafe(staff: Staff, edit tx: Tx, job_ids: [Int]) {
   approved = tx.all<Wipe>("""
     select * from {access.wipes(staff)}
     where state = 'approved'
-      and disk_id in (select disk_id from {access.copies(staff)} where job_id = {job_id})
+      and disk_id in (select disk_id from {access.copies(staff)} where job_id = any({job_ids}))
     """)
   if approved.is_empty() { return }
 
-  shop = register.load_job(staff, edit tx, job_id)
+  shop = register.load_jobs(staff, edit tx, job_ids)
   for wipe in approved {
     if shop.lack_of_spares(wipe.disk_id) is not none { _ = withdraw(staff, edit tx, wipe.id) }
   }

@@ -1,0 +1,187 @@
+// A disk that has died is retired, which touches its copies, other disks' wipes, plans and repairs.
+import keys
+import server/scenarios { Reply }
+import ./helpers {
+  add_copy, add_disk, add_job, add_job_keeping, add_person, approve, complete, erase, finish_work,
+  manager, move_step, post_copy, put_retired, report, server_keys, wipe_step, with_server,
+}
+
+with scenarios
+with Keys, keys.KeyChecks = server_keys()
+
+fn retire(disk: Int) {
+  expect put_retired(manager(), disk, true).json_at("retired") == "true"
+}
+
+fn is_refused_as_retired(reply: Reply) -> Bool {
+  reply.status() == 409 and reply.text_at("code") == "disk_retired"
+}
+
+// One field of each item that a manager is shown.
+fn listed(path: Str, field: Str) -> List<Text> {
+  page = manager().get(path)
+  List.filled_by(page.int_at("items.size"), at => page.text_at("items.{at}.{field}"))
+}
+
+test "retiring a disk writes off its copy, and the job is repaired elsewhere if there's room" {
+  with_server(() => {
+    (b, meg) = (add_job_keeping(add_person("ann", "customer"), 2), add_person("meg", "manager"))
+    (x, y) = (add_disk("X", 1000), add_disk("Y", 1000))
+    _ = (add_copy(b, x, 300), add_copy(b, y, 300))
+    reply = put_retired(meg.client, x, true)
+    expect reply.json_at("retired") == "true" and reply.int_at("used_bytes") == 300
+    expect listed("/copies", "condition") == ["unusable", "verified"]
+    expect listed("/copies", "checked_by") == ["{meg.id}", "1"]
+    expect manager().get("/shortfalls").json_at("items")
+      == `[{"job_id":1,"keep_copies":2,"safe_copies":1}]`
+    expect manager().get("/jobs/{b}/repair").body == `{"steps":[],"ready":[],"missing":1}`
+
+    z = add_disk("Z", 1000)
+    repair = manager().get("/jobs/{b}/repair")
+    expect repair.json_at("steps") == "[{move_step(b, y, z, 300)}]"
+      and repair.int_at("missing") == 0
+  })
+}
+
+test "only a manager retires a disk, which stays listed and keeps its label" {
+  with_server(() => {
+    recorded = helpers.post_disk("X", 1000)
+    x = recorded.int_at("id")
+    expect recorded.json_at("retired") == "false"
+    for role in ["technician", "customer"] {
+      expect put_retired(add_person(role, role).client, x, true).status() == 403
+    }
+
+    for body in [
+      `{"retired":"yes"}`,
+      `{}`,
+      `{"retired":null}`,
+      `{"retired":1}`,
+      `{"retired":"true"}`,
+    ] {
+      expect manager().put("/disks/{x}/retired", body).status() == 400
+    }
+
+    for value in [true, false] { expect put_retired(manager(), 99, value).status() == 404 }
+    for _ in 0..2 { expect put_retired(manager(), x, true).status() == 200 }
+    expect manager().get("/disks").json_at("items.0.retired") == "true"
+    expect helpers.post_disk("X", 1000).text_at("code") == "label_taken"
+  })
+}
+
+test "only usable copies are written off, and sending the same value again changes nothing" {
+  with_server(() => {
+    (b, meg) = (add_job(add_person("ann", "customer")), add_person("meg", "manager"))
+    x = add_disk("X", 1000)
+    _ = (add_copy(b, x, 100), post_copy(b, x, 100), report(add_copy(b, x, 100), "unusable"))
+    expect put_retired(meg.client, x, false).status() == 200
+    expect listed("/copies", "condition") == ["verified", "unverified", "unusable"]
+
+    _ = put_retired(meg.client, x, true)
+    expect listed("/copies", "condition") == ["unusable", "unusable", "unusable"]
+    expect listed("/copies", "checked_by") == ["{meg.id}", "{meg.id}", "1"]
+    written_off = manager().get("/copies").body
+    retire(x)
+    expect manager().get("/copies").body == written_off
+  })
+}
+
+test "a retired disk takes no new copy and no move" {
+  with_server(() => {
+    b = add_job(add_person("ann", "customer"))
+    (x, y, z) = (add_disk("X", 1000), add_disk("Y", 1000), add_disk("Z", 1000))
+    _ = add_copy(b, y, 400)
+    retire(x)
+    expect is_refused_as_retired(post_copy(b, x, 400))
+    refused = helpers.confirm(manager(), [move_step(b, y, z, 400), move_step(b, y, x, 400)])
+    expect is_refused_as_retired(refused) and refused.contains("step 2.")
+    expect listed("/copies", "disk_id") == ["{y}"]
+  })
+}
+
+test "a plan goes round a retired disk, or is stuck" {
+  with_server(() => {
+    ann = add_person("ann", "customer")
+    (a, b, x) = (add_job(ann), add_job(ann), add_disk("X", 1000))
+    _ = (add_copy(a, x, 100), add_copy(b, x, 400))
+    erase(a)
+    retire(add_disk("Y", 500))
+    expect manager().get("/jobs/{a}/plan").body == `{"steps":[],"ready":[],"stuck_disk_ids":[1]}`
+
+    z = add_disk("Z", 1000)
+    expect manager().get("/jobs/{a}/plan").json_at("steps")
+      == "[{move_step(b, x, z, 400)},{wipe_step(x)}]"
+  })
+}
+
+test "a move to a disk that's then retired is written off, and can't be verified" {
+  with_server(() => {
+    b = add_job(add_person("ann", "customer"))
+    (x, y) = (add_disk("X", 1000), add_disk("Y", 1000))
+    _ = add_copy(b, x, 400)
+    moved = helpers.confirm(manager(), [move_step(b, x, y, 400)]).int_at("copy_ids.0")
+    retire(y)
+    expect is_refused_as_retired(report(moved, "verified"))
+    expect listed("/copies?disk_id={y}", "condition") == ["unusable"]
+    expect listed("/copies?condition=expected", "id") == []
+      and listed("/shortfalls", "job_id") == []
+    expect report(moved, "unusable").status() == 200
+  })
+}
+
+test "a disk that's put back in service counts once its copy has been checked again" {
+  with_server(() => {
+    b = add_job_keeping(add_person("ann", "customer"), 2)
+    (x, y) = (add_disk("X", 1000), add_disk("Y", 1000))
+    (on_x, _) = (add_copy(b, x, 300), add_copy(b, y, 300))
+    retire(x)
+    expect put_retired(manager(), x, false).json_at("retired") == "false"
+    expect listed("/copies?disk_id={x}", "condition") == ["unusable"]
+    expect listed("/shortfalls", "job_id") == ["{b}"]
+    expect report(on_x, "verified").status() == 200 and listed("/shortfalls", "job_id") == []
+  })
+}
+
+test "neither a wipe nor a new shelf puts a disk back in service" {
+  with_server(() => {
+    (b, x) = (add_job(add_person("ann", "customer")), add_disk("X", 1000))
+    retire(x)
+    finish_work(approve(x))
+    expect manager().put("/disks/{x}/shelf", `{"shelf":"bin"}`).status() == 200
+    expect manager().get("/disks/{x}").json_at("retired") == "true"
+    expect is_refused_as_retired(post_copy(b, x, 100))
+  })
+}
+
+test "retiring a disk withdraws each approval that relied on it, whichever job's, and no other" {
+  with_server(() => {
+    (ann, meg) = (add_person("ann", "customer"), add_person("meg", "manager"))
+    jobs = [add_job(ann), add_job_keeping(ann, 2), add_job(ann), add_job(ann)]
+    (dead, other) = (add_disk("X", 1000), add_disk("Y", 1000))
+    sealed = jobs.map(job => add_disk("D-{job}", 1000))
+    for at, job in jobs {
+      _ = (add_copy(job, dead, 100), add_copy(job, sealed[at], 100))
+    }
+
+    for job in jobs[1..3] { _ = add_copy(job, other, 100) }
+    erase(jobs[3])
+    expect helpers.confirm(manager(), sealed.map(wipe_step)).status() == 201
+
+    expect put_retired(meg.client, dead, true).status() == 200
+    expect listed("/wipes", "state") == ["withdrawn", "withdrawn", "approved", "approved"]
+    expect listed("/wipes?state=withdrawn", "closed_by") == ["{meg.id}", "{meg.id}"]
+    expect listed("/copies?disk_id={sealed[0]}", "condition") == ["unverified"]
+  })
+}
+
+test "a job on a retired disk has no statement until that's wiped, by an approval that still stands" {
+  with_server(() => {
+    (a, x) = (add_job(add_person("ann", "customer")), add_disk("X", 1000))
+    _ = add_copy(a, x, 100)
+    erase(a)
+    wipe = approve(x).int_at("wipe_ids.0")
+    retire(x)
+    expect manager().get("/jobs/{a}/statement").text_at("code") == "not_disposed"
+    expect complete(wipe).status() == 200 and manager().get("/jobs/{a}/statement").status() == 200
+  })
+}
