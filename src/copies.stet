@@ -64,7 +64,8 @@ fn list_copies(staff: Staff, filter: Filter, paging: owned.Wanted<100>) -> Page<
   db.page<Listing>(rows, "id", paging.page())
 }
 
-// A copy that's `found` is on the disk already, even if the register has that as full or sealed.
+// A copy that's `found` is on the disk already, even if the register has that as full, sealed
+// or retired.
 data NewCopy is Json { job_id: Int, disk_id: Int, bytes: ByteCount, found: Bool = false }
 
 // The job needn't be active. A copy that turns up during its erasure has to be wiped too.
@@ -74,14 +75,15 @@ fn record_copy(staff: Staff, edit tx: Tx, new: NewCopy) -> Created<Listing> {
   // If the copy is then refused, this is rolled back.
   if new.found { wipes.unseal(staff, edit tx, new.disk_id) }
   var disk = register.load_disk(staff, edit tx, new.disk_id)
-  held = JobCopy { job_id: new.job_id, bytes: new.bytes, condition: :unverified }
+  condition: Condition = if disk.is_retired { :unusable } else { :unverified }
+  held = JobCopy { job_id: new.job_id, bytes: new.bytes, condition }
   (if new.found { disk.add_existing(held) } else { disk.add(held) }) catch refusal {
     fail register.refuse(refusal)
   }
 
   id = row.required(tx.execute_one<Int>("""
     insert into {access.copies(staff)} (job_id, disk_id, bytes, condition, is_found, recorded_by)
-    values ({new.job_id}, {new.disk_id}, {new.bytes}, 'unverified', {new.found},
+    values ({new.job_id}, {new.disk_id}, {new.bytes}, {condition}, {new.found},
       {access.account_id(staff)})
     returning id
     """))

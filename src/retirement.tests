@@ -3,7 +3,8 @@ import keys
 import server/scenarios { Reply }
 import ./helpers {
   add_copy, add_disk, add_job, add_job_keeping, add_person, approve, complete, erase, finish_work,
-  manager, move_step, post_copy, put_retired, report, server_keys, wipe_step, with_server,
+  manager, move_step, post_copy, post_found, put_retired, report, server_keys, wipe_step,
+  with_server,
 }
 
 with scenarios
@@ -183,5 +184,33 @@ test "a job on a retired disk has no statement until that's wiped, by an approva
     retire(x)
     expect manager().get("/jobs/{a}/statement").text_at("code") == "not_disposed"
     expect complete(wipe).status() == 200 and manager().get("/jobs/{a}/statement").status() == 200
+  })
+}
+
+test "a copy that's found on a retired disk is unusable, and holds up its job's statement" {
+  with_server(() => {
+    (a, x) = (add_job(add_person("ann", "customer")), add_disk("X", 1000))
+    erase(a)
+    retire(x)
+    wipe = approve(x).int_at("wipe_ids.0")
+    found = post_found(a, x, 100)
+    expect found.status() == 201 and found.text_at("condition") == "unusable"
+    expect complete(wipe).text_at("code") == "wipe_withdrawn"
+    expect manager().get("/jobs/{a}/statement").text_at("code") == "not_disposed"
+
+    finish_work(helpers.confirm_ready(a))
+    expect manager().get("/jobs/{a}/statement").text_at("wiped_copies.0.disk_label") == "X"
+  })
+}
+
+test "an active job doesn't count on a copy that's found on a retired disk, however large" {
+  with_server(() => {
+    b = add_job(add_person("ann", "customer"))
+    (x, y) = (add_disk("X", 1000), add_disk("Y", 1000))
+    _ = add_copy(b, y, 400)
+    retire(x)
+    expect is_refused_as_retired(report(post_found(b, x, 900).int_at("id"), "verified"))
+    expect manager().get("/jobs/{b}/repair").body == `{"steps":[],"ready":[],"missing":0}`
+    expect approve(y).text_at("code") == "last_copy"
   })
 }
