@@ -1,6 +1,8 @@
 // A disk that has died is retired, which touches its copies, other disks' wipes, plans and repairs.
 import keys
-import server/scenarios { Reply }
+import tasks
+import server/scenarios { Reply, wait }
+import server/test_db
 import ./helpers {
   add_copy, add_disk, add_job, add_job_keeping, add_person, approve, complete, erase, finish_work,
   manager, move_step, post_copy, post_found, put_retired, report, server_keys, wipe_step,
@@ -212,5 +214,59 @@ test "an active job doesn't count on a copy that's found on a retired disk, howe
     expect is_refused_as_retired(report(post_found(b, x, 900).int_at("id"), "verified"))
     expect manager().get("/jobs/{b}/repair").body == `{"steps":[],"ready":[],"missing":0}`
     expect approve(y).text_at("code") == "last_copy"
+  })
+}
+
+// ## Races and crashes
+
+type Rival = record | verify | move | wipe_the_other
+
+test "whatever is done just as a disk is retired, no job is left counting on that disk" {
+  (rival, retirer, head_start) = (each(Rival.all), each(0, 1), each(0ms, 1ms))
+  with_server(() => {
+    ann = add_person("ann", "customer")
+    (b, c) = (add_job(ann), add_job(ann))
+    (x, y) = (add_disk("X", 1000), add_disk("Y", 1000))
+    (on_x, _) = (add_copy(b, x, 100), add_copy(b, y, 100))
+    z = add_disk("Z", 1000)
+    _ = add_copy(c, z, 100)
+    replies = tasks.map_index(2, i => {
+      if i == 1 { wait(head_start) }
+      if i == retirer { return put_retired(manager(), x, true) }
+      match rival {
+        :record => post_copy(c, x, 100)
+        :verify => report(on_x, "verified")
+        :move => helpers.confirm(manager(), [move_step(c, z, x, 100)])
+        :wipe_the_other => approve(y)
+      }
+    })
+
+    expect replies[retirer].status() == 200
+    other = replies[1 - retirer]
+    if other.status() is not 200 | 201 {
+      expect other.text_at("code")
+        == if rival == :wipe_the_other { "last_copy" } else { "disk_retired" }
+    }
+
+    expect listed("/copies?disk_id={x}", "condition").all(condition => condition == "unusable")
+    expect listed("/wipes?state=approved", "id") == []
+  })
+}
+
+test "whatever fails, a retirement, its write-off and its withdrawals are saved together" {
+  set_time_limit(5m)
+  with_server(() => {
+    b = add_job(add_person("ann", "customer"))
+    (x, y) = (add_disk("X", 1000), add_disk("Y", 1000))
+    _ = (add_copy(b, x, 100), add_copy(b, y, 100), approve(y))
+    _ = simulate(() => put_retired(manager(), x, true))
+
+    saved = test_db.rows("""
+      select concat_ws(' ', retired::text, condition, state) from disk, job_copy, wipe
+      where disk.id = {x} and job_copy.disk_id = {x}
+      """)
+    expect saved[0][0] is some("true unusable withdrawn" | "false verified approved")
+    retire(x)
+    expect listed("/wipes", "state") == ["withdrawn"]
   })
 }
