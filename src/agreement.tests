@@ -53,7 +53,7 @@ fn draw_request(edit rng: Rng, shop: Model) -> Request {
   good = likely_id(edit rng, shop.items, item => item.wipe is none and item.condition == :verified)
   doubtful =
     likely_id(edit rng, shop.items, item => item.wipe is none and item.condition != :verified)
-  match rng.below(117) {
+  match rng.below(123) {
     0..=17 => :record(job, any_id(edit rng, shop.capacities.size), rng.between(1, 3))
     18..=37 => :check(doubtful, :verified)
     38..=45 => :check(good, :unusable)
@@ -66,8 +66,22 @@ fn draw_request(edit rng: Rng, shop: Model) -> Request {
     99 => :let_expire(job)
     100..=105 => :set_keep(shop.job_at_risk() else job, draw_keep(edit rng))
     106..=109 => :confirm(repair_steps(edit rng, shop))
+    110..=115 => draw_retirement(edit rng, shop)
     else => draw_find(edit rng, shop)
   }
+}
+
+// Most disks are soon put back in service, or a run would be left with none.
+fn draw_retirement(edit rng: Rng, shop: Model) -> Request {
+  if rng.chance(0.8) and rng.choice(shop.retired.keys()) is some(retired) {
+    return :set_retired(retired, false)
+  }
+
+  // One that an approval may be relying on, if there's any.
+  at_risk = shop.job_at_risk()
+  held = shop.items.filter(item => item.wipe is none and some(item.job) == at_risk)
+  disk = rng.choice(held)?.disk else any_id(edit rng, shop.capacities.size)
+  :set_retired(disk, rng.chance(0.85))
 }
 
 // It's of a job in any state, and may be larger than its disk.
@@ -144,6 +158,7 @@ fn send(by: TestClient, request: Request) -> Reply {
         .finish(),
     )
     :set_keep(job, keep) => helpers.put_keep_copies(by, job, keep)
+    :set_retired(disk, retired) => helpers.put_retired(by, disk, retired)
     :record(job, disk, bytes) =>
       by.post("/copies", body.put("job_id", job).put("disk_id", disk).put("bytes", bytes).finish())
     :find(job, disk, bytes) => by.post(
@@ -256,6 +271,7 @@ fn expect_same_replies(before: Model, now: Model, clients: [TestClient]) {
   disks = manager().get("/disks")
   for at in 0..now.capacities.size {
     expect disks.int_at("items.{at}.used_bytes") == now.on_disk(at + 1).sum(item => item.bytes)
+    expect disks.json_at("items.{at}.retired") == "{now.retired.has(at + 1)}"
   }
 
   listed = json.parse(manager().get("/copies").body)
@@ -288,6 +304,13 @@ fn expect_safe_arrivals(before: Model, now: Model) {
     if item.moved_from is not none {
       expect now.on_disk(item.disk).sum(held => held.bytes) <= now.capacities[item.disk - 1]
     }
+  }
+}
+
+// Nothing on a retired disk is usable, so no move to one is under way and no job counts on one.
+fn expect_nothing_on_retired_disks(now: Model) {
+  for disk in now.retired {
+    expect now.on_disk(disk).all(item => item.condition == :unusable)
   }
 }
 
@@ -349,6 +372,7 @@ fn compare_run(seed: u64, length: Size) -> (Model, Coverage) {
     expect_same_shortfalls(next)
     expect_nothing_lost(shop, next)
     expect_safe_arrivals(shop, next)
+    expect_nothing_on_retired_disks(next)
     if withdrawals(next) > withdrawals(shop) { met.withdrawing.push(request) }
     shop = next
   }
@@ -365,11 +389,12 @@ test "the server agrees with a plain model, on any run of requests" (seed: u64) 
 test "the server agrees with a plain model, on a long run that meets every refusal" {
   set_time_limit(5m)
   with_server(() => {
-    (shop, met) = compare_run(1, 600)
+    (shop, met) = compare_run(11, 900)
     expect met.refusals == Set.of(Refusal.all)
     expect met.withdrawing.any(request => request is :check(_, _))
     expect met.withdrawing.any(request => request is :find(_, _, _))
     expect met.withdrawing.any(request => request is :set_keep(_, _))
+    expect met.withdrawing.any(request => request is :set_retired(_, _))
     expect shop.wipes.any(wipe => wipe.state == :withdrawn and wipe.closed_by == some(:technician))
     expect shop.items.any(item => item.moved_from is not none and shop.is_disposed(item.job))
     expect shop.jobs.any(job => job.erased_because == some(:retention_ended))

@@ -8,6 +8,7 @@ pub type Refusal =
   | not_found
   | no_room
   | wipe_approved
+  | disk_retired
   | last_copy
   | too_few_copies
   | move_under_way
@@ -56,6 +57,7 @@ pub data Wipe {
 
 pub data Model {
   capacities: List<Int>,
+  retired: Set<Int> = Set(),
   jobs: List<Job> = [],
   items: List<Item> = [],
   wipes: List<Wipe> = [],
@@ -67,6 +69,7 @@ pub type Step = move(Move) | wipe(Int)
 pub type Request =
   | add_job(customer: Person, keep: Int)
   | set_keep(job: Int, keep: Int)
+  | set_retired(disk: Int, retired: Bool)
   | record(job: Int, disk: Int, bytes: Int)
   | find(job: Int, disk: Int, bytes: Int)
   | check(item: Int, finding: Condition)
@@ -130,14 +133,15 @@ pub fn Model.safe_copies(self, job: Int) -> Int {
   @keepers(job, @full_size(job) else return 0).size
 }
 
-// What the job would still lack if every unsealed disk that could have a safe copy had one.
+// What the job would still lack if every disk that could have a safe copy had one.
 pub fn Model.least_missing(self, job: Int) -> Int {
   var lacking = @jobs[job - 1].keep
   bytes = @full_size(job) else return lacking
   for at, capacity in @capacities {
     has_copy = @usable(job).any(item => item.disk == at + 1 and item.bytes == bytes)
     has_room = @on_disk(at + 1).sum(item => item.bytes) + bytes <= capacity
-    if not @is_sealed(at + 1) and (has_copy or has_room) { lacking -= 1 }
+    is_open = not @is_sealed(at + 1) and not @retired.has(at + 1)
+    if is_open and (has_copy or has_room) { lacking -= 1 }
   }
 
   max(lacking, 0)
@@ -171,7 +175,8 @@ fn need(holds: Bool, refusal: Refusal) {
 
 pub fn Person.may_send(self, request: Request) -> Bool {
   match request {
-    :confirm(_) | :withdraw(_) | :let_expire(_) | :set_keep(_, _) => self is :admin | :manager
+    :confirm(_) | :withdraw(_) | :let_expire(_) | :set_keep(_, _) | :set_retired(_, _) =>
+      self is :admin | :manager
     :add_job(_, _) | :record(_, _, _) | :find(_, _, _) | :check(_, _) | :complete(_) =>
       self is :admin | :manager | :technician
     :erase(_) => self != :technician
@@ -189,6 +194,10 @@ pub fn Model.after(self, by: Person, request: Request) -> Model {
       need(@is_active(job), :job_not_active)
       next.jobs[job - 1].keep = keep
       next.withdraw_needed(by)
+    }
+    :set_retired(disk, retired) => {
+      need(disk <= @capacities.size, :not_found)
+      if retired { next.retire(by, disk) } else { next.retired.retain(other => other != disk) }
     }
     :record(job, disk, bytes) => {
       need(job <= @jobs.size, :not_found)
@@ -223,8 +232,21 @@ pub fn Model.after(self, by: Person, request: Request) -> Model {
   next
 }
 
+fn Model.retire(edit self, by: Person, disk: Int) {
+  @retired.add(disk)
+  for edit item in @items {
+    if item.disk == disk and item.wipe is none and item.condition != :unusable {
+      item.condition = :unusable
+      item.checked_by = by
+    }
+  }
+
+  @withdraw_needed(by)
+}
+
 fn Model.place(edit self, item: Item) {
   need(item.disk <= @capacities.size, :not_found)
+  need(not @retired.has(item.disk), :disk_retired)
   need(not @is_sealed(item.disk), :wipe_approved)
   @items.push(item)
   need(@on_disk(item.disk).sum(held => held.bytes) <= @capacities[item.disk - 1], :no_room)
@@ -237,11 +259,12 @@ fn Model.find(edit self, item: Item) {
     @close(item.recorded_by, at + 1, :withdrawn)
   }
 
-  @items.push(item)
+  @items.push(if @retired.has(item.disk) { Item { ..item, condition: :unusable } } else { item })
 }
 
 fn Model.check(edit self, by: Person, id: Int, finding: Condition) {
   need(id <= @items.size and @items[id - 1].wipe is none, :not_found)
+  need(finding != :verified or not @retired.has(@items[id - 1].disk), :disk_retired)
   @items[id - 1].condition = finding
   @items[id - 1].checked_by = by
   @withdraw_needed(by)
