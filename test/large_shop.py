@@ -99,10 +99,20 @@ def try_largest_confirmations():
         assert refusal["code"] == "last_copy", refusal
 
 
+def add_crowded_disk(job):
+    """It has a verified copy of the job, and of as many others as one request could move there."""
+    disk = call("POST", "/disks", {"label": "Crowded", "shelf": "A", "capacity_bytes": 10**15})["id"]
+    sql(f"""
+        insert into job_copy (job_id, disk_id, bytes, condition, recorded_by)
+          select id, {disk}, 3e9, 'verified', 1 from job
+          where id = {job} or id between 1001 and 1000 + {MOST_MOVES}""")
+    return disk
+
+
 def withdraw_hundreds_of_wipes():
     """They all rely on one spare, which comes after hundreds of copies that are too small.
 
-    They're withdrawn by a raised number, and then by a check.
+    They're withdrawn by a raised number, then by a check, and then by retiring a crowded disk.
     """
     disks = list(SPARE_DISKS[1:])  # WIDESPREAD_JOB is still active, and needs the first.
     new_job = {"customer_id": 2, "title": "Job", "retain_until": "9999-01-01T00:00:00Z"}
@@ -124,6 +134,12 @@ def withdraw_hundreds_of_wipes():
     call("POST", "/confirmations", {"steps": wipes})
     call("POST", f"/copies/{spare}/check", {"condition": "unusable"})
     assert call("GET", "/wipes?state=approved")["items"] == []
+
+    dying = add_crowded_disk(job)
+    call("POST", "/confirmations", {"steps": wipes})
+    assert call("PUT", f"/disks/{dying}/retired", {"retired": True})["retired"]
+    assert call("GET", "/wipes?state=approved")["items"] == []
+    assert call("GET", f"/copies?disk_id={dying}&condition=verified")["items"] == []
     call("POST", f"/copies/{spare}/check", {"condition": "verified"})
 
 
