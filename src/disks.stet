@@ -17,7 +17,9 @@ pub fn add_routes(edit router: http.Router<Login>) {
   router.read("GET /disks", list_disks)
   router.query("GET /disks/:id", show_disk)
   router.change("PUT /disks/:id/shelf", reshelve)
-  router.change("PUT /disks/:id/retired", set_retired)
+
+  // The spares of all of a disk's jobs are counted without a pause, for every wipe that's approved.
+  router.with(http.Options { cpu: 10s }, long => long.change("PUT /disks/:id/retired", set_retired))
 }
 
 data Disk is Json, Row {

@@ -181,7 +181,6 @@ def keep_recording(disk, stop, failures):
 
 
 def main():
-    wait_for_server()
     fill_shop()
     try_largest_confirmations()
     withdraw_hundreds_of_wipes()
@@ -206,9 +205,15 @@ def main():
             and disk_id not in (select disk_id from wipe where state = 'approved'))""") == "0"
 
 
-server = subprocess.Popen([os.environ["PROGRAM"]], env={**os.environ, "ADMIN_TOKEN": TOKEN})
-try:
-    main()
-finally:
-    server.terminate()
-    server.wait()
+def run_with_server(scene):
+    server = subprocess.Popen([os.environ["PROGRAM"]], env={**os.environ, "ADMIN_TOKEN": TOKEN})
+    try:
+        wait_for_server()
+        scene()
+    finally:
+        server.terminate()
+        server.wait()
+
+
+if __name__ == "__main__":
+    run_with_server(main)
