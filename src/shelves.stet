@@ -107,6 +107,11 @@ spec fn Disk.keeps(self, job: Int, bytes: Int) -> Bool {
   }
 }
 
+// No job counts on a retired disk, as a spare or for a safe copy.
+claim every disk: Disk, job: Int, bytes: Int {
+  if disk.is_retired { not disk.keeps(job, bytes) }
+}
+
 // ## Finding a job's disks
 
 // The disks that each job has been on, so that a wipe needn't look at every copy in the shop.
@@ -326,7 +331,10 @@ fn Shelves.approve_wipe(edit self, disk_id: Int) {
   claim succeeds == (old self).allows_wipe(disk_id)
   claim if succeeds {
     (was, now) = ((old @disks)[disk_id], @disks[disk_id])
-    now.is_sealed and now.copies == was.copies and now.capacity == was.capacity
+    now.is_sealed
+      and now.copies == was.copies
+      and now.capacity == was.capacity
+      and now.is_retired == was.is_retired
   } else {
     identical(self, old self)
   }
@@ -377,7 +385,10 @@ fn Shelves.start_move(edit self, move: Move) {
   claim if succeeds {
     (was, now) = ((old @disks)[move.to_disk_id], @disks[move.to_disk_id])
     made = JobCopy { job_id: move.job_id, bytes: move.bytes, condition: :expected }
-    now.copies == was.copies + [made] and now.capacity == was.capacity and not now.is_sealed
+    now.copies == was.copies + [made]
+      and now.capacity == was.capacity
+      and not now.is_sealed
+      and not now.is_retired
   } else {
     identical(self, old self)
   }
@@ -407,6 +418,10 @@ pub data Wipe { disk_id: Int }
 pub type Order = move(Move) | wipe(Wipe)
 pub Order is Json { tag = :member("action") }
 
+spec fn Shelves.is_in_service(self, disk_id: Int) -> Bool {
+  @disks.get(disk_id) is some(disk) and not disk.is_retired
+}
+
 pub fn Shelves.confirm(edit self, order: Order) {
   // No active job is left with only smaller verified copies, however many steps are confirmed.
   claim every job: Int, bytes: Int {
@@ -427,6 +442,12 @@ pub fn Shelves.confirm(edit self, order: Order) {
           @keepers(held.job_id, held.bytes) >= @copies_to_keep(held.job_id)
         }
     }
+  }
+
+  // No step retires a disk or puts one back in service, and no move uses one that's retired.
+  claim every id: Int { @is_in_service(id) == (old self).is_in_service(id) }
+  claim if succeeds and order is :move(move) {
+    @is_in_service(move.to_disk_id) and @is_in_service(move.from_disk_id)
   }
 
   claim identical(@inactive, old @inactive) and identical(@keep_copies, old @keep_copies)
@@ -487,6 +508,13 @@ pub fn check_orders(take shop: Shelves, orders: [Order]) {
     }
   }
 
+  // No move is to a retired disk, or from one, whatever steps came before it.
+  claim every order in orders {
+    if succeeds and order is :move(move) {
+      shop.is_in_service(move.to_disk_id) and shop.is_in_service(move.from_disk_id)
+    }
+  }
+
   // A refusal names the step that the rules refused.
   claim if fails RefusedStep { number, .. } { number == Shelves.confirm.calls.size }
 
@@ -508,6 +536,13 @@ pub fn check_orders(take shop: Shelves, orders: [Order]) {
     }
 
     invariant every id: Int { shop.disks.has(id) == start.disks.has(id) }
+    invariant every id: Int { shop.is_in_service(id) == start.is_in_service(id) }
+    invariant every each in orders[..at] {
+      if each is :move(move) {
+        start.is_in_service(move.to_disk_id) and start.is_in_service(move.from_disk_id)
+      }
+    }
+
     invariant every id, was in start.disks {
       shop.disks[id].capacity == was.capacity
         and shop.disks[id].used == was.used + orders[..at].sum(each => each.bytes_to(id))
@@ -563,6 +598,7 @@ pub fn Shelves.assume_wiped(edit self, disk_id: Int) {
   claim every job: Int, bytes: Int { @keeps(job, bytes) == (old self).keeps(job, bytes) }
   claim @disks[disk_id].copies.is_empty() and not @disks[disk_id].is_sealed
   claim @disks[disk_id].capacity == (old @disks)[disk_id].capacity
+  claim @disks[disk_id].is_retired == (old @disks)[disk_id].is_retired
 
   @disks[disk_id] = Disk.empty(@disks[disk_id].capacity, @disks[disk_id].is_retired)
 }
