@@ -40,8 +40,8 @@ Once it's listening, this erases job 1 from a disk that it shares with job 2:
 
 To upgrade, stop every older server before starting the new one, which migrates the database. That
 withdraws any approval that relied on too small a spare, so look at `GET /wipes` afterward. Jobs that
-are already stored keep 1 copy until a manager raises that. A build from before `keep_copies` won't
-start on that database again.
+are already stored keep 1 copy until a manager raises that, and stored disks are in service. A build
+from before `retired` won't start on that database again.
 
 ## Routes
 
@@ -51,8 +51,9 @@ A manager may do all that a technician may. Customers only reach their own jobs.
 |-|-|-|
 | `GET`, `POST /accounts` | Technician | Lists or adds accounts: `customer`, `technician` or `manager`. A technician only reaches customers' |
 | `POST /accounts/:id/token` | Manager | Gives the account a bearer token, and ends its last one |
-| `GET`, `POST /disks`, `GET /disks/:id` | Technician | Lists, records or shows disks, with their `used_bytes` |
+| `GET`, `POST /disks`, `GET /disks/:id` | Technician | Lists, records or shows disks, with their `used_bytes` and `retired` |
 | `PUT /disks/:id/shelf` | Technician | Sets its `shelf` |
+| `PUT /disks/:id/retired` | Manager | Retires a disk that has died, with `{"retired": true}`, or puts it back in service |
 | `POST /jobs` | Technician | Records a job. Its `keep_copies` is from 1 to 5, and 1 if it's left out |
 | `GET /jobs?state=`, `GET /jobs/:id` | Anyone signed in | A job is `active`, `erasing` or `disposed` |
 | `PUT /jobs/:id/retention` | Manager | Sets an active job's `retain_until` |
@@ -90,6 +91,13 @@ A found copy is recorded even on a disk that's full, or whose wipe is approved, 
 than the whole disk. That approval is withdrawn first. The disk's `used_bytes` may pass its capacity,
 and until it's wiped it then takes only found copies. Moves that were already confirmed to it stand.
 
+Retiring a disk makes each usable copy on it `unusable`, and each move to it, with that manager as
+`checked_by`. An approval that then has too few spares is withdrawn. While it's retired, a new copy on
+it, a move to it, or a report that one of its copies is `verified` gets `disk_retired`, and no plan
+or repair moves to it. A found copy is still recorded, as `unusable`. The disk still has to be wiped
+before a job that it holds gets a statement, and stays retired after that. If it's put back in
+service, its copies stay unusable until they're checked again.
+
 A plan is made afresh each time, so ask again after each round of work. It has:
 
 - `steps`, in order. A manager confirms a `move` or a `wipe`. A `check` asks a technician to report
@@ -118,12 +126,15 @@ A disk is *sealed* while its wipe is approved. These are proved of the register 
   verified one, at least as large, on each of `keep_copies` unsealed disks that none of them wipes.
 - However many moves are confirmed together, none leaves its target over capacity, counting found
   copies and earlier moves.
+- However many steps are confirmed together, none is a move to or from a retired disk.
+- Every copy on a retired disk is unusable, so none is a spare. Writing them off is only tested, and
+  checked by the database.
 - A wipe is accepted exactly when its disk isn't sealed or awaiting a move, and each usable copy of
   an active job on it has a verified one, at least as large, on each of `keep_copies` other disks that
   aren't sealed.
 - A move is accepted exactly when its job is active, neither disk is sealed, the source has a
-  verified copy of that job and size, and the target has room and no usable copy of the job that's at
-  least as large.
+  verified copy of that job and size, and the target isn't retired, and has room and no usable copy
+  of the job that's at least as large.
 - A confirmation tries the steps that were sent, in order, on the register that it read. It saves
   none until all are accepted, and then each once. Once a manager's request has been admitted and
   read, only those rules, a failure to read or save, or a limit on its time or memory can stop it.
@@ -136,6 +147,7 @@ database checks these at run time, before each commit, whoever writes:
 - No copy is larger than its disk, and each that wasn't found fits beside those recorded before it.
 - An active job's usable copy on a sealed disk has a verified one, at least as large, on each of
   `keep_copies` unsealed disks. That number is from 1 to 5.
+- A retired disk has no usable copy, and no move to it that's awaiting a report.
 - Each new wipe and each new move names a manager as the one who confirmed it.
 - A wipe is closed only once, in a later transaction than its approval. If it's done, it ends every
   copy on its disk, and if it's withdrawn, it leaves none there verified.
@@ -148,14 +160,15 @@ database checks these at run time, before each commit, whoever writes:
 
 The rules on how a row is added or changed say nothing of writes from before their migrations ran.
 Plans and repairs are checked at run time too: each is played through under the proved rules before
-it's sent, so none overfills a disk. A repair's `missing` is counted on the disks as that leaves them.
+it's sent, so none overfills a disk or moves to a retired one. A repair's `missing` is counted on the
+disks as that leaves them.
 
 The rest is only tested:
 
-- Reading and saving the register, recording and checking copies (found ones too), withdrawing
-  approvals, upgrading, retention and marking a job disposed. Besides the scenes, src/agreement.tests
-  draws runs of requests, and compares the answers, the saved rows, the listed copies and the
-  statements with a plain model's.
+- Reading and saving the register, recording and checking copies (found ones too), retiring disks,
+  withdrawing approvals, upgrading, retention and marking a job disposed. Besides the scenes,
+  src/agreement.tests draws runs of requests, and compares the answers, the saved rows, the listed
+  copies and the statements with a plain model's.
 - Which jobs are listed as short, and the code, the step and the job that a refusal is sent with.
   Those runs compare these too.
 - That a repair wastes no step, and that no checks and moves could leave fewer `missing`.
@@ -164,11 +177,12 @@ The rest is only tested:
 - That a customer's replies, refusals included, are the same whether or not another customer has a
   job, or has one erased, on the same disk. NOTES.md says what a job's id and a wipe's time give away.
 - That a plan finishes the job if no job is short, no disk is over its capacity and there's an empty
-  one as large as any. That it makes no more copies than each wipe needs, and that confirming all
-  that's `ready` doesn't leave it stuck. In a very tight shop, confirming only some of that can.
+  one in service that's as large as any. That it makes no more copies than each wipe needs, and that
+  confirming all that's `ready` doesn't leave it stuck. In a very tight shop, confirming only some of
+  that can.
 - Requests that race or crash.
 
 test/large_shop.py runs the built program with 2,000 disks and 49,000 copies. There a plan takes
 about 0.05 s, or 0.3 s for a job that's on 200 disks. A repair or a page of shortfalls takes up to
-0.1 s. Confirming 1,000 wipes takes about 1 s, and withdrawing as many about 3 s. Other writes may
-wait for those.
+0.1 s. Confirming 1,000 wipes takes about 1 s, and withdrawing as many about 3 s. Retiring a disk
+that holds 18,000 jobs takes 2 to 4 s. Other writes may wait for those.
