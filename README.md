@@ -120,26 +120,26 @@ that are staying and have a verified copy of that size. An active job is *short*
 
 ## What's proved, and what isn't
 
-A disk is *sealed* while its wipe is approved. These are proved of the register as a request reads it:
+A disk is *sealed* while its wipe is approved. A copy's *spare* is a verified copy of the same job, at
+least as large, on another disk that isn't sealed.
 
-- However many steps are confirmed together, each usable copy of an active job that they wipe has a
-  verified one, at least as large, on each of `keep_copies` unsealed disks that none of them wipes.
-- However many moves are confirmed together, none leaves its target over capacity, counting found
-  copies and earlier moves.
-- However many steps are confirmed together, none is a move to or from a retired disk.
-- Every copy on a retired disk is unusable, so none is a spare. Writing them off is only tested, and
-  checked by the database.
-- A wipe is accepted exactly when its disk isn't sealed or awaiting a move, and each usable copy of
-  an active job on it has a verified one, at least as large, on each of `keep_copies` other disks that
-  aren't sealed.
-- A move is accepted exactly when its job is active, neither disk is sealed, the source has a
-  verified copy of that job and size, and the target isn't retired, and has room and no usable copy
-  of the job that's at least as large.
-- A confirmation tries the steps that were sent, in order, on the register that it read. It saves
-  none until all are accepted, and then each once. Once a manager's request has been admitted and
-  read, only those rules, a failure to read or save, or a limit on its time or memory can stop it.
+These are proved of the register as one request reads it. So they cover a step when it's confirmed,
+and not what changes before it's carried out, such as a spare that fails or a disk that's retired.
+
+- A wipe is accepted exactly when its disk isn't sealed, no move to it awaits a report, and each usable
+  copy of an active job on it has spares on `keep_copies` disks.
+- A move is accepted exactly when its job is active, neither disk is sealed or retired, the source has
+  a verified copy of that job and size, and the target has room and no usable copy of the job that's
+  at least as large.
+- However many steps are confirmed together, each wipe has its spares on disks that none of them
+  wipes, and no move is to or from a retired disk. The moves to a disk all fit, counting found copies
+  and earlier moves.
+- A confirmation tries its steps in order, saves none until all are accepted, and then saves each
+  once. A manager's well-formed steps can only be stopped by those rules, a failure of the database,
+  or the server's limits.
 - A job that the caller can see has a statement exactly when it's marked disposed and each copy in
-  its history is marked wiped. That lists them all, each with its disk, its size and both its times.
+  its history is marked wiped. The statement lists each, with its disk, its size, and when it was
+  recorded and wiped. Finding all of a job's copies is only tested.
 
 The proofs stop at the SQL, since they can't see which rows it reads or writes. So the
 database checks these at run time, before each commit, whoever writes:
@@ -163,6 +163,10 @@ Plans and repairs are checked at run time too: each is played through under the 
 it's sent, so none overfills a disk or moves to a retired one. A repair's `missing` is counted on the
 disks as that leaves them.
 
+That no job counts on a copy on a retired disk also rests on a check. Each time the register is read
+for a confirmation, a plan or a repair, the request fails if a retired disk has a usable copy. Writing
+those copies off is only tested, and checked by the database.
+
 The rest is only tested:
 
 - Reading and saving the register, recording and checking copies (found ones too), retiring disks,
@@ -179,7 +183,7 @@ The rest is only tested:
 - That a plan finishes the job if no job is short, no disk is over its capacity and there's an empty
   one in service that's as large as any. That it makes no more copies than each wipe needs, and that
   confirming all that's `ready` doesn't leave it stuck. In a very tight shop, confirming only some of
-  that can.
+  that can. REVIEWS.md has an open bug, where confirming all of it does.
 - Requests that race or crash.
 
 test/large_shop.py runs the built program with 2,000 disks and 49,000 copies. There a plan takes
