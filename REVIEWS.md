@@ -88,3 +88,86 @@ I saw each of these. They follow README.md and NOTES.md, but could hurt someone.
   18,000 moves, and adding a disk to 50,000.
 
 I didn't try an upgrade from an older build, or two servers on one database.
+
+## 2027-01-08, at 410e829
+
+This looked where the review above didn't. It found three more bugs, of which the last two are small.
+The code hasn't changed, so the two above are still open. Bugs and gaps are numbered on from there,
+and the cases have the same defaults.
+
+### Bugs
+
+**3. A dead spare can't be reported while anyone else writes, if 400 approvals rely on it.** Take a
+shop of 2,000 disks and 25,000 jobs, each on two neighbouring disks. Add 400 jobs, each with 100 bytes
+on a new disk Z, and on its own one of disks 2, 4, … 800. Approve those 400 wipes. Every 2 s, one
+technician records and verifies a copy of another job, on another new disk. Retire Z.
+
+- *The right answer* is 200, with all 400 approvals withdrawn. NOTES.md says that they're withdrawn at
+  once, and README.md that withdrawing 1,000 takes about 3 s, while other writes wait.
+- *The program* gave 503 after 17 to 20 s, both times, and all 400 stayed approved. The first wipe
+  could still be reported done, which ended its job's only copy that wasn't on the dead disk, and no
+  job was listed as short. Once the technician stopped, the retirement got 200 in 3.5 s.
+
+Two other routes fail in the same way, with one job that's on Z and on all of the sealed disks.
+Reporting its copy on Z `unusable` got 503 with 400 approvals, and so did raising its `keep_copies`,
+which I tried with 850. That report got through with 200 approvals, and with 850 if the technician
+wrote only every 10 s. This looks like bug 2, but needs no crowded disk, so try both after mending one.
+
+**4. A stuck plan can need more empty disks than README.md says.** B and C keep 2, and are short. X has
+A 100 and B 600, and Y has A 100 and C 600. Add two empty disks.
+
+- *The right answer,* by README.md, has no stuck disk. It says to add "up to `keep_copies` disks if a
+  job is short".
+- *The program* leaves Y stuck, and A has no statement at the end of the plan. It takes three empty
+  disks, and with four such jobs, five. No plan could do with fewer, so it's the advice that's wrong.
+
+**5. A token is replaced twice under one idempotency key.** Send `POST /accounts/2/token` twice, with
+the same `idempotency-key`.
+
+- *The right answer* leaves the first token working. README.md says that such a write is done once,
+  and neither it nor NOTES.md makes an exception.
+- *The program* returns a second token, and the first then gets 401. A comment in the code says that
+  this is meant, so it may be README.md that has to change.
+
+### For the owner to decide
+
+I saw each of these.
+
+11. **A wipe that's reported done by mistake can't be taken back, or traced.** Approve the wipes of
+    disk 2 and then disk 1. A technician who has wiped disk 2 sends `POST /wipes/2/completion`, which
+    is disk 1's, and A gets a statement. No route then lists what disk 1 held. Recording A's copy as
+    found withdraws only A's statement, and B, which was there too, later gets one that counts that
+    wipe. Should a report name the disk's label, and should staff see which copies a wipe ended?
+12. **Replacing a manager's token doesn't shut them out.** Beforehand they can add another manager, or
+    replace a customer's token, and keep the new token. Each still started an erasure afterward.
+    `GET /accounts` doesn't say who added an account, or gave it its token.
+13. **One mistaken `unusable` lets an active job's only copy be wiped, with no warning.** X has A, and
+    B's only copy, which a technician reports unusable. A's plan is then just X's wipe, and neither it
+    nor the confirmation mentions B. This is gap 1, but takes no manager's mistake.
+14. **A job that's recorded for the wrong customer can't be corrected.** Its real owner gets 404, and
+    the other can see it, and start an erasure that can't be called off.
+15. **A copy that's recorded against a disposed job by a slip withdraws its statement,** even without
+    `found`. The only way back is to wipe that disk, and the new statement says that it held the job.
+16. **An upgrade keeps disks that were recorded twice, and doesn't say so.** The build at 1b2f466 takes
+    `WD-7` and the same with a trailing space. After the upgrade, a copy on one still passes as the
+    spare for the other's wipe.
+17. **A misspelt filter is ignored.** `GET /wipes?status=approved` gets 200, and lists finished wipes
+    among the ones to do. A misspelt name in a body gets 400.
+
+### What else I tried, and found right
+
+- Upgrading 18 random shops from the builds at 1b2f466, 6642c42 and ed827da, with two servers starting
+  at once. Just the unsafe approvals were withdrawn, and statements, tokens and idempotency keys carried
+  over. The old builds then refused to start. Upgrading 50,000 copies and 500 approvals took 6 s.
+- Two servers on one database, in 378 rounds of six callers at once, with some 2,400 of the database's
+  connections cut, some as a commit was answered. Retries by key saved each copy and wipe once, and no
+  approval was left without its spares. Five calls got 500 where the rest got 503, all in runs with
+  cuts, and their retries were answered.
+- Up to 20,000 retention periods ending together while three technicians worked, and one ending while
+  the database was out of reach for 100 s.
+- A shop of 8,000 disks and 500,000 copies, where a plan takes 1 s, and a confirmation 2 s, or up to 9 s
+  beside four technicians. A plan of 20,000 steps. Adding a disk to 50,000 with long Korean labels.
+- One job with 5,000 copies on a sealed disk. With 20,000, a check of its spare gets 500 for its CPU
+  time, but I don't think that a real shop has such a job.
+
+I didn't try restoring a backup, a pooler, or any Postgres but 15.
