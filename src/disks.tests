@@ -70,6 +70,21 @@ test "labels that read differently name different disks, and a blank one names n
   })
 }
 
+test "a disk isn't recorded twice because of a Unicode dash or a braille blank" {
+  with_server(() => {
+    _ = add_disk("WD-7", 1000)
+    for dash in "\u{2010}\u{2011}\u{2013}\u{2014}\u{2212}".chars {
+      expect post_disk("WD{dash}7", 1000).text_at("code") == "label_taken"
+    }
+
+    expect post_disk("WD-7\u{2800}", 1000).text_at("code") == "label_taken"
+    expect post_disk("\u{2800}", 1000).status() == 400
+    for label in ["WD7", "WD 7", "WD\u{2013}0", "WD\u{2013}O"] {
+      expect post_disk(label, 1000).text_at("label") == label
+    }
+  })
+}
+
 test "when three technicians record one disk at once, it's recorded once" {
   with_server(() => {
     statuses = tasks.map_index(3, i => post_disk("D-1" + " ".repeat(i), 100).status())
