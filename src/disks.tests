@@ -85,6 +85,18 @@ test "a disk isn't recorded twice because of a Unicode dash or a braille blank" 
   })
 }
 
+// Many characters are other forms of these, such as a small em dash or a superscript minus.
+test "a character reads as a dash or a space exactly when it's one, in any Unicode form" {
+  dashes = "-\u{2010}\u{2011}\u{2012}\u{2013}\u{2014}\u{2015}\u{2212}".char_list()
+  (dashed, spaced) = (label_key("WD-7"), label_key("WD 7"))
+  for code in 0..=0x10ffff {
+    c = Char.of(u32(code)) else continue
+    (form, key) = (unicode.nfkc("{c}"), label_key("WD{c}7"))
+    expect (key == dashed) == dashes.any(dash => form == "{dash}")
+    expect (key == spaced) == (c.is_space() or code == 0x2800)
+  }
+}
+
 test "when three technicians record one disk at once, it's recorded once" {
   with_server(() => {
     statuses = tasks.map_index(3, i => post_disk("D-1" + " ".repeat(i), 100).status())
