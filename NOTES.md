@@ -81,6 +81,7 @@
 - A retention period has to end in the future when it's set. Its end is noticed within about a
   minute, and the job is active until then.
 - Two labels are the same if they differ only in case, extra whitespace, invisible characters or
-  Unicode form. A new disk's can't be blank or taken. A disk's label and capacity never change.
+  Unicode form, or in the look-alikes that README.md lists. A new disk's can't be blank or taken. A
+  disk's label and capacity never change.
 - A statement's times are the database's. If its clock was set back, a wipe still counts, though it
   may be dated before its copy.

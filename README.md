@@ -82,6 +82,12 @@ A list has up to 100 `items`, and a `next` to send as `?after=`. A write that's 
 `last_copy` or `no_room`, and an `error` that names the first refused step, counting from 1. An
 approval can be withdrawn, so look at it again just before wiping.
 
+In comparing labels, U+2010 to U+2015 and U+2212 count as `-`, and U+2800 as a space. Labels are shown
+as they were typed. There are two limits, and in either case a copy could pass as its own spare:
+
+- Other look-alikes, such as O and 0, are different labels.
+- Stored disks stay as they are, so one that an older build recorded twice is still two disks.
+
 A wipe may only destroy an active job's usable copy if each of `keep_copies` disks that are staying
 has a verified one that's at least as large. It gets `last_copy` if any copy has no such spare, and
 otherwise `too_few_copies`. Both name a job that caused it. Size is all that's compared, so record a

@@ -62,7 +62,16 @@ fn label_key(label: Str) -> Text {
     }
   }
 
-  unicode.name_key(unicode.words(unicode.nfkc(seen)).join(" "))
+  // This follows nfkc, which turns other characters into dashes.
+  var plain = ""
+  for c in unicode.nfkc(seen).chars { plain.push_char(read_as(c)) }
+  unicode.name_key(unicode.words(plain).join(" "))
+}
+
+table read_as(c: Char) -> Char {
+  '\u{2010}'..='\u{2015}' or '\u{2212}' => '-'  // Hyphens, dashes and the minus sign.
+  '\u{2800}'                            => ' '  // The braille blank.
+  else                                  => c
 }
 
 type Shelf = Text where 1 <= it.char_count() <= 100
