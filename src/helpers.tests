@@ -107,6 +107,10 @@ pub fn confirm(by: TestClient, steps: [Text]) -> Reply {
 
 pub fn approve(disk: Int) -> Reply { confirm(manager(), [wipe_step(disk)]) }
 
+pub fn post_completion(by: TestClient, wipe: Int, disk_label: Str) -> Reply {
+  by.post("/wipes/{wipe}/completion", json.object().put("disk_label", disk_label).finish())
+}
+
 pub fn complete(wipe: Int) -> Reply { manager().post("/wipes/{wipe}/completion", "") }
 
 pub fn move_step(job: Int, from: Int, to: Int, bytes: Int) -> Text {

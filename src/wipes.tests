@@ -3,7 +3,7 @@ import tasks
 import server/scenarios
 import ./helpers {
   add_copy, add_disk, add_job, add_job_keeping, add_person, approve, complete, erase, finish_work,
-  manager, post_copy, report, server_keys, put_keep_copies, wipe_step, with_server,
+  manager, post_completion, post_copy, report, server_keys, put_keep_copies, wipe_step, with_server,
 }
 
 with scenarios
@@ -137,6 +137,33 @@ test "a copy that's recorded just as its disk's wipe is approved isn't lost" {
     })
 
     expect statuses.sorted() == [201, 409]
+  })
+}
+
+// ## Naming the disk that was wiped
+
+test "a report that doesn't name its wipe's disk is refused, and gives no statement" {
+  with_server(() => {
+    a = add_job(add_person("ann", "customer"))
+    disks = [add_disk("D-1", 1000), add_disk("D-2", 1000)]
+    _ = add_copy(a, disks[0], 100)
+    erase(a)
+    id = helpers.confirm(manager(), disks.map(wipe_step)).int_at("wipe_ids.0")
+    for label in ["D-2", "D-9", ""] {
+      refused = post_completion(manager(), id, label)
+      expect refused.status() == 409 and refused.text_at("code") == "wrong_disk"
+    }
+
+    for body in ["", `{}`, `{"disk_label":null}`, `{"disk_label":1}`] {
+      expect manager().post("/wipes/{id}/completion", body).status() == 400
+    }
+
+    expect manager().get("/wipes?state=approved").int_at("items.size") == 2
+    expect manager().get("/jobs/{a}/statement").text_at("code") == "not_disposed"
+
+    expect post_completion(manager(), id, "d-1").status() == 200
+    expect manager().get("/jobs/{a}/statement").status() == 200
+    expect post_completion(manager(), id, "d-1").text_at("code") == "wipe_done"
   })
 }
 
