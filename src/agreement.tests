@@ -60,7 +60,7 @@ fn draw_request(edit rng: Rng, shop: Model) -> Request {
     46..=65 => :confirm([draw_step(edit rng, shop)])
     66..=75 => :confirm(List.filled_by(rng.below(4), _ => draw_step(edit rng, shop)))
     76..=81 => :confirm(ready_steps(edit rng, shop))
-    82..=91 => :complete(wipe)
+    82..=91 => :complete(wipe, draw_named_disk(edit rng, shop, wipe))
     92..=94 => :withdraw(wipe)
     95..=98 => :erase(job)
     99 => :let_expire(job)
@@ -69,6 +69,12 @@ fn draw_request(edit rng: Rng, shop: Model) -> Request {
     110..=115 => draw_retirement(edit rng, shop)
     else => draw_find(edit rng, shop)
   }
+}
+
+// The disk whose label a report of the wipe has, which is usually the right one.
+fn draw_named_disk(edit rng: Rng, shop: Model, wipe: Int) -> Int {
+  if rng.chance(0.8) and shop.wipes.get(wipe - 1) is some(meant) { return meant.disk }
+  any_id(edit rng, shop.capacities.size)
 }
 
 // Most disks are soon put back in service, or a run would be left with none.
@@ -168,7 +174,7 @@ fn send(by: TestClient, request: Request) -> Reply {
     :check(item, finding) =>
       by.post("/copies/{item}/check", body.put("condition", finding.name).finish())
     :confirm(steps) => helpers.confirm(by, steps.map(step_json))
-    :complete(wipe) => by.post("/wipes/{wipe}/completion", "")
+    :complete(wipe, named_disk) => helpers.post_completion(by, wipe, "D-{named_disk}")
     :withdraw(wipe) => by.post("/wipes/{wipe}/withdrawal", "")
     :erase(job) => by.post("/jobs/{job}/erasure", "")
     :let_expire(job) => {

@@ -17,6 +17,7 @@ pub type Refusal =
   | already_there
   | wipe_done
   | wipe_withdrawn
+  | wrong_disk
 
 pub type Condition = expected | unverified | verified | unusable
 pub type WipeState = approved | done | withdrawn
@@ -74,7 +75,7 @@ pub type Request =
   | find(job: Int, disk: Int, bytes: Int)
   | check(item: Int, finding: Condition)
   | confirm(List<Step>)
-  | complete(Int)
+  | complete(wipe: Int, named_disk: Int)
   | withdraw(Int)
   | erase(Int)
   | let_expire(Int)
@@ -177,7 +178,7 @@ pub fn Person.may_send(self, request: Request) -> Bool {
   match request {
     :confirm(_) | :withdraw(_) | :let_expire(_) | :set_keep(_, _) | :set_retired(_, _) =>
       self is :admin | :manager
-    :add_job(_, _) | :record(_, _, _) | :find(_, _, _) | :check(_, _) | :complete(_) =>
+    :add_job(_, _) | :record(_, _, _) | :find(_, _, _) | :check(_, _) | :complete(_, _) =>
       self is :admin | :manager | :technician
     :erase(_) => self != :technician
   }
@@ -212,7 +213,10 @@ pub fn Model.after(self, by: Person, request: Request) -> Model {
         :wipe(disk) => next.approve(by, disk)
       }
     }
-    :complete(wipe) => next.close(by, wipe, :done)
+    :complete(wipe, named_disk) => {
+      next.close(by, wipe, :done)
+      need(@wipes[wipe - 1].disk == named_disk, :wrong_disk)
+    }
     :withdraw(wipe) => next.close(by, wipe, :withdrawn)
     :erase(job) => {
       need(job <= @jobs.size, :not_found)
