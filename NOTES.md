@@ -30,6 +30,7 @@
 13. No move to a retired disk is ever planned or confirmed, and it takes no new copy.
 14. My job never counts on a copy that's on a retired disk. Every copy there is unusable.
 15. Only a manager retires a disk or puts it back in service. Wiping it does neither.
+16. A wipe is only recorded as done if the report names its disk.
 
 ## Other rules
 - An active job's only copy is protected even if it's unverified.
@@ -48,6 +49,7 @@
   is its `closed_by`. One that's withdrawn by an upgrade has the admin, account 1.
 - When an approval is withdrawn, the wipe may already have begun, so the disk's verified copies
   become unverified.
+- A report of a wipe that's missing or closed is refused for that, even if it has no `disk_label`.
 - A move is only made from a verified copy of an active job, and to a disk that has no usable copy of
   it that's at least as large. To call one off, report its copy unusable, since some of it may have
   been written.

@@ -35,7 +35,7 @@ Once it's listening, this erases job 1 from a disk that it shares with job 2:
     post /confirmations '{"steps": [{"action": "move", "job_id": 2, "from_disk_id": 1, "to_disk_id": 2, "bytes": 400}]}'
     post /copies/3/check '{"condition": "verified"}'
     post /confirmations '{"steps": [{"action": "wipe", "disk_id": 1}]}'
-    post /wipes/1/completion
+    post /wipes/1/completion '{"disk_label": "D-1"}'
     get /jobs/1/statement
 
 To upgrade, stop every older server before starting the new one, which migrates the database. That
@@ -67,7 +67,7 @@ A manager may do all that a technician may. Customers only reach their own jobs.
 | `GET /jobs/:id/repair` | Technician | Plans how to top up an active job |
 | `POST /confirmations` | Manager | Confirms all of `steps` or none, and returns the new `copy_ids` and `wipe_ids` |
 | `GET /wipes?disk_id=&state=` | Technician | Those that are `approved` are the wipes to do |
-| `POST /wipes/:id/completion` | Technician | Reports a wipe done |
+| `POST /wipes/:id/completion` | Technician | Reports a wipe done, with the `disk_label` that's read off the disk. If that isn't its disk's, it gets 409 `wrong_disk` |
 | `POST /wipes/:id/withdrawal` | Manager | Takes back a wipe's approval |
 | `GET /jobs/:id/statement` | Anyone signed in | Lists each copy that the job had, its disk and when that was wiped |
 
@@ -82,11 +82,13 @@ A list has up to 100 `items`, and a `next` to send as `?after=`. A write that's 
 `last_copy` or `no_room`, and an `error` that names the first refused step, counting from 1. An
 approval can be withdrawn, so look at it again just before wiping.
 
-In comparing labels, U+2010 to U+2015 and U+2212 count as `-`, and U+2800 as a space. Labels are shown
-as they were typed. There are two limits, and in either case a copy could pass as its own spare:
+Labels are compared when a disk is recorded, and when its wipe is reported. U+2010 to U+2015 and U+2212
+then count as `-`, and U+2800 as a space, but a label is shown as it was typed. There are two limits,
+and either can let a copy pass as its own spare:
 
 - Other look-alikes, such as O and 0, are different labels.
-- Stored disks stay as they are, so one that an older build recorded twice is still two disks.
+- Stored disks stay as they are, so one that an older build recorded twice is still two disks. Either
+  label will do in a report of either one's wipe.
 
 A wipe may only destroy an active job's usable copy if each of `keep_copies` disks that are staying
 has a verified one that's at least as large. It gets `last_copy` if any copy has no such spare, and
@@ -143,6 +145,8 @@ and not what changes before it's carried out, such as a spare that fails or a di
 - A confirmation tries its steps in order, saves none until all are accepted, and then saves each
   once. A manager's well-formed steps can only be stopped by those rules, a failure of the database,
   or the server's limits.
+- A report only closes its wipe once its label has been found to match that wipe's disk's. Reading and
+  comparing the labels is only tested.
 - A job that the caller can see has a statement exactly when it's marked disposed and each copy in
   its history is marked wiped. The statement lists each, with its disk, its size, and when it was
   recorded and wiped. Finding all of a job's copies is only tested.

@@ -48,6 +48,15 @@ fn draw_request(edit rng: Rng, shop: Model) -> Request {
     return :add_job(if rng.chance(0.5) { :ann } else { :bo }, draw_keep(edit rng))
   }
 
+  // These chances are rare, so they're taken when they come.
+  if rng.choice(spared_disks(shop)) is some(disk) and rng.chance(0.5) {
+    return :confirm([:wipe(disk)])
+  }
+
+  if shop.job_at_risk() is some(at_risk) and rng.chance(0.3) {
+    return draw_threat(edit rng, shop, at_risk)
+  }
+
   job = likely_id(edit rng, shop.jobs, each => each.erased_because is none)
   wipe = likely_id(edit rng, shop.wipes, each => each.state == :approved)
   good = likely_id(edit rng, shop.items, item => item.wipe is none and item.condition == :verified)
@@ -68,6 +77,32 @@ fn draw_request(edit rng: Rng, shop: Model) -> Request {
     106..=109 => :confirm(repair_steps(edit rng, shop))
     110..=115 => draw_retirement(edit rng, shop)
     else => draw_find(edit rng, shop)
+  }
+}
+
+// The disks that have an active job's usable copy, and aren't sealed though they could be spared.
+fn spared_disks(shop: Model) -> List<Int> {
+  needed = shop.items.filter(
+    item => item.wipe is none and item.condition != :unusable and shop.is_active(item.job)
+  )
+  Set.of(needed.map(item => item.disk)).keys().filter(disk => {
+    not shop.is_sealed(disk) and shop.lacking(disk, :too_few_copies).is_empty()
+  })
+}
+
+// Something that may leave an approved wipe with too few of the job's spares.
+fn draw_threat(edit rng: Rng, shop: Model, job: Int) -> Request {
+  spare = shop.items.find_where(item => {
+    item.job == job
+      and item.wipe is none
+      and item.condition == :verified
+      and not shop.is_sealed(item.disk)
+  }) else panic("an approved wipe has its spares")
+
+  match rng.below(3) {
+    0 => :set_keep(job, min(shop.jobs[job - 1].keep + 1, 5))
+    1 => :check(spare + 1, :unusable)
+    else => :set_retired(shop.items[spare].disk, true)
   }
 }
 

@@ -372,3 +372,17 @@ test "an erasure from before the upgrade can be finished, and names nobody" {
     expect statement.status() == 200 and not statement.contains("erasure_started_by")
   })
 }
+
+test "a stored label names its own disk in a report, even if it's blank or has a twin" {
+  labels: List<Text> = ["WD-7", "WD\u{2011}7", "WD-7 ", "\u{2800}", " ", "\u{200b}"]
+  rows: List<Sql> = [
+    "insert into disk (label, shelf, capacity_bytes) select unnest({labels}::text[]), 'A', 1000",
+  ]
+  with_upgraded_server(steps_before_found_copies, rows, () => {
+    for at, label in labels {
+      expect helpers.manager().get("/disks/{at + 1}").text_at("label") == label
+      wipe = approve(at + 1).int_at("wipe_ids.0")
+      expect helpers.post_completion(helpers.manager(), wipe, label).status() == 200
+    }
+  })
+}

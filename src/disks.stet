@@ -6,6 +6,7 @@ import unicode
 import server/db { Page, Tx }
 import server/http { Created }
 import server/owned
+import server/row
 import server/row_ids { Id }
 import server/verbs { Verbs }
 import ./access { Disks, Login, Manager, Staff }
@@ -72,6 +73,11 @@ table read_as(c: Char) -> Char {
   '\u{2010}'..='\u{2015}' or '\u{2212}' => '-'  // Hyphens, dashes and the minus sign.
   '\u{2800}'                            => ' '  // The braille blank.
   else                                  => c
+}
+
+pub fn has_label(staff: Staff, edit tx: Tx, id: Int, label: Str) -> Bool {
+  stored = row.required(tx.one<Text>("select label from {access.disks(staff)} where id = {id}"))
+  label_key(label) == label_key(stored)
 }
 
 type Shelf = Text where 1 <= it.char_count() <= 100

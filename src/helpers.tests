@@ -111,7 +111,12 @@ pub fn post_completion(by: TestClient, wipe: Int, disk_label: Str) -> Reply {
   by.post("/wipes/{wipe}/completion", json.object().put("disk_label", disk_label).finish())
 }
 
-pub fn complete(wipe: Int) -> Reply { manager().post("/wipes/{wipe}/completion", "") }
+// Reports the wipe done, with the right label.
+pub fn complete(wipe: Int) -> Reply {
+  rows =
+    test_db.rows("select label from disk join wipe on disk_id = disk.id where wipe.id = {wipe}")
+  post_completion(manager(), wipe, rows[0][0] else panic("every disk has a label"))
+}
 
 pub fn move_step(job: Int, from: Int, to: Int, bytes: Int) -> Text {
   step = json.object().put("action", "move").put("job_id", job)

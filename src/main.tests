@@ -70,11 +70,11 @@ test "whatever fails, a wipe and its statement are saved together" {
     _ = (add_copy(gone, disk, 30), add_copy(kept, disk, 30), add_disk("D-2", 100))
     erase(gone)
     finish_work(confirm_ready(gone))
-    path = "/wipes/{confirm_ready(gone).int_at("wipe_ids.0")}/completion"
+    wipe = confirm_ready(gone).int_at("wipe_ids.0")
     client = manager().with_header("idempotency-key", "k")
-    _ = simulate(() => client.post(path, ""))
+    _ = simulate(() => helpers.post_completion(client, wipe, "D-1"))
 
-    expect client.post(path, "").status() == 200
+    expect helpers.post_completion(client, wipe, "D-1").status() == 200
     expect ann.client.get("/jobs/{gone}/statement").int_at("wiped_copies.size") == 1
     expect manager().get("/copies").int_at("items.size") == 1
   })

@@ -98,7 +98,7 @@ pub fn Model.state_of(self, job: Int) -> Text {
   if @is_active(job) { "active" } else if @is_disposed(job) { "disposed" } else { "erasing" }
 }
 
-fn Model.is_sealed(self, disk: Int) -> Bool {
+pub fn Model.is_sealed(self, disk: Int) -> Bool {
   @wipes.any(wipe => wipe.disk == disk and wipe.state == :approved)
 }
 

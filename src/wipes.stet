@@ -8,6 +8,7 @@ import server/owned
 import server/row
 import server/verbs { Verbs }
 import ./access { Login, Manager, Staff }
+import ./disks
 import ./register
 import ./statements
 
@@ -48,17 +49,35 @@ pub fn save_approval(manager: Manager, edit tx: Tx, disk_id: Int) -> Int {
     """))
 }
 
-fn complete_wipe(staff: Staff, edit tx: Tx, id: Int) -> Wipe {
-  wipe = close(staff, edit tx, id, :done)
+// It's any text, since an older build stored labels that a new disk couldn't have.
+data Report is Json { disk_label: Text }
+
+fn complete_wipe(staff: Staff, edit tx: Tx, id: Int, report: http.Later<Report>) -> Wipe {
+  approved = find_approved(staff, edit tx, id)
+  record_done(staff, edit tx, approved, report.read())
+}
+
+fn record_done(staff: Staff, edit tx: Tx, approved: Wipe, report: Report) -> Wipe {
+  // A wipe is only recorded as done if the report names its disk.
+  claim before close(_, _, closed, _) {
+    last disks.has_label(id: closed.disk_id, label: report.disk_label) returned true
+  }
+
+  if not disks.has_label(staff, edit tx, approved.disk_id, report.disk_label) {
+    fail error.conflict("That isn't the label of this wipe's disk.", code: "wrong_disk")
+  }
+
+  wipe = close(staff, edit tx, approved, :done)
   job_ids = tx.execute_all<Int>(
-    "update {access.copies(staff)} set wipe_id = {id} where disk_id = {wipe.disk_id} returning job_id"
+    "update {access.copies(staff)} set wipe_id = {wipe.id} where disk_id = {wipe.disk_id} returning job_id"
   )
   statements.issue_due(edit tx, access.jobs(staff).where("id = any({job_ids})"))
   wipe
 }
 
 fn withdraw_wipe(manager: Manager, edit tx: Tx, id: Int) -> Wipe {
-  withdraw(manager.staff, edit tx, id)
+  approved = find_approved(manager.staff, edit tx, id)
+  withdraw(manager.staff, edit tx, approved)
 }
 
 // An approval relies on copies elsewhere, so a new finding about one of a job's can undo it, and so
@@ -73,21 +92,21 @@ pub fn withdraw_if_unsafe(staff: Staff, edit tx: Tx, job_ids: [Int]) {
 
   shop = register.load_jobs(staff, edit tx, job_ids)
   for wipe in approved {
-    if shop.lack_of_spares(wipe.disk_id) is not none { _ = withdraw(staff, edit tx, wipe.id) }
+    if shop.lack_of_spares(wipe.disk_id) is not none { _ = withdraw(staff, edit tx, wipe) }
   }
 }
 
 // Withdraws the approval of the disk's wipe, if it has one.
 pub fn unseal(staff: Staff, edit tx: Tx, disk_id: Int) {
-  id = tx.one<Int>(
-    "select id from {access.wipes(staff)} where disk_id = {disk_id} and state = 'approved'"
+  approved = tx.one<Wipe>(
+    "select * from {access.wipes(staff)} where disk_id = {disk_id} and state = 'approved'"
   ) else return
-  _ = withdraw(staff, edit tx, id)
+  _ = withdraw(staff, edit tx, approved)
 }
 
 // A technician may already have begun, so no copy on the disk counts until it's verified again.
-fn withdraw(staff: Staff, edit tx: Tx, id: Int) -> Wipe {
-  wipe = close(staff, edit tx, id, :withdrawn)
+fn withdraw(staff: Staff, edit tx: Tx, approved: Wipe) -> Wipe {
+  wipe = close(staff, edit tx, approved, :withdrawn)
   tx.execute("""
     update {access.copies(staff)} set condition = 'unverified', checked_by = null, checked_at = null
     where disk_id = {wipe.disk_id} and condition = 'verified'
@@ -96,15 +115,19 @@ fn withdraw(staff: Staff, edit tx: Tx, id: Int) -> Wipe {
 }
 
 // A wipe is closed once, so a late or repeated report can't touch what's on the disk by then.
-fn close(staff: Staff, edit tx: Tx, id: Int, state: State) -> Wipe {
+fn find_approved(staff: Staff, edit tx: Tx, id: Int) -> Wipe {
   wipe = error.found(tx.find<Wipe>(access.wipes(staff), id))
   if wipe.state != :approved {
     fail error.conflict("That wipe is already {wipe.state}.", code: "wipe_{wipe.state}")
   }
 
+  wipe
+}
+
+fn close(staff: Staff, edit tx: Tx, approved: Wipe, state: State) -> Wipe {
   row.required(tx.execute_one<Wipe>("""
     update {access.wipes(staff)}
     set state = {state}, closed_by = {access.account_id(staff)}, closed_at = now()
-    where id = {id} returning *
+    where id = {approved.id} returning *
     """))
 }

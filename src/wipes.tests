@@ -37,7 +37,7 @@ test "only a manager approves a wipe, and its disk takes nothing until it's done
     id = approve(disk).int_at("wipe_ids.0")
     expect tom.client.get("/wipes?state=approved").int_at("items.0.id") == id
     expect post_copy(job, disk, 1).text_at("code") == "wipe_approved"
-    expect tom.client.post("/wipes/{id}/completion", "").int_at("closed_by") == tom.id
+    expect post_completion(tom.client, id, "D-1").int_at("closed_by") == tom.id
     expect manager().get("/disks/{disk}").int_at("used_bytes") == 0
 
     // A second report mustn't strike out what has been put on the disk since.
@@ -164,6 +164,27 @@ test "a report that doesn't name its wipe's disk is refused, and gives no statem
     expect post_completion(manager(), id, "d-1").status() == 200
     expect manager().get("/jobs/{a}/statement").status() == 200
     expect post_completion(manager(), id, "d-1").text_at("code") == "wipe_done"
+  })
+}
+
+test "a report's label is compared as a new disk's is" {
+  with_server(() => {
+    id = approve(add_disk("WD-7", 1000)).int_at("wipe_ids.0")
+    expect post_completion(manager(), id, "WD 7").text_at("code") == "wrong_disk"
+    expect post_completion(manager(), id, "WD\u{2013}7").status() == 200
+  })
+}
+
+test "a wipe that's missing or closed is refused for that, whatever the report says" {
+  with_server(() => {
+    disk = add_disk("D-1", 1000)
+    finish_work(approve(disk))
+    _ = (approve(disk), manager().post("/wipes/2/withdrawal", ""))
+    for body in ["", `{}`, `{"disk_label":"D-1"}`, `{"disk_label":"D-2"}`] {
+      expect manager().post("/wipes/1/completion", body).text_at("code") == "wipe_done"
+      expect manager().post("/wipes/2/completion", body).text_at("code") == "wipe_withdrawn"
+      expect manager().post("/wipes/3/completion", body).status() == 404
+    }
   })
 }
 

@@ -72,8 +72,10 @@ def erase(job):
         confirmed = call("POST", "/confirmations", {"steps": plan["ready"]})
         for copy in confirmed["copy_ids"]:
             call("POST", f"/copies/{copy}/check", {"condition": "verified"})
-        for wipe in confirmed["wipe_ids"]:
-            call("POST", f"/wipes/{wipe}/completion")
+        wiped = [step["disk_id"] for step in plan["ready"] if step["action"] == "wipe"]
+        for wipe, disk in zip(confirmed["wipe_ids"], wiped):
+            label = call("GET", f"/disks/{disk}")["label"]
+            call("POST", f"/wipes/{wipe}/completion", {"disk_label": label})
     return call("GET", f"/jobs/{job}/statement")
 
 
