@@ -1,4 +1,5 @@
 // A disk that has died is retired, which touches its copies, other disks' wipes, plans and repairs.
+import json
 import keys
 import tasks
 import server/scenarios { Reply, wait }
@@ -139,7 +140,7 @@ test "a disk that's put back in service counts once its copy has been checked ag
     (on_x, _) = (add_copy(b, x, 300), add_copy(b, y, 300))
     retire(x)
     expect put_retired(manager(), x, false).json_at("retired") == "false"
-    expect listed("/copies?disk_id={x}", "condition") == ["unusable"]
+    expect listed("/copies?disk_id={x}", "condition") == ["unverified"]
     expect listed("/shortfalls", "job_id") == ["{b}"]
     expect report(on_x, "verified").status() == 200 and listed("/shortfalls", "job_id") == []
   })
@@ -214,6 +215,79 @@ test "an active job doesn't count on a copy that's found on a retired disk, howe
     expect is_refused_as_retired(report(post_found(b, x, 900).int_at("id"), "verified"))
     expect manager().get("/jobs/{b}/repair").body == `{"steps":[],"ready":[],"missing":0}`
     expect approve(y).text_at("code") == "last_copy"
+  })
+}
+
+// ## Putting a disk back in service
+
+fn put_back(disk: Int) {
+  expect put_retired(manager(), disk, false).json_at("retired") == "false"
+}
+
+test "a disk that's put back in service protects a job's only copy again" {
+  with_server(() => {
+    ann = add_person("ann", "customer")
+    (a, b, x, y) = (add_job(ann), add_job(ann), add_disk("X", 1000), add_disk("Y", 1000))
+    _ = (add_copy(a, x, 100), add_copy(b, x, 400))
+    erase(a)
+    retire(x)
+    put_back(x)
+    expect approve(x).text_at("code") == "last_copy" and approve(x).contains("job {b} ")
+    expect listed("/copies", "condition") == ["unverified", "unverified"]
+    expect not manager().get("/copies").contains("checked_")
+
+    check = json.object().put("action", "check").put("job_id", b).put("disk_id", x).finish()
+    plan = manager().get("/jobs/{a}/plan")
+    expect plan.json_at("steps") == "[{check},{move_step(b, x, y, 400)},{wipe_step(x)}]"
+    expect plan.json_at("ready") == "[]" and listed("/shortfalls", "job_id") == ["{b}"]
+    repair = manager().get("/jobs/{b}/repair")
+    expect repair.json_at("steps") == "[{check}]" and repair.int_at("missing") == 0
+  })
+}
+
+test "moves and found copies come back with their disk, but not those reported unusable" {
+  with_server(() => {
+    ann = add_person("ann", "customer")
+    (b, c, d, e, f) = (add_job(ann), add_job(ann), add_job(ann), add_job(ann), add_job(ann))
+    (x, y) = (add_disk("X", 1000), add_disk("Y", 1000))
+    (on_b, on_c, on_d) = (add_copy(b, x, 100), add_copy(c, x, 100), add_copy(d, x, 100))
+    _ = (add_copy(e, y, 100), helpers.confirm(manager(), [move_step(e, y, x, 100)]))
+    _ = report(on_c, "unusable")
+    retire(x)
+    _ = (report(on_d, "unusable"), post_found(f, x, 100))
+    retire(x)
+    put_back(x)
+    expect listed("/copies?disk_id={x}", "condition")
+      == ["unverified", "unusable", "unusable", "unverified", "unverified"]
+
+    _ = report(on_b, "verified")
+    restored = manager().get("/copies").body
+    put_back(x)
+    expect manager().get("/copies").body == restored
+  })
+}
+
+test "an approval outlasts its disk's return if it has its spares, and relies on them again" {
+  with_server(() => {
+    b = add_job(add_person("ann", "customer"))
+    (x, y) = (add_disk("X", 1000), add_disk("Y", 1000))
+    _ = (add_copy(b, x, 400), add_copy(b, y, 400), approve(x))
+    retire(x)
+    put_back(x)
+    expect listed("/wipes", "state") == ["approved"]
+    retire(y)
+    expect listed("/wipes", "state") == ["withdrawn"]
+  })
+}
+
+test "putting a disk back withdraws its approval if that has too few spares" {
+  with_server(() => {
+    (b, meg) = (add_job(add_person("ann", "customer")), add_person("meg", "manager"))
+    x = add_disk("X", 1000)
+    _ = add_copy(b, x, 400)
+    retire(x)
+    expect approve(x).status() == 201 and put_retired(meg.client, x, false).status() == 200
+    expect listed("/wipes?state=withdrawn", "closed_by") == ["{meg.id}"]
   })
 }
 
