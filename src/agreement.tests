@@ -115,6 +115,7 @@ fn draw_named_disk(edit rng: Rng, shop: Model, wipe: Int) -> Int {
 // Most disks are soon put back in service, or a run would be left with none.
 fn draw_retirement(edit rng: Rng, shop: Model) -> Request {
   if rng.chance(0.8) and rng.choice(shop.retired.keys()) is some(retired) {
+    if not shop.is_sealed(retired) and rng.chance(0.3) { return :confirm([:wipe(retired)]) }
     return :set_retired(retired, false)
   }
 
@@ -329,7 +330,8 @@ fn expect_same_replies(before: Model, now: Model, clients: [TestClient]) {
 fn expect_nothing_lost(before: Model, now: Model) {
   for at, item in before.items {
     was_destroyed = item.wipe is none and now.items[at].wipe is not none
-    if was_destroyed and item.condition != :unusable and now.is_active(item.job) {
+    was_given_up = item.is_reported_unusable or before.retired.has(item.disk)
+    if was_destroyed and not was_given_up and now.is_active(item.job) {
       left = now.history(item.job).filter(
         other => other.bytes >= item.bytes and other.condition == :verified and other.wipe is none
       )
@@ -435,7 +437,8 @@ test "the server agrees with a plain model, on a long run that meets every refus
     expect met.withdrawing.any(request => request is :check(_, _))
     expect met.withdrawing.any(request => request is :find(_, _, _))
     expect met.withdrawing.any(request => request is :set_keep(_, _))
-    expect met.withdrawing.any(request => request is :set_retired(_, _))
+    expect met.withdrawing.any(request => request is :set_retired(_, true))
+    expect met.withdrawing.any(request => request is :set_retired(_, false))
     expect shop.wipes.any(wipe => wipe.state == :withdrawn and wipe.closed_by == some(:technician))
     expect shop.items.any(item => item.moved_from is not none and shop.is_disposed(item.job))
     expect shop.jobs.any(job => job.erased_because == some(:retention_ended))

@@ -46,6 +46,7 @@ pub data Item {
   recorded_by: Person,
   moved_from: Int? = none,
   checked_by: Person? = none,
+  is_reported_unusable: Bool = false,  // By its latest check.
   wipe: Int? = none,
 }
 
@@ -198,7 +199,7 @@ pub fn Model.after(self, by: Person, request: Request) -> Model {
     }
     :set_retired(disk, retired) => {
       need(disk <= @capacities.size, :not_found)
-      if retired { next.retire(by, disk) } else { next.retired.retain(other => other != disk) }
+      if retired { next.retire(by, disk) } else { next.put_back(by, disk) }
     }
     :record(job, disk, bytes) => {
       need(job <= @jobs.size, :not_found)
@@ -248,6 +249,19 @@ fn Model.retire(edit self, by: Person, disk: Int) {
   @withdraw_needed(by)
 }
 
+fn Model.put_back(edit self, by: Person, disk: Int) {
+  if not @retired.has(disk) { return }
+  @retired.retain(other => other != disk)
+  for edit item in @items {
+    if item.disk == disk and item.wipe is none and not item.is_reported_unusable {
+      item.condition = :unverified
+      item.checked_by = none
+    }
+  }
+
+  @withdraw_needed(by)
+}
+
 fn Model.place(edit self, item: Item) {
   need(item.disk <= @capacities.size, :not_found)
   need(not @retired.has(item.disk), :disk_retired)
@@ -271,6 +285,7 @@ fn Model.check(edit self, by: Person, id: Int, finding: Condition) {
   need(finding != :verified or not @retired.has(@items[id - 1].disk), :disk_retired)
   @items[id - 1].condition = finding
   @items[id - 1].checked_by = by
+  @items[id - 1].is_reported_unusable = finding == :unusable
   @withdraw_needed(by)
 }
 

@@ -327,6 +327,21 @@ test "whatever is done just as a disk is retired, no job is left counting on tha
   })
 }
 
+test "a wipe that's approved just as its disk is put back doesn't stay approved" {
+  (approver, head_start) = (each(0, 1), each(0ms, 1ms))
+  with_server(() => {
+    (b, x) = (add_job(add_person("ann", "customer")), add_disk("X", 1000))
+    _ = add_copy(b, x, 100)
+    retire(x)
+    _ = tasks.map_index(2, i => {
+      if i == 1 { wait(head_start) }
+      if i == approver { _ = approve(x) } else { put_back(x) }
+    })
+
+    expect listed("/wipes?state=approved", "id") == []
+  })
+}
+
 test "whatever fails, a retirement, its write-off and its withdrawals are saved together" {
   set_time_limit(5m)
   with_server(() => {
