@@ -1,9 +1,7 @@
 # Notes
 
 ## Open questions
-- **Should a copy that's found on a retired disk be refused?** A new copy there gets `disk_retired`.
-  One that's sent with `"found": true` is recorded, as `unusable`. If it were refused, its job could
-  get or keep a statement while an unwiped disk still held it, which rule 3 forbids.
+None.
 
 ## Rules that must always hold
 1. No approved wipe destroys a usable copy of my active job, unless it has *spares* on `keep_copies`
@@ -31,6 +29,7 @@
 14. My job never counts on a copy that's on a retired disk. Every copy there is unusable.
 15. Only a manager retires a disk or puts it back in service. Wiping it does neither.
 16. A wipe is only recorded as done if the report names its disk.
+17. Retiring a disk and putting it back never lets my active job's copy be wiped without its spares.
 
 ## Other rules
 - An active job's only copy is protected even if it's unverified.
@@ -60,8 +59,9 @@
 - Retiring a disk leaves its own wipe approved, and its unusable copies with the `checked_by` that
   they had. A move from it stays `expected`, since it may have been made before the disk died.
 - A plan wipes a retired disk that holds its job, and moves nothing off it first. So put a disk that
-  was retired by mistake back in service, and check its copies, before its wipe is done.
-- A copy that's found on a retired disk has no `checked_by` until someone reports on it.
+  was retired by mistake back in service before its wipe is done.
+- A copy that's found on a retired disk is recorded as `unusable`, and so holds up its job's
+  statement. It has no `checked_by` until someone reports on it.
 - A plan or a repair takes no room until its moves are confirmed, so two jobs' may offer the same
   room. The second to be confirmed is refused, and that job's next one goes round it.
 - A plan gives each of its wipes all the spares that it needs, even for a job that was already short.

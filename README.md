@@ -40,8 +40,11 @@ Once it's listening, this erases job 1 from a disk that it shares with job 2:
 
 To upgrade, stop every older server before starting the new one, which migrates the database. That
 withdraws any approval that relied on too small a spare, so look at `GET /wipes` afterward. Jobs that
-are already stored keep 1 copy until a manager raises that, and stored disks are in service. A build
-from before `retired` won't start on that database again.
+are already stored keep 1 copy until a manager raises that, and disks from before `retired` are in
+service. An older build won't start on that database again.
+
+Copies that an older build wrote off stay `unusable` when their disk is put back in service, since it
+stored them just like those that were reported so. They don't hold up a wipe, so check them first.
 
 ## Routes
 
@@ -103,8 +106,12 @@ Retiring a disk makes each usable copy on it `unusable`, and each move to it, wi
 `checked_by`. An approval that then has too few spares is withdrawn. While it's retired, a new copy on
 it, a move to it, or a report that one of its copies is `verified` gets `disk_retired`, and no plan
 or repair moves to it. A found copy is still recorded, as `unusable`. The disk still has to be wiped
-before a job that it holds gets a statement, and stays retired after that. If it's put back in
-service, its copies stay unusable until they're checked again.
+before a job that it holds gets a statement, and stays retired after that.
+
+When a disk is put back in service, each copy that its retirement wrote off becomes `unverified`, with
+no `checked_by`. That includes moves to it, and copies that were found on it meanwhile. One that was
+reported unusable, before or during the retirement, stays so. If the disk's approved wipe then has too
+few spares, it's withdrawn, with that manager as `closed_by`.
 
 A plan is made afresh each time, so ask again after each round of work. It has:
 
@@ -179,8 +186,8 @@ those copies off is only tested, and checked by the database.
 
 The rest is only tested:
 
-- Reading and saving the register, recording and checking copies (found ones too), retiring disks,
-  withdrawing approvals, upgrading, retention and marking a job disposed. Besides the scenes,
+- Reading and saving the register, recording and checking copies (found ones too), retiring disks
+  and putting them back, withdrawing approvals, upgrading, retention and marking a job disposed. Besides the scenes,
   src/agreement.tests draws runs of requests, and compares the answers, the saved rows, the listed
   copies and the statements with a plain model's.
 - Which jobs are listed as short, and the code, the step and the job that a refusal is sent with.

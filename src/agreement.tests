@@ -62,7 +62,7 @@ fn draw_request(edit rng: Rng, shop: Model) -> Request {
   good = likely_id(edit rng, shop.items, item => item.wipe is none and item.condition == :verified)
   doubtful =
     likely_id(edit rng, shop.items, item => item.wipe is none and item.condition != :verified)
-  match rng.below(123) {
+  match rng.below(143) {
     0..=17 => :record(job, any_id(edit rng, shop.capacities.size), rng.between(1, 3))
     18..=37 => :check(doubtful, :verified)
     38..=45 => :check(good, :unusable)
@@ -76,6 +76,7 @@ fn draw_request(edit rng: Rng, shop: Model) -> Request {
     100..=105 => :set_keep(shop.job_at_risk() else job, draw_keep(edit rng))
     106..=109 => :confirm(repair_steps(edit rng, shop))
     110..=115 => draw_retirement(edit rng, shop)
+    116..=135 => draw_spare(edit rng, shop) else :check(doubtful, :verified)
     else => draw_find(edit rng, shop)
   }
 }
@@ -88,6 +89,18 @@ fn spared_disks(shop: Model) -> List<Int> {
   Set.of(needed.map(item => item.disk)).keys().filter(disk => {
     not shop.is_sealed(disk) and shop.lacking(disk, :too_few_copies).is_empty()
   })
+}
+
+// A step toward a spare for the disk that lacks the fewest.
+fn draw_spare(edit rng: Rng, shop: Model) -> Request? {
+  usable = shop.items.filter(item => item.wipe is none and item.condition != :unusable)
+  lacking = usable.filter(item => shop.lacking(item.disk, :too_few_copies).has(item.job))
+  held = try lacking.min_by(item => (shop.lacking(item.disk, :too_few_copies).size, -item.bytes))
+  at = shop.items.find_where(item => {
+    item.job == held.job and item.wipe is none and item.condition is :unverified | :expected
+  }) else return :find(held.job, any_id(edit rng, shop.capacities.size), held.bytes)
+
+  :check(at + 1, :verified)
 }
 
 // Something that may leave an approved wipe with too few of the job's spares.

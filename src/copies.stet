@@ -82,8 +82,9 @@ fn record_copy(staff: Staff, edit tx: Tx, new: NewCopy) -> Created<Listing> {
   }
 
   id = row.required(tx.execute_one<Int>("""
-    insert into {access.copies(staff)} (job_id, disk_id, bytes, condition, is_found, recorded_by)
-    values ({new.job_id}, {new.disk_id}, {new.bytes}, {condition}, {new.found},
+    insert into {access.copies(staff)}
+      (job_id, disk_id, bytes, condition, is_found, is_written_off, recorded_by)
+    values ({new.job_id}, {new.disk_id}, {new.bytes}, {condition}, {new.found}, {disk.is_retired},
       {access.account_id(staff)})
     returning id
     """))
@@ -117,7 +118,8 @@ fn report_check(staff: Staff, edit tx: Tx, id: Int, check: Check) -> Listing {
 
   tx.must_change("""
     update {access.copies(staff)}
-    set condition = {check.condition}, checked_by = {access.account_id(staff)}, checked_at = now()
+    set condition = {check.condition}, is_written_off = false,
+      checked_by = {access.account_id(staff)}, checked_at = now()
     where id = {id}
     """)
   wipes.withdraw_if_unsafe(staff, edit tx, [held.job_id])
@@ -128,13 +130,24 @@ fn is_on_retired_disk(staff: Staff, edit tx: Tx, held: Listing) -> Bool {
   row.required(tx.one<Bool>("select retired from {access.disks(staff)} where id = {held.disk_id}"))
 }
 
-// Reports each usable copy on the disk unusable, and each move to it.
+// Makes each usable copy on the disk unusable, and each move to it, until they're restored.
 pub fn write_off(manager: Manager, edit tx: Tx, disk_id: Int) {
   staff = manager.staff
   job_ids = tx.execute_all<Int>("""
     update {access.copies(staff)}
-    set condition = 'unusable', checked_by = {access.account_id(staff)}, checked_at = now()
+    set condition = 'unusable', is_written_off = true,
+      checked_by = {access.account_id(staff)}, checked_at = now()
     where disk_id = {disk_id} and condition <> 'unusable' returning job_id
     """)
   wipes.withdraw_if_unsafe(staff, edit tx, job_ids)
+}
+
+// The disk's written-off copies are protected again, but aren't spares until they've been checked.
+pub fn restore(manager: Manager, edit tx: Tx, disk_id: Int) {
+  job_ids = tx.execute_all<Int>("""
+    update {access.copies(manager.staff)}
+    set condition = 'unverified', is_written_off = false, checked_by = null, checked_at = null
+    where disk_id = {disk_id} and is_written_off returning job_id
+    """)
+  wipes.withdraw_if_unsafe(manager.staff, edit tx, job_ids)
 }

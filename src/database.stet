@@ -381,5 +381,15 @@ pub Migrations is db.Schema {
           where disk_id = disk.id and wipe_id is null and condition <> 'unusable')
         """,
     ),
+    // A written-off copy is unusable only because its disk is retired. An older build would leave
+    // that mark on one that's been reported unusable.
+    db.step(
+      "add_written_off_copies",
+      """
+        alter table job_copy
+          add is_written_off boolean not null default false,
+          add constraint written_off_copy_is_unusable check (not is_written_off or condition = 'unusable')
+        """,
+    ).block_rollback(),
   ]
 }

@@ -309,6 +309,7 @@ test "the database refuses a request for erasure that names neither the customer
 // ## Upgrading
 
 const steps_before_found_copies = 28
+const steps_before_written_off_copies = 45
 
 // Each job's first copy is on the disk of the same number, and those disks are sealed. Job 1 has
 // only a small spare, and another that's sealed. Job 2's is as large, job 3 is being erased, job
@@ -384,5 +385,22 @@ test "a stored label names its own disk in a report, even if it's blank or has a
       wipe = approve(at + 1).int_at("wipe_ids.0")
       expect helpers.post_completion(helpers.manager(), wipe, label).status() == 200
     }
+  })
+}
+
+test "a copy that was written off before the upgrade stays unusable until it's checked" {
+  rows: List<Sql> = [
+    "insert into account (name, role) values ('ann', 'customer')",
+    "insert into disk (label, shelf, capacity_bytes, retired) values ('X', 'A', 1000, true)",
+    "insert into job (customer_id, title, retain_until) values (2, 'Laptop', '2030-01-01')",
+    """
+      insert into job_copy (job_id, disk_id, bytes, condition, recorded_by, checked_by, checked_at)
+      values (1, 1, 400, 'unusable', 1, 1, now())
+      """,
+  ]
+  with_upgraded_server(steps_before_written_off_copies, rows, () => {
+    expect helpers.put_retired(helpers.manager(), 1, false).status() == 200
+    expect ids("select id from job_copy where condition = 'unusable'") == "1"
+    expect report(1, "verified").status() == 200 and approve(1).text_at("code") == "last_copy"
   })
 }

@@ -108,9 +108,13 @@ fn reshelve(staff: Staff, edit tx: Tx, id: Int, new: NewShelf) -> Disk {
 
 data NewRetired is Json { retired: Bool }
 
-// A disk that's put back in service keeps its copies unusable, until they're checked again.
 fn set_retired(manager: Manager, edit tx: Tx, id: Int, new: NewRetired) -> Disk {
   tx.must_change("update {access.disks(manager.staff)} set retired = {new.retired} where id = {id}")
-  if new.retired { copies.write_off(manager, edit tx, id) }
+  if new.retired {
+    copies.write_off(manager, edit tx, id)
+  } else {
+    copies.restore(manager, edit tx, id)
+  }
+
   show_disk(manager.staff, edit tx, id)
 }
