@@ -163,3 +163,23 @@ test "lowering a job's number frees a plan that was stuck for want of a disk" {
     expect plan.json_at("stuck_disk_ids") == "[]"
   })
 }
+
+test "following a plan in a tight shop doesn't leave it stuck" {
+  with_server(() => {
+    ann = add_person("ann", "customer")
+    (a, b) = (add_job(ann), add_job(ann))
+    (c, d) = (helpers.add_job_keeping(ann, 2), helpers.add_job_keeping(ann, 2))
+    (w, x, y, z) = (add_disk("W", 490), add_disk("X", 150), add_disk("Y", 210), add_disk("Z", 390))
+    _ = (add_copy(a, w, 60), add_copy(b, w, 310), add_copy(a, x, 40))
+    _ = (add_copy(a, y, 10), add_copy(c, y, 80))
+    _ = (add_copy(a, z, 170), add_copy(c, z, 80), add_copy(d, z, 110))
+    erase(a)
+    expect manager().get("/jobs/{a}/plan").int_at("steps.size") == 11
+    for _ in 0..11 {
+      expect manager().get("/jobs/{a}/plan").json_at("stuck_disk_ids") == "[]"
+      finish_work(confirm_ready(a))
+    }
+
+    expect ann.client.get("/jobs/{a}/statement").status() == 200
+  })
+}
