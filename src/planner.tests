@@ -484,6 +484,45 @@ test "if no job is short, an empty disk as large as any other is enough to finis
   }
 }
 
+// ## Tight shops
+
+// The job is on nearly every disk, so copies have to wait on disks that are still to be wiped.
+fn tight_shop(edit rng: Rng) -> Shelves {
+  sizes = List.filled_by(rng.between(2, 6), _ => ByteCount(rng.between(5, 30)))
+  disks = List.filled_by(rng.between(3, 6), _ => {
+    var copies = List<JobCopy>()
+    if rng.chance(0.9) { copies.push(held(gone, rng.between(1, 17))) }
+    for at, bytes in sizes {
+      condition: Condition = if rng.chance(0.8) { :verified } else { Condition.all[rng.below(4)] }
+      if rng.chance(0.35) { copies.push(held(at + 1, bytes, condition)) }
+    }
+
+    disk(copies.sum(one => one.bytes) + rng.between(1, 25), copies)
+  })
+
+  shop_of(disks, sizes.map(_ => KeepCopies(rng.between(1, 2))))
+}
+
+test "after any number of a plan's steps, the next isn't stuck and doesn't abandon a move" (
+  seed: u64,
+) {
+  var rng = random.new(seed)
+  for _ in 0..50 {
+    var shop = tight_shop(edit rng)
+    first = plan(shop, gone)
+    if not first.stuck_disk_ids.is_empty() { continue }
+    for step in first.steps {
+      rehearse(edit shop, step)
+      next = plan(shop, gone)
+      expect next.stuck_disk_ids == []
+      if step is :move(move) {
+        wiped = next.steps.filter_map(each => if each is :wipe(wipe) { wipe.disk_id } else { none })
+        expect wiped[0] == move.from_disk_id
+      }
+    }
+  }
+}
+
 // ## Repairs
 
 fn repaired(disks: [Disk], keep: KeepCopies) -> Text {
