@@ -66,8 +66,10 @@ None.
   room. The second to be confirmed is refused, and that job's next one goes round it.
 - A plan gives each of its wipes all the spares that it needs, even for a job that was already short.
   It checks copies that are elsewhere before it makes any, and makes no more than that wipe needs.
-- If a job that keeps several copies is on a disk that a plan has to wipe, the plan tries the largest
-  disk first, even if another has less to move.
+- A plan first clears the disk of its job's that a copy was last moved off since the erasure started,
+  unless that leaves more disks stuck. A move doesn't count if its copy is unusable or on a sealed disk.
+- Otherwise, if a job that keeps several copies is on a disk that a plan has to wipe, the plan tries
+  the largest disk first, even if another has less to move.
 - A copy that's smaller than its job's full size needs `keep_copies` spares too, so a plan may make
   copies of it that don't count as safe.
 - A repair checks full-size copies before it moves any, and does no more of either than is needed. It

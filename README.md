@@ -119,10 +119,15 @@ A plan is made afresh each time, so ask again after each round of work. It has:
   on that job's copies on that disk, and a `finish_wipe` to do a wipe that's been approved.
 - `ready`, the steps that a manager can confirm now. Send them as they are. Many thousands may get
   413, or 503 while others are writing, so then send them in order, a part at a time.
-- `stuck_disk_ids`, the disks whose jobs it couldn't give enough spares. It tries two orders of the
-  disks, and packs first the jobs that keep the most copies and then the largest, which can miss a
-  tight fit. Add an empty disk as large as the job's largest, or confirm steps of your own. It takes
-  more room if a disk is over its capacity, and up to `keep_copies` disks if a job is short.
+- `stuck_disk_ids`, the disks whose jobs it couldn't give enough spares. Add an empty disk as large as
+  the job's largest, or confirm steps of your own. It can take several such disks if a disk is over
+  its capacity, or if jobs are short.
+
+Packing is a guess, so a plan can be stuck in a tight shop where there is a way. It tries two orders of
+the disks, and packs first the jobs that keep the most copies and then the largest. A plan that isn't
+stuck stays so if you take its `steps` in order, or all that's `ready` in each round, and each goes
+well. Anything else can leave the next one stuck, such as a failed check, a new copy, another job's
+steps, or confirming only some of what's `ready`.
 
 A job's *full size* is that of its largest usable copy, and its `safe_copies` is the number of disks
 that are staying and have a verified copy of that size. An active job is *short* if that's below
@@ -199,8 +204,7 @@ The rest is only tested:
   job, or has one erased, on the same disk. NOTES.md says what a job's id and a wipe's time give away.
 - That a plan finishes the job if no job is short, no disk is over its capacity and there's an empty
   one in service that's as large as any. That it makes no more copies than each wipe needs, and that
-  confirming all that's `ready` doesn't leave it stuck. In a very tight shop, confirming only some of
-  that can. REVIEWS.md has an open bug, where confirming all of it does.
+  following it, with nothing else changing, doesn't leave it stuck.
 - Requests that race or crash.
 
 test/large_shop.py runs the built program with 2,000 disks and 49,000 copies. There a plan takes

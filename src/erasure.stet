@@ -52,11 +52,30 @@ fn begin<W: sql.Ownership>(
 
 // A job that's on many disks takes seconds to plan, so that's done outside the snapshot.
 fn show_plan(staff: Staff, request: http.Request, id: Int) -> Plan {
-  (job, shop) =
-    db.snapshot(tx => (jobs.find(staff, edit tx, id), register.load(staff, edit tx, [id])))
+  (job, shop, begun) = db.snapshot(
+    tx => (
+      jobs.find(staff, edit tx, id),
+      register.load(staff, edit tx, [id]),
+      find_begun_disk(staff, edit tx, id),
+    )
+  )
   match job.state {
     :active => fail error.conflict("The job's erasure hasn't started.", code: "job_active")
-    :erasing => request.compute(() => planner.plan(shop, id))
+    :erasing => request.compute(() => planner.plan(shop, id, begun))
     :disposed => Plan { steps: [], ready: [], stuck_disk_ids: [] }
   }
+}
+
+// The disk of the job's that a copy was last moved off, since its erasure started. A move doesn't
+// count if its copy is unusable, or is about to be wiped.
+fn find_begun_disk(staff: Staff, edit tx: Tx, id: Int) -> Int? {
+  copies = access.copies(staff)
+  tx.one<Int>("""
+    select moved_from_disk_id from {copies}
+    where moved_from_disk_id in (select job_copy.disk_id from {copies} where job_copy.job_id = {id})
+      and recorded_at >= (select job.erasure_started_at from {access.jobs(staff)} where job.id = {id})
+      and condition <> 'unusable'
+      and disk_id not in (select wipe.disk_id from {access.wipes(staff)} where wipe.state = 'approved')
+    order by id desc limit 1
+    """)
 }

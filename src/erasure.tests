@@ -183,3 +183,30 @@ test "following a plan in a tight shop doesn't leave it stuck" {
     expect ann.client.get("/jobs/{a}/statement").status() == 200
   })
 }
+
+type Since = nothing | erasure | failed_check | sealed_target | move_elsewhere
+
+test "a plan goes on with the disk that a move was from, if that move still serves its erasure" {
+  since = each(Since.all)
+  with_server(() => {
+    ann = add_person("ann", "customer")
+    (a, b, c) = (add_job(ann), add_job(ann), add_job(ann))
+    (x, y, z) = (add_disk("X", 1000), add_disk("Y", 1000), add_disk("Z", 1000))
+    other = add_disk("W", 1000)
+    _ = (add_copy(a, x, 100), add_copy(a, y, 100), add_copy(b, y, 400), add_copy(c, other, 100))
+    if since != :erasure { erase(a) }
+    moved = helpers.confirm(manager(), [move_step(b, y, z, 400)])
+    finish_work(moved)
+    wait(1s)
+    match since {
+      :nothing => {}
+      :erasure => erase(a)
+      :failed_check => expect helpers.report(moved.int_at("copy_ids.0"), "unusable").status() == 200
+      :sealed_target => expect helpers.approve(z).status() == 201
+      :move_elsewhere => finish_work(helpers.confirm(manager(), [move_step(c, other, z, 100)]))
+    }
+
+    expect manager().get("/jobs/{a}/plan").json_at("steps.0")
+      == wipe_step(if since is :nothing | :move_elsewhere { y } else { x })
+  })
+}

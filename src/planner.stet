@@ -20,20 +20,44 @@ pub data Plan is Json {
   stuck_disk_ids: List<Int>,  // These still hold the job afterward, for want of room elsewhere.
 }
 
-pub fn plan(shop: Shelves, job: Int) -> Plan {
+// `begun` is the disk of the job's that a copy was last moved off.
+pub fn plan(shop: Shelves, job: Int, begun: Int? = none) -> Plan {
   require shop.inactive.has(job)
 
-  Schedule { steps, stuck_disk_ids } = schedule(shop, job)
+  Schedule { steps, stuck_disk_ids } = schedule(shop, job, begun)
   var confirmed = copy shop
   (in_turn, early) = confirm_ready(edit confirmed, steps)
 
   // A move that's confirmed early changes how the next plan packs those that it passed.
-  may_go_early =
-    not early.is_empty() and stuck_disk_ids.size >= schedule(confirmed, job).stuck_disk_ids.size
+  may_go_early = early.last() is some(:move(move))
+    and stuck_disk_ids.size >= schedule(confirmed, job, move.from_disk_id).stuck_disk_ids.size
   Plan { steps, ready: if may_go_early { in_turn + early } else { in_turn }, stuck_disk_ids }
 }
 
 data Schedule { steps: List<Step>, stuck_disk_ids: List<Int> }
+
+// A disk's moves can make another look easier to clear, which would waste them and may lead
+// nowhere. Going on with the same disk finds the rest of the plan that they came from.
+fn schedule(shop: Shelves, job: Int, begun: Int?) -> Schedule {
+  resumed = resume(shop, job, begun) else return schedule_afresh(shop, job)
+  if resumed.stuck_disk_ids.is_empty() { return resumed }
+  afresh = schedule_afresh(shop, job)
+  if afresh.stuck_disk_ids.size < resumed.stuck_disk_ids.size { afresh } else { resumed }
+}
+
+// Finishes the job's approved wipes, and then clears the disk that was begun, if it can.
+fn resume(shop: Shelves, job: Int, begun: Int?) -> Schedule? {
+  holding = disks_holding(shop, job)
+  disk_id = try holding.first_where(id => some(id) == begun and not shop.disks[id].is_sealed)
+  finishes =
+    holding.filter(id => shop.disks[id].is_sealed).map(id => Step.finish_wipe(Wipe { disk_id: id }))
+  var after = copy shop
+  rehearse_all(edit after, finishes)
+  stage = try clear_first([clearing_of(after, places_by_job(after), disk_id)], spaces_in(after))
+  rehearse_all(edit after, stage)
+  rest = schedule_afresh(after, job)
+  Schedule { steps: finishes + stage + rest.steps, stuck_disk_ids: rest.stuck_disk_ids }
+}
 
 // Which disk is cleared first. Starting with the least to move saves work, but can use up room that
 // a larger disk needs. Once the largest is wiped, each of the rest fits on the one before it.
@@ -41,7 +65,7 @@ type Priority = least_to_move | largest_disk
 
 // Copies that can't share a disk are harder to pack, so an easier order may stop working when only
 // some of its moves have been confirmed. Where there are such copies, the largest disk goes first.
-fn schedule(shop: Shelves, job: Int) -> Schedule {
+fn schedule_afresh(shop: Shelves, job: Int) -> Schedule {
   keeps_several = disks_holding(shop, job).any(id => {
     shop.disks[id].copies.any(held => shop.copies_to_keep(held.job_id) > 1)
   })

@@ -39,6 +39,12 @@ fn words(step: Step) -> Text {
   }
 }
 
+// Confirms the order, and keeps track of the disk that the server would say was begun.
+fn confirm(edit shop: Shelves, edit begun: Int?, order: Order) {
+  shop.confirm(order)
+  if order is :move(move) { begun = move.from_disk_id }
+}
+
 fn planned(disks: [Disk], keeps: [KeepCopies] = []) -> Text {
   plan(shop_of(disks, keeps), gone).steps.map(words).join(", ")
 }
@@ -105,8 +111,9 @@ test "a move isn't ready ahead of its turn if the next plan would then be stuck"
   ])
   first = plan(shop, gone)
   expect first.stuck_disk_ids == [] and not first.ready.is_empty()
-  for order in first.ready { shop.confirm(order) }
-  expect plan(shop, gone).stuck_disk_ids == []
+  var begun: Int? = none
+  for order in first.ready { confirm(edit shop, edit begun, order) }
+  expect plan(shop, gone, begun).stuck_disk_ids == []
 }
 
 test "work that's under way is finished first" {
@@ -285,11 +292,12 @@ fn count_spares(items: [Item], lost: Item, conditions: [Condition] = [:verified]
 test "a plan loses no job, overfills no disk and leaves the job only where it says" (
   sample: Sample,
   drawn: SampleKeeps,
+  begun: Small?,
 ) {
   keeps = if each(false, true) { drawn[..] } else { [] }
   shop = shop_from(sample, keeps)
   var items = items_in(shop)
-  made = plan(shop, gone)
+  made = plan(shop, gone, begun)
   for step in made.steps {
     match step {
       :check(check) => for edit item in items {
@@ -355,13 +363,14 @@ test "doing whatever is ready finishes a plan that wasn't stuck" (
 ) {
   var shop = shop_from(sample, if each(false, true) { drawn[..] } else { [] })
   if not plan(shop, gone).stuck_disk_ids.is_empty() { return }
+  var begun: Int? = none
   for turn in 0..200 {
-    made = plan(shop, gone)
+    made = plan(shop, gone, begun)
     expect made.stuck_disk_ids.is_empty()
     first = made.steps.first() else return
     is_managers_turn = first is :move(_) | :wipe(_) or choices.get(turn) == some(true)
     if is_managers_turn and made.ready.first() is some(order) {
-      shop.confirm(order)
+      confirm(edit shop, edit begun, order)
     } else {
       expect first is :check(_) | :finish_wipe(_)
       rehearse(edit shop, first)
@@ -434,11 +443,12 @@ test "a disk isn't stuck if its active copies fit another, at the start or once 
 
 // Confirms what's ready, and asks again, until the job is gone.
 fn expect_to_finish(take shop: Shelves, most_at_once: Size = 1000) {
+  var begun: Int? = none
   loop {
-    made = plan(shop, gone)
+    made = plan(shop, gone, begun)
     expect made.stuck_disk_ids == []
     first = made.steps.first() else return
-    for order in made.ready.first_items(most_at_once) { shop.confirm(order) }
+    for order in made.ready.first_items(most_at_once) { confirm(edit shop, edit begun, order) }
     if made.ready.is_empty() { rehearse(edit shop, first) }
   }
 }
@@ -511,15 +521,27 @@ test "after any number of a plan's steps, the next isn't stuck and doesn't aband
     var shop = tight_shop(edit rng)
     first = plan(shop, gone)
     if not first.stuck_disk_ids.is_empty() { continue }
+    expect_to_finish(shop)
+    var begun: Int? = none
     for step in first.steps {
       rehearse(edit shop, step)
-      next = plan(shop, gone)
+      if step is :move(move) { begun = move.from_disk_id }
+      next = plan(shop, gone, begun)
       expect next.stuck_disk_ids == []
       if step is :move(move) {
         wiped = next.steps.filter_map(each => if each is :wipe(wipe) { wipe.disk_id } else { none })
         expect wiped[0] == move.from_disk_id
       }
     }
+  }
+}
+
+test "a plan is no more stuck for a disk's having been begun, whichever that is" (seed: u64) {
+  var rng = random.new(seed)
+  for _ in 0..50 {
+    shop = tight_shop(edit rng)
+    most = plan(shop, gone).stuck_disk_ids.size
+    for begun, _ in shop.disks { expect plan(shop, gone, begun).stuck_disk_ids.size <= most }
   }
 }
 
