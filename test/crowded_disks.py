@@ -1,9 +1,9 @@
 #!/usr/bin/env python3
-"""Retires one of a few disks that all hold the same jobs, where spares take the longest to count."""
+"""Retires, puts back and wipes disks that all hold the same jobs, while technicians work elsewhere."""
 import sys
 
 sys.dont_write_bytecode = True
-from large_shop import MOST_MOVES, call, run_with_server, sql
+from large_shop import MOST_MOVES, call, run_with_server, sql, technicians_at_work
 
 
 def main():
@@ -17,10 +17,18 @@ def main():
         insert into job_copy (job_id, disk_id, bytes, condition, recorded_by)
           select job.id, disk.id, 1e9, 'verified', 1 from job, disk;
         analyze job_copy""")
-    call("POST", "/confirmations", {"steps": [{"action": "wipe", "disk_id": 1}]})
-    for disk, state in [(2, "approved"), (3, "withdrawn")]:
-        assert call("PUT", f"/disks/{disk}/retired", {"retired": True})["retired"]
-        assert call("GET", "/wipes")["items"][0]["state"] == state
+    approval = {"steps": [{"action": "wipe", "disk_id": 1}]}
+    call("POST", "/confirmations", approval)
+    with technicians_at_work():
+        for disk, state in [(2, "approved"), (3, "withdrawn")]:
+            assert call("PUT", f"/disks/{disk}/retired", {"retired": True})["retired"]
+            assert call("GET", "/wipes")["items"][0]["state"] == state
+        assert not call("PUT", "/disks/3/retired", {"retired": False})["retired"]
+
+    sql("update job_copy set condition = 'verified' where disk_id = 3 and condition = 'unverified'")
+    [wipe] = call("POST", "/confirmations", approval)["wipe_ids"]
+    with technicians_at_work():
+        assert call("POST", f"/wipes/{wipe}/completion", {"disk_label": "D-1"})["state"] == "done"
 
 
 run_with_server(main)

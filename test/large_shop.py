@@ -1,5 +1,6 @@
 #!/usr/bin/env python3
 """Erases jobs from a large shop through the built program, while technicians keep working."""
+import contextlib
 import json
 import os
 import subprocess
@@ -7,6 +8,7 @@ import threading
 import time
 import urllib.error
 import urllib.request
+from concurrent.futures import ThreadPoolExecutor
 
 TOKEN = "a token for the large shop"
 DISKS, JOBS = 2_000, 25_000
@@ -42,6 +44,37 @@ def wait_for_server():
         except OSError:
             time.sleep(0.1)
     raise AssertionError("the server didn't start")
+
+
+def add_job():
+    job = {"customer_id": 2, "title": "Job", "retain_until": "9999-01-01T00:00:00Z"}
+    return call("POST", "/jobs", job)["id"]
+
+
+def add_disk(label):
+    return call("POST", "/disks", {"label": label, "shelf": "A", "capacity_bytes": 10**15})["id"]
+
+
+@contextlib.contextmanager
+def technicians_at_work(pauses=(2,)):
+    """Each records and verifies copies of a new job on a new disk, with that many seconds between."""
+    stop = threading.Event()
+
+    def work(job, disk, pause):
+        while not stop.is_set():
+            copy = call("POST", "/copies", {"job_id": job, "disk_id": disk, "bytes": 1})["id"]
+            call("POST", f"/copies/{copy}/check", {"condition": "verified"})
+            stop.wait(pause)
+
+    benches = [(job := add_job(), add_disk(f"Bench {job}"), pause) for pause in pauses]
+    with ThreadPoolExecutor(len(benches)) as pool:
+        technicians = [pool.submit(work, *bench) for bench in benches]
+        try:
+            yield
+        finally:
+            stop.set()
+    for technician in technicians:
+        technician.result()  # This raises if any of their writes failed.
 
 
 def fill_shop():
@@ -103,7 +136,7 @@ def try_largest_confirmations():
 
 def add_crowded_disk(job):
     """It has a verified copy of the job, and of as many others as one request could move there."""
-    disk = call("POST", "/disks", {"label": "Crowded", "shelf": "A", "capacity_bytes": 10**15})["id"]
+    disk = add_disk("Crowded")
     sql(f"""
         insert into job_copy (job_id, disk_id, bytes, condition, recorded_by)
           select id, {disk}, 3e9, 'verified', 1 from job
@@ -117,8 +150,7 @@ def withdraw_hundreds_of_wipes():
     They're withdrawn by a raised number, then by a check, and then by retiring a crowded disk.
     """
     disks = list(SPARE_DISKS[1:])  # WIDESPREAD_JOB is still active, and needs the first.
-    new_job = {"customer_id": 2, "title": "Job", "retain_until": "9999-01-01T00:00:00Z"}
-    job = call("POST", "/jobs", new_job)["id"]
+    job = add_job()
     sql(f"""
         insert into job_copy (job_id, disk_id, bytes, condition, recorded_by)
           select {job}, n + step, case step when 0 then 3e9 else 1 end, 'verified', 1
