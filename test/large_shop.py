@@ -56,8 +56,8 @@ def add_disk(label):
 
 
 @contextlib.contextmanager
-def technicians_at_work(pauses=(2,)):
-    """Each records and verifies copies of a new job on a new disk, with that many seconds between."""
+def technicians_at_work():
+    """Each records and verifies copies of a new job on a new disk. The busiest never pauses."""
     stop = threading.Event()
 
     def work(job, disk, pause):
@@ -66,7 +66,7 @@ def technicians_at_work(pauses=(2,)):
             call("POST", f"/copies/{copy}/check", {"condition": "verified"})
             stop.wait(pause)
 
-    benches = [(job := add_job(), add_disk(f"Bench {job}"), pause) for pause in pauses]
+    benches = [(job := add_job(), add_disk(f"Bench {job}"), pause) for pause in [2, 0.1, 0]]
     with ThreadPoolExecutor(len(benches)) as pool:
         technicians = [pool.submit(work, *bench) for bench in benches]
         try:
