@@ -85,6 +85,10 @@ A list has up to 100 `items`, and a `next` to send as `?after=`. A write that's 
 `last_copy` or `no_room`, and an `error` that names the first refused step, counting from 1. An
 approval can be withdrawn, so look at it again just before wiping.
 
+Writes take turns, in the order that they reach the database, across all servers. So work on other disks
+doesn't stop a dead disk or copy from being reported, though that work may wait some seconds for it. A
+request has 30 s in all, counting its wait. Reads don't take turns.
+
 Labels are compared when a disk is recorded, and when its wipe is reported. U+2010 to U+2015 and U+2212
 then count as `-`, and U+2800 as a space, but a label is shown as it was typed. There are two limits,
 and either can let a copy pass as its own spare:
@@ -118,7 +122,7 @@ A plan is made afresh each time, so ask again after each round of work. It has:
 - `steps`, in order. A manager confirms a `move` or a `wipe`. A `check` asks a technician to report
   on that job's copies on that disk, and a `finish_wipe` to do a wipe that's been approved.
 - `ready`, the steps that a manager can confirm now. Send them as they are. Many thousands may get
-  413, or 503 while others are writing, so then send them in order, a part at a time.
+  413, and others' writes wait for them, so send those in order, a part at a time.
 - `stuck_disk_ids`, the disks whose jobs it couldn't give enough spares. Add an empty disk as large as
   the job's largest, or confirm steps of your own. It can take several such disks if a disk is over
   its capacity, or if jobs are short.
@@ -205,7 +209,7 @@ The rest is only tested:
 - That a plan finishes the job if no job is short, no disk is over its capacity and there's an empty
   one in service that's as large as any. That it makes no more copies than each wipe needs, and that
   following it, with nothing else changing, doesn't leave it stuck.
-- Requests that race or crash.
+- Requests that race or crash, and that writes take turns.
 
 test/large_shop.py runs the built program with 2,000 disks and 49,000 copies. There a plan takes
 about 0.05 s, or 0.3 s for a job that's on 200 disks. A repair or a page of shortfalls takes up to

@@ -47,8 +47,19 @@ fn find_login(take hash: [u8; 32]) -> auth.LookupResult<Login> {
 
 fn caller_name(login: Login) -> Text { "{login.account_id}" }
 
-// A request signs in before its body has arrived, and its token may be replaced in between.
-fn check_token(caller: http.SignedIn<Login>, edit tx: Tx) {
+// Changes take turns, in the order that they ask, across all copies of the server. So what one has
+// read is still true when it commits, and a long one can't lose to short ones. Reads don't wait.
+fn take_turn(edit tx: Tx) {
+  _ = tx.one<Text>("""
+    select pg_advisory_xact_lock(hashtext(current_schema() || ' register'))::text
+    where not current_setting('transaction_read_only')::boolean
+    """)
+}
+
+fn let_in(caller: http.SignedIn<Login>, edit tx: Tx) {
+  take_turn(edit tx)
+
+  // A request signs in before its body has arrived, and its token may be replaced in between.
   hash = caller.id.token_hash else return
   account = Accounts.readable(caller.owner())
   if tx.one<Int>("select id from {account} where token_hash = {hash}") is none {
@@ -57,8 +68,8 @@ fn check_token(caller: http.SignedIn<Login>, edit tx: Tx) {
 }
 
 // ## Callers
-// A handler's first parameter says who may call it. Only these reach the tables, and each has had
-// its token checked again once its request had arrived.
+// A handler's first parameter says who may call it. Only these reach the tables, and each has taken
+// its turn, and had its token checked again.
 
 // A technician or a manager.
 pub check Staff { by: http.Staff<Login> }
@@ -66,7 +77,7 @@ pub check Staff { by: http.Staff<Login> }
 pub Staff is verbs.Caller<Login> {
   checks = ["token"]
   fn admit(take by: http.Staff<Login>, _given: (), edit tx: Tx) -> Staff {
-    check_token(http.caller_of_staff(by), edit tx)
+    let_in(http.caller_of_staff(by), edit tx)
     Staff { by }
   }
 }
@@ -77,7 +88,7 @@ pub Manager is verbs.Caller<Login> {
   checks = ["token", "manager"]
   role = Int(Role.manager)
   fn admit(take by: http.Staff<Login>, _given: (), edit tx: Tx) -> Manager {
-    check_token(http.caller_of_staff(by), edit tx)
+    let_in(http.caller_of_staff(by), edit tx)
     Manager { staff: Staff { by } }
   }
 }
@@ -88,7 +99,7 @@ pub check User { caller: http.SignedIn<Login>, pub readonly staff: Staff? }
 pub User is verbs.Caller<Login> {
   checks = ["token"]
   fn admit(take by: http.MaybeStaff<Login>, _given: (), edit tx: Tx) -> User {
-    check_token(by.caller, edit tx)
+    let_in(by.caller, edit tx)
     User { caller: by.caller, staff: by.staff.map(staff => Staff { by: staff }) }
   }
 }
@@ -161,7 +172,8 @@ pub fn jobs(staff: Staff) -> sql.Writable<Jobs, sql.Everyone> {
 pub fn own_jobs(user: User) -> sql.Writable<Jobs> { Jobs.writable(user.caller.owner()) }
 
 // Every customer's, with no caller. package.stet lets only erasure.stet call this.
-pub fn jobs_past_retention() -> sql.Writable<Jobs, sql.Everyone> {
+pub fn jobs_past_retention(edit tx: Tx) -> sql.Writable<Jobs, sql.Everyone> {
+  take_turn(edit tx)
   Jobs.whole().shared().where("retain_until <= now()")
 }
 

@@ -32,7 +32,8 @@ fn request_erasure(caller: CustomerOrManager, edit tx: Tx, id: Int) -> Job {
 
 fn watch_retention() {
   jobs_sql.every("end retention periods", 1m, tx => {
-    begin(edit tx, access.jobs_past_retention(), :retention_ended, started_by: none)
+    due = access.jobs_past_retention(edit tx)
+    begin(edit tx, due, :retention_ended, started_by: none)
   })
 }
 
