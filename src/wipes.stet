@@ -14,8 +14,13 @@ import ./statements
 
 pub fn add_routes(edit router: http.Router<Login>) {
   router.read("GET /wipes", list_wipes)
-  router.change("POST /wipes/:id/completion", complete_wipe)
   router.change("POST /wipes/:id/withdrawal", withdraw_wipe)
+
+  // A report's label can be as long as its body, and is compared without a pause.
+  router.with(
+    http.Options { cpu: 2s },
+    long => long.change("POST /wipes/:id/completion", complete_wipe),
+  )
 }
 
 type State = approved | done | withdrawn
@@ -59,15 +64,16 @@ fn complete_wipe(staff: Staff, edit tx: Tx, id: Int, report: http.Later<Report>)
 
 fn record_done(staff: Staff, edit tx: Tx, approved: Wipe, report: Report) -> Wipe {
   // A wipe is only recorded as done if the report names its disk.
-  claim before close(_, _, closed, _) {
-    last disks.has_label(id: closed.disk_id, label: report.disk_label) returned true
+  claim before close(_, _, ids, _) {
+    ids == [approved.id]
+      and last disks.has_label(id: approved.disk_id, label: report.disk_label) returned true
   }
 
   if not disks.has_label(staff, edit tx, approved.disk_id, report.disk_label) {
     fail error.conflict("That isn't the label of this wipe's disk.", code: "wrong_disk")
   }
 
-  wipe = close(staff, edit tx, approved, :done)
+  wipe = close(staff, edit tx, [approved.id], :done)[0]
   job_ids = tx.execute_all<Int>(
     "update {access.copies(staff)} set wipe_id = {wipe.id} where disk_id = {wipe.disk_id} returning job_id"
   )
@@ -77,7 +83,7 @@ fn record_done(staff: Staff, edit tx: Tx, approved: Wipe, report: Report) -> Wip
 
 fn withdraw_wipe(manager: Manager, edit tx: Tx, id: Int) -> Wipe {
   approved = find_approved(manager.staff, edit tx, id)
-  withdraw(manager.staff, edit tx, approved)
+  withdraw(manager.staff, edit tx, [approved])[0]
 }
 
 // An approval relies on copies elsewhere, so a new finding about one of a job's can undo it, and so
@@ -91,9 +97,8 @@ pub fn withdraw_if_unsafe(staff: Staff, edit tx: Tx, job_ids: [Int]) {
   if approved.is_empty() { return }
 
   shop = register.load_jobs(staff, edit tx, job_ids)
-  for wipe in approved {
-    if shop.lack_of_spares(wipe.disk_id) is not none { _ = withdraw(staff, edit tx, wipe) }
-  }
+  unsafe = approved.filter(wipe => shop.lack_of_spares(wipe.disk_id) is not none)
+  if not unsafe.is_empty() { _ = withdraw(staff, edit tx, unsafe) }
 }
 
 // Withdraws the approval of the disk's wipe, if it has one.
@@ -101,17 +106,16 @@ pub fn unseal(staff: Staff, edit tx: Tx, disk_id: Int) {
   approved = tx.one<Wipe>(
     "select * from {access.wipes(staff)} where disk_id = {disk_id} and state = 'approved'"
   ) else return
-  _ = withdraw(staff, edit tx, approved)
+  _ = withdraw(staff, edit tx, [approved])
 }
 
 // A technician may already have begun, so no copy on the disk counts until it's verified again.
-fn withdraw(staff: Staff, edit tx: Tx, approved: Wipe) -> Wipe {
-  wipe = close(staff, edit tx, approved, :withdrawn)
+fn withdraw(staff: Staff, edit tx: Tx, approved: [Wipe]) -> List<Wipe> {
   tx.execute("""
     update {access.copies(staff)} set condition = 'unverified', checked_by = null, checked_at = null
-    where disk_id = {wipe.disk_id} and condition = 'verified'
+    where disk_id = any({approved.map(wipe => wipe.disk_id)}) and condition = 'verified'
     """)
-  wipe
+  close(staff, edit tx, approved.map(wipe => wipe.id), :withdrawn)
 }
 
 // A wipe is closed once, so a late or repeated report can't touch what's on the disk by then.
@@ -124,10 +128,10 @@ fn find_approved(staff: Staff, edit tx: Tx, id: Int) -> Wipe {
   wipe
 }
 
-fn close(staff: Staff, edit tx: Tx, approved: Wipe, state: State) -> Wipe {
-  row.required(tx.execute_one<Wipe>("""
+fn close(staff: Staff, edit tx: Tx, ids: [Int], state: State) -> List<Wipe> {
+  tx.execute_all<Wipe>("""
     update {access.wipes(staff)}
     set state = {state}, closed_by = {access.account_id(staff)}, closed_at = now()
-    where id = {approved.id} returning *
-    """))
+    where id = any({ids}) returning *
+    """)
 }
