@@ -30,6 +30,7 @@ None.
 15. Only a manager retires a disk or puts it back in service. Wiping it does neither.
 16. A wipe is only recorded as done if the report names its disk.
 17. Retiring a disk and putting it back never lets my active job's copy be wiped without its spares.
+    README.md has the one exception, for copies that an older build wrote off.
 18. Work on other disks doesn't stop a dead disk or copy from being reported.
 
 ## Other rules

@@ -81,7 +81,9 @@ A manager who replaces an account's token is given the new one, and so can act i
 but account 1.
 
 A list has up to 100 `items`, and a `next` to send as `?after=`. A write that's repeated with the same
-`idempotency-key` header is done once. A step that breaks a rule gets 409, with a `code` such as
+`idempotency-key` header is done once, except that each request for a token gets a new one.
+
+A step that breaks a rule gets 409, with a `code` such as
 `last_copy` or `no_room`, and an `error` that names the first refused step, counting from 1. An
 approval can be withdrawn, so look at it again just before wiping.
 
@@ -211,7 +213,11 @@ The rest is only tested:
   following it, with nothing else changing, doesn't leave it stuck.
 - Requests that race or crash, and that writes take turns.
 
-test/large_shop.py runs the built program with 2,000 disks and 49,000 copies. There a plan takes
-about 0.05 s, or 0.3 s for a job that's on 200 disks. A repair or a page of shortfalls takes up to
-0.1 s. Confirming 1,000 wipes takes about 1 s, and withdrawing as many about 3 s. Retiring a disk
-that holds 18,000 jobs takes 2 to 4 s. Other writes may wait for those.
+The scripts in test/ run the built program with 2,000 disks and 50,000 copies, and with four disks that
+each hold 18,000 jobs. A plan takes about 0.05 s, or under 1 s for a job that's on 200 disks. A stuck
+one takes several times as long, and can get 504 if the job is on nearly all 2,000. A repair or a page
+of shortfalls takes up to 0.1 s.
+
+Confirming 1,000 wipes takes about 1 s, and 18,000 moves about 14 s. Withdrawing 850 approvals takes
+about 5 s. Retiring a disk that holds 18,000 jobs, putting it back or reporting its wipe takes 3 to 5 s.
+Those times are with three technicians at work on other disks, whose writes wait.
