@@ -1,5 +1,4 @@
 // These find each route by themselves, so they cover any that's added.
-import json
 import keys
 import tasks
 import server/access_test { Customer }
@@ -7,21 +6,18 @@ import server/request_search
 import server/scenarios { wait }
 import server/test_db
 import ./helpers {
-  add_copy, add_disk, add_person, approve, erase, finish_work, manager, server_keys, with_server,
+  add_copy, add_disk, add_person, approve, erase, finish_work, manager, post_job, server_keys,
+  with_server,
 }
 
 with scenarios
 with Keys, keys.KeyChecks = server_keys()
 
-fn add_named_job(customer_id: Int, title: Str) -> Int {
-  body = json.object().put("customer_id", customer_id).put("title", title)
-  manager().post("/jobs", body.put("retain_until", "2030-01-01T00:00:00Z").finish()).int_at("id")
-}
-
 // The customer has a job that's disposed of, one whose wipe is approved, and an active one.
 fn set_up_customer(name: Str) -> Customer {
   (customer, technician) = (add_person(name, "customer"), add_person("tech", "technician").client)
-  jobs = ["old", "leaving", "kept"].map(title => add_named_job(customer.id, "{name}'s {title}"))
+  jobs =
+    ["old", "leaving", "kept"].map(title => post_job(customer.id, "{name}'s {title}").int_at("id"))
   disks = [1, 2].map(n => add_disk("D-{customer.id}-{n}", 4))
   for job in jobs { _ = add_copy(job, disks[0], 1) }
   _ = manager().put("/jobs/{jobs[2]}/retention", `{"retain_until":"2031-01-01T00:00:00Z"}`)
@@ -95,7 +91,7 @@ test "each kind of writer waits for a change that's under way, and reads don't" 
   with_server(() => {
     (ann, disk) = (add_person("ann", "customer"), add_disk("X", 1000))
     kept_for = if writer == :retention { 5s } else { 24h }
-    job = helpers.post_job(ann.id, "{Clock.now() + kept_for + 1m}").int_at("id")
+    job = post_job(ann.id, retain_until: "{Clock.now() + kept_for + 1m}").int_at("id")
     before = shown(job, disk)
     _ = tasks.map_index(2, i => {
       if i == 0 {

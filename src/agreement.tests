@@ -6,7 +6,10 @@ import random { Rng }
 import sql
 import server/scenarios { Reply, TestClient, kill, start, wait }
 import server/test_db
-import ./helpers { add_disk, add_person, manager, move_step, server_keys, wipe_step, with_server }
+import ./helpers {
+  add_disk, add_person, copy_body, job_body, manager, move_step, server_keys, wipe_step,
+  with_server,
+}
 import ./model { Model, Move, Person, Refusal, Request, Step }
 
 with scenarios
@@ -201,34 +204,22 @@ fn step_json(step: Step) -> Text {
 }
 
 fn send(by: TestClient, request: Request) -> Reply {
-  body = json.object()
   match request {
-    :add_job(customer, keep) => by.post(
-      "/jobs",
-      body
-        .put("customer_id", customer.id)
-        .put("title", "Laptop")
-        .put("retain_until", "2030-01-01T00:00:00Z")
-        .put("keep_copies", keep)
-        .finish(),
-    )
+    :add_job(customer, keep) =>
+      by.post("/jobs", job_body(customer.id).put("keep_copies", keep).finish())
     :set_keep(job, keep) => helpers.put_keep_copies(by, job, keep)
     :set_retired(disk, retired) => helpers.put_retired(by, disk, retired)
-    :record(job, disk, bytes) =>
-      by.post("/copies", body.put("job_id", job).put("disk_id", disk).put("bytes", bytes).finish())
-    :find(job, disk, bytes) => by.post(
-      "/copies",
-      body.put("job_id", job).put("disk_id", disk).put("bytes", bytes).put("found", true).finish(),
-    )
-    :check(item, finding) =>
-      by.post("/copies/{item}/check", body.put("condition", finding.name).finish())
+    :record(job, disk, bytes) => by.post("/copies", copy_body(job, disk, bytes).finish())
+    :find(job, disk, bytes) =>
+      by.post("/copies", copy_body(job, disk, bytes).put("found", true).finish())
+    :check(item, finding) => helpers.post_check(by, item, finding.name)
     :confirm(steps) => helpers.confirm(by, steps.map(step_json))
     :complete(wipe, named_disk) => helpers.post_completion(by, wipe, "D-{named_disk}")
     :withdraw(wipe) => by.post("/wipes/{wipe}/withdrawal", "")
     :erase(job) => by.post("/jobs/{job}/erasure", "")
     :let_expire(job) => {
-      reply =
-        by.put("/jobs/{job}/retention", body.put("retain_until", "{Clock.now() + 10s}").finish())
+      body = json.object().put("retain_until", "{Clock.now() + 10s}")
+      reply = by.put("/jobs/{job}/retention", body.finish())
       wait(90s)
       reply
     }

@@ -149,8 +149,6 @@ test "the database refuses to close a wipe and leave a copy on its disk as it wa
   })
 }
 
-const record_copy: Sql = "insert into job_copy (job_id, disk_id, bytes, condition, recorded_by) values (1, 1, 5, 'unverified', 1)"
-
 test "the database refuses to end a copy by a wipe that was done before it was recorded" {
   with_shop(() => {
     finish_work(approve(1))
@@ -164,11 +162,18 @@ test "the database refuses to end a copy by a wipe that was done before it was r
   })
 }
 
+fn new_copy(bytes: Int, is_found: Bool = false) -> Sql {
+  """
+    insert into job_copy (job_id, disk_id, bytes, condition, is_found, recorded_by)
+    values (1, 1, {bytes}, 'unverified', {is_found}, 1)
+    """
+}
+
 test "the database refuses a new copy that's on a sealed disk, or is already wiped" {
   with_shop(() => {
     _ = approve(1)
-    expect outcome(record_copy).contains("sealed_disk_takes_no_copy")
-    expect outcome_of_all([finish_wipe, record_copy, end_copies])
+    expect outcome(new_copy(5)).contains("sealed_disk_takes_no_copy")
+    expect outcome_of_all([finish_wipe, new_copy(5), end_copies])
       .contains("sealed_disk_takes_no_copy")
 
     expect outcome_of_all([finish_wipe, end_copies]) == "saved"
@@ -177,22 +182,15 @@ test "the database refuses a new copy that's on a sealed disk, or is already wip
       values (1, 1, 5, 'unverified', 1, 1)
       """)
       .contains("copy_starts_unwiped")
-    expect outcome(record_copy) == "saved"
+    expect outcome(new_copy(5)) == "saved"
   })
-}
-
-fn new_copy(bytes: Int, is_found: Bool) -> Sql {
-  """
-    insert into job_copy (job_id, disk_id, bytes, condition, is_found, recorded_by)
-    values (1, 1, {bytes}, 'unverified', {is_found}, 1)
-    """
 }
 
 test "the database lets only found copies take a disk past its capacity" {
   with_shop(() => {
     expect outcome(new_copy(101, is_found: true)).contains("copies_fit_their_disk")
     expect outcome(new_copy(100, is_found: true)) == "saved"
-    expect outcome(new_copy(1, is_found: false)).contains("copies_fit_their_disk")
+    expect outcome(new_copy(1)).contains("copies_fit_their_disk")
     expect outcome("update job_copy set is_found = true").contains("copy_stays_found_or_not")
   })
 }
@@ -200,7 +198,7 @@ test "the database lets only found copies take a disk past its capacity" {
 test "the database refuses a found copy on a sealed disk, unless the approval is withdrawn" {
   with_shop(() => {
     _ = approve(1)
-    (found, placed) = (new_copy(5, is_found: true), new_copy(5, is_found: false))
+    (found, placed) = (new_copy(5, is_found: true), new_copy(5))
     expect outcome(found).contains("sealed_disk_takes_no_copy")
     expect outcome_of_all([finish_wipe, found, end_copies]).contains("sealed_disk_takes_no_copy")
     expect outcome_of_all([withdraw_wipe, doubt_copies, placed])
@@ -267,7 +265,7 @@ test "the database refuses a usable copy on a retired disk, and so a move to one
     changes: List<Sql> = [
       "update job_copy set condition = 'verified' where id = 1",
       doubt_copies,
-      record_copy,
+      new_copy(5),
       confirm_move,
     ]
     for change in changes {

@@ -54,7 +54,7 @@ test "only its customer or a manager starts a job's erasure, and it names the fi
 test "an erasure starts when the retention period ends, and no sooner" {
   with_server(() => {
     ann = add_person("ann", "customer")
-    job = post_job(ann.id, "2027-03-01T09:10:00Z").int_at("id")
+    job = post_job(ann.id, retain_until: "2027-03-01T09:10:00Z").int_at("id")
     wait(8m)
     expect is_active(job)
     expect becomes_true(4m, () => not is_active(job))
@@ -67,7 +67,7 @@ test "an erasure starts when the retention period ends, and no sooner" {
 test "a period that ends while the server is off is noticed, unless it was extended" {
   with_server(() => {
     ann = add_person("ann", "customer")
-    ids = [0, 1, 2].map(_ => post_job(ann.id, "2027-03-05T00:00:00Z").int_at("id"))
+    ids = [0, 1, 2].map(_ => post_job(ann.id, retain_until: "2027-03-05T00:00:00Z").int_at("id"))
     (ended, extended, requested) = (ids[0], ids[1], ids[2])
     later = `{"retain_until":"2028-01-01T00:00:00Z"}`
     expect manager().put("/jobs/{extended}/retention", later).status() == 200

@@ -52,22 +52,31 @@ pub fn put_retired(by: TestClient, disk: Int, retired: Bool) -> Reply {
   by.put("/disks/{disk}/retired", json.object().put("retired", retired).finish())
 }
 
-// A scene begins on 2027-03-01.
-pub fn post_job(customer_id: Int, retain_until: Str = "2030-01-01T00:00:00Z") -> Reply {
-  body = json.object().put("customer_id", customer_id).put("title", "Laptop")
-  manager().post("/jobs", body.put("retain_until", retain_until).finish())
+const usual_title: Str = "Laptop"
+
+// A scene begins on 2027-03-01, so this is years away.
+const distant: Str = "2030-01-01T00:00:00Z"
+
+// It's left open, so that a test can add `keep_copies`.
+pub fn job_body(
+  customer_id: Int,
+  title: Str = usual_title,
+  retain_until: Str = distant,
+) -> json.Writer {
+  json.object()
+    .put("customer_id", customer_id)
+    .put("title", title)
+    .put("retain_until", retain_until)
+}
+
+pub fn post_job(customer_id: Int, title: Str = usual_title, retain_until: Str = distant) -> Reply {
+  manager().post("/jobs", job_body(customer_id, title, retain_until).finish())
 }
 
 pub fn add_job(customer: Person) -> Int { post_job(customer.id).int_at("id") }
 
-// The number is JSON.
-pub fn post_job_keeping(customer: Person, number: Str) -> Reply {
-  fields = `"title":"Laptop","retain_until":"2030-01-01T00:00:00Z"`
-  manager().post("/jobs", "\{\"customer_id\":{customer.id},{fields},\"keep_copies\":{number}}")
-}
-
 pub fn add_job_keeping(customer: Person, number: Int) -> Int {
-  post_job_keeping(customer, "{number}").int_at("id")
+  manager().post("/jobs", job_body(customer.id).put("keep_copies", number).finish()).int_at("id")
 }
 
 pub fn put_keep_copies(by: TestClient, job: Int, number: Int) -> Reply {
@@ -78,23 +87,32 @@ pub fn erase(job: Int) {
   expect manager().post("/jobs/{job}/erasure", "").status() == 200
 }
 
+// It's left open, so that a test can add `found`.
+pub fn copy_body(job: Int, disk: Int, bytes: Int) -> json.Writer {
+  json.object().put("job_id", job).put("disk_id", disk).put("bytes", bytes)
+}
+
 pub fn post_copy(job: Int, disk: Int, bytes: Int) -> Reply {
-  body = json.object().put("job_id", job).put("disk_id", disk).put("bytes", bytes)
-  manager().post("/copies", body.finish())
+  manager().post("/copies", copy_body(job, disk, bytes).finish())
 }
 
 pub fn post_found(job: Int, disk: Int, bytes: Int) -> Reply {
-  body = json.object().put("job_id", job).put("disk_id", disk).put("bytes", bytes)
-  manager().post("/copies", body.put("found", true).finish())
+  manager().post("/copies", copy_body(job, disk, bytes).put("found", true).finish())
 }
 
-pub fn report(copy_id: Int, condition: Str) -> Reply {
-  manager().post("/copies/{copy_id}/check", json.object().put("condition", condition).finish())
+pub fn post_check(by: TestClient, copy_id: Int, condition: Str) -> Reply {
+  by.post("/copies/{copy_id}/check", json.object().put("condition", condition).finish())
 }
+
+pub fn report(copy_id: Int, condition: Str) -> Reply { post_check(manager(), copy_id, condition) }
 
 // Records a copy, and reports it verified.
 pub fn add_copy(job: Int, disk: Int, bytes: Int) -> Int {
   report(post_copy(job, disk, bytes).int_at("id"), "verified").int_at("id")
+}
+
+pub fn check_step(job: Int, disk: Int) -> Text {
+  json.object().put("action", "check").put("job_id", job).put("disk_id", disk).finish()
 }
 
 pub fn wipe_step(disk: Int) -> Text {
@@ -137,4 +155,10 @@ pub fn finish_work(confirmed: Reply) {
   for at in 0..confirmed.int_at("wipe_ids.size") {
     expect complete(confirmed.int_at("wipe_ids.{at}")).status() == 200
   }
+}
+
+// One field of each item that a manager is shown.
+pub fn listed(path: Str, field: Str) -> List<Text> {
+  page = manager().get(path)
+  List.filled_by(page.int_at("items.size"), at => page.text_at("items.{at}.{field}"))
 }

@@ -22,8 +22,9 @@ test "a job needs a customer, and a retention period that hasn't ended" {
   with_server(() => {
     (ann, tom) = (add_person("ann", "customer"), add_person("tom", "technician"))
     expect post_job(tom.id).status() == 404 and post_job(99).status() == 404
-    expect post_job(ann.id, "2026-06-01T00:00:00Z").text_at("code") == "retention_in_past"
-    expect post_job(ann.id, "9999-12-31T23:59:59Z").status() == 201
+    expect post_job(ann.id, retain_until: "2026-06-01T00:00:00Z").text_at("code")
+      == "retention_in_past"
+    expect post_job(ann.id, retain_until: "9999-12-31T23:59:59Z").status() == 201
   })
 }
 
@@ -47,7 +48,8 @@ test "a job keeps from 1 to 5 copies, and 1 unless it says" {
     }
 
     for number in ["0", "6", "-1", "1.5", "null", "true", `"2"`] {
-      expect (number, helpers.post_job_keeping(ann, number).status()) == (number, 400)
+      body = helpers.job_body(ann.id).raw("keep_copies", number).finish()
+      expect (number, manager().post("/jobs", body).status()) == (number, 400)
     }
   })
 }

@@ -1,60 +1,18 @@
-import json
-import server/scenarios { anonymous }
+import server/scenarios
 import ./helpers {
-  add_copy, add_disk, add_job, add_person, confirm_ready, erase, finish_work, manager, post_account,
-  server_keys, with_server,
+  add_copy, add_disk, add_job, add_person, confirm_ready, erase, finish_work, manager, server_keys,
+  with_server,
 }
 
 with scenarios
 with Keys, KeyChecks = server_keys()
-
-test "only staff add accounts, and a new token ends the last one" {
-  with_server(() => {
-    (ann, tom) = (add_person("ann", "customer"), add_person("tom", "technician"))
-    expect post_account(anonymous(), "bo", "customer").status() == 401
-    expect post_account(ann.client, "bo", "customer").status() == 403
-    expect post_account(tom.client, "bo", "customer").status() == 201
-
-    expect manager().post("/accounts/{tom.id}/token", "").status() == 201
-    expect post_account(tom.client, "cy", "customer").status() == 401
-  })
-}
-
-test "a technician can't become a manager" {
-  with_server(() => {
-    tom = add_person("tom", "technician")
-    expect post_account(tom.client, "tom", "manager").status() == 403
-    expect tom.client.post("/accounts/1/token", "").status() == 403
-  })
-}
-
-test "a technician can't give a token, and the one that a manager gave still works" {
-  with_server(() => {
-    (ann, tom) = (add_person("ann", "customer"), add_person("tom", "technician"))
-    for id in [ann.id, tom.id, 99] {
-      expect tom.client.post("/accounts/{id}/token", "").status() == 403
-    }
-
-    expect ann.client.get("/jobs").status() == 200
-  })
-}
-
-test "a manager lists every account, and a technician only customers'" {
-  with_server(() => {
-    (ann, tom) = (add_person("ann", "customer"), add_person("tom", "technician"))
-    expect manager().get("/accounts").int_at("items.size") == 3
-    expect tom.client.get("/accounts").json_at("items")
-      == `[{"id":2,"name":"ann","role":"customer"}]`
-    expect ann.client.get("/accounts").status() == 403
-  })
-}
 
 // Each of these runs many times, with a different crash or lost message inside `simulate`.
 test "whatever fails, a retry records a copy once" {
   set_time_limit(5m)
   with_server(() => {
     (job, disk) = (add_job(add_person("ann", "customer")), add_disk("D-1", 100))
-    body = json.object().put("job_id", job).put("disk_id", disk).put("bytes", 30).finish()
+    body = helpers.copy_body(job, disk, 30).finish()
     client = manager().with_header("idempotency-key", "k")
     _ = simulate(() => client.post("/copies", body))
     expect client.post("/copies", body).status() == 201

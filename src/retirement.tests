@@ -1,13 +1,12 @@
 // A disk that has died is retired, which touches its copies, other disks' wipes, plans and repairs.
-import json
 import keys
 import tasks
 import server/scenarios { Reply, wait }
 import server/test_db
 import ./helpers {
-  add_copy, add_disk, add_job, add_job_keeping, add_person, approve, complete, erase, finish_work,
-  manager, move_step, post_copy, post_found, put_retired, report, server_keys, wipe_step,
-  with_server,
+  add_copy, add_disk, add_job, add_job_keeping, add_person, approve, check_step, complete, erase,
+  finish_work, listed, manager, move_step, post_copy, post_found, put_retired, report, server_keys,
+  wipe_step, with_server,
 }
 
 with scenarios
@@ -19,12 +18,6 @@ fn retire(disk: Int) {
 
 fn is_refused_as_retired(reply: Reply) -> Bool {
   reply.status() == 409 and reply.text_at("code") == "disk_retired"
-}
-
-// One field of each item that a manager is shown.
-fn listed(path: Str, field: Str) -> List<Text> {
-  page = manager().get(path)
-  List.filled_by(page.int_at("items.size"), at => page.text_at("items.{at}.{field}"))
 }
 
 test "retiring a disk writes off its copy, and the job is repaired elsewhere if there's room" {
@@ -236,7 +229,7 @@ test "a disk that's put back in service protects a job's only copy again" {
     expect listed("/copies", "condition") == ["unverified", "unverified"]
     expect not manager().get("/copies").contains("checked_")
 
-    check = json.object().put("action", "check").put("job_id", b).put("disk_id", x).finish()
+    check = check_step(b, x)
     plan = manager().get("/jobs/{a}/plan")
     expect plan.json_at("steps") == "[{check},{move_step(b, x, y, 400)},{wipe_step(x)}]"
     expect plan.json_at("ready") == "[]" and listed("/shortfalls", "job_id") == ["{b}"]

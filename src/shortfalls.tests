@@ -1,17 +1,16 @@
-import json
 import keys
 import tasks
 import server/scenarios
 import ./helpers {
-  add_copy, add_disk, add_job, add_job_keeping, add_person, approve, erase, manager, move_step,
-  post_copy, put_keep_copies, report, server_keys, with_server,
+  add_copy, add_disk, add_job, add_job_keeping, add_person, approve, check_step, erase, manager,
+  move_step, post_copy, put_keep_copies, report, server_keys, with_server,
 }
 
 with scenarios
 with Keys, keys.KeyChecks = server_keys()
 
 // Each short job's id, how many copies it keeps, and how many are safe.
-fn listed() -> List<(Int, Int, Int)> {
+fn shortfalls() -> List<(Int, Int, Int)> {
   page = manager().get("/shortfalls")
   List.filled_by(page.int_at("items.size"), at => {
     item = "items.{at}"
@@ -21,10 +20,6 @@ fn listed() -> List<(Int, Int, Int)> {
       page.int_at("{item}.safe_copies"),
     )
   })
-}
-
-fn check_step(job: Int, disk: Int) -> Text {
-  json.object().put("action", "check").put("job_id", job).put("disk_id", disk).finish()
 }
 
 fn expect_repair(job: Int, steps: [Text], ready: [Text], missing: Int) {
@@ -37,11 +32,11 @@ test "a job is short once a copy that it was counting on fails" {
     b = add_job_keeping(add_person("ann", "customer"), 2)
     disks = ["X", "Y", "Z"].map(label => add_disk(label, 1000))
     copies = disks.map(disk => add_copy(b, disk, 400))
-    expect approve(disks[0]).status() == 201 and listed() == []
+    expect approve(disks[0]).status() == 201 and shortfalls() == []
 
     _ = report(copies[1], "unusable")
     expect manager().get("/wipes").text_at("items.0.state") == "withdrawn"
-    expect listed() == [(b, 2, 1)]
+    expect shortfalls() == [(b, 2, 1)]
     expect_repair(b, [check_step(b, disks[0])], ready: [], missing: 0)
   })
 }
@@ -51,13 +46,13 @@ test "a job with no verified copy of its full size has none that's safe" {
     ann = add_person("ann", "customer")
     (b, c, x, y) = (add_job(ann), add_job(ann), add_disk("X", 1000), add_disk("Y", 1000))
     (large, _) = (post_copy(c, x, 900).int_at("id"), add_copy(c, y, 1))
-    expect listed() == [(b, 1, 0), (c, 1, 0)]
+    expect shortfalls() == [(b, 1, 0), (c, 1, 0)]
     expect_repair(b, [], ready: [], missing: 1)
     expect_repair(c, [check_step(c, x)], ready: [], missing: 0)
     for job in [b, c] { expect ann.client.get("/jobs/{job}/repair").status() == 403 }
 
     _ = report(large, "unusable")
-    expect listed() == [(b, 1, 0)]
+    expect shortfalls() == [(b, 1, 0)]
   })
 }
 
@@ -65,9 +60,9 @@ test "a disk counts once, and a job that's being erased isn't short" {
   with_server(() => {
     (b, x) = (add_job(add_person("ann", "customer")), add_disk("X", 1000))
     _ = (add_copy(b, x, 400), add_copy(b, x, 400), put_keep_copies(manager(), b, 2))
-    expect listed() == [(b, 2, 1)]
+    expect shortfalls() == [(b, 2, 1)]
     erase(b)
-    expect listed() == []
+    expect shortfalls() == []
   })
 }
 
@@ -94,7 +89,7 @@ test "a repair follows the work, and says what it can't make up" {
     (v, w) = (add_disk("V", 1000), add_disk("W", 1000))
     _ = (add_copy(b, x, 400), post_copy(b, y, 400), add_copy(c, z, 700), add_copy(a, v, 100))
     erase(a)
-    expect listed() == [(b, 3, 1)]
+    expect shortfalls() == [(b, 3, 1)]
     to_w = move_step(b, x, w, 400)
     expect_repair(b, [check_step(b, y), to_w], ready: [to_w], missing: 0)
 

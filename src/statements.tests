@@ -63,7 +63,7 @@ test "a job with no copies is disposed of as soon as its erasure starts" {
   with_server(() => {
     ann = add_person("ann", "customer")
     expect ann.client.post("/jobs/{add_job(ann)}/erasure", "").text_at("state") == "disposed"
-    expiring = post_job(ann.id, "2027-03-01T09:02:00Z").int_at("id")
+    expiring = post_job(ann.id, retain_until: "2027-03-01T09:02:00Z").int_at("id")
     expect becomes_true(4m, () => statement(expiring).status() == 200)
   })
 }
