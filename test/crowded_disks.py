@@ -3,7 +3,7 @@
 import sys
 
 sys.dont_write_bytecode = True
-from large_shop import MOST_MOVES, call, run_with_server, sql, technicians_at_work
+from helpers import MOST_MOVES, call, new_benches, run_with_server, sql, technicians_at_work
 
 
 def main():
@@ -19,7 +19,7 @@ def main():
         analyze job_copy""")
     approval = {"steps": [{"action": "wipe", "disk_id": 1}]}
     call("POST", "/confirmations", approval)
-    with technicians_at_work():
+    with technicians_at_work(new_benches()):
         for disk, state in [(2, "approved"), (3, "withdrawn")]:
             assert call("PUT", f"/disks/{disk}/retired", {"retired": True})["retired"]
             assert call("GET", "/wipes")["items"][0]["state"] == state
@@ -27,7 +27,7 @@ def main():
 
     sql("update job_copy set condition = 'verified' where disk_id = 3 and condition = 'unverified'")
     [wipe] = call("POST", "/confirmations", approval)["wipe_ids"]
-    with technicians_at_work():
+    with technicians_at_work(new_benches()):
         assert call("POST", f"/wipes/{wipe}/completion", {"disk_label": "D-1"})["state"] == "done"
 
 

@@ -3,7 +3,7 @@
 import sys
 
 sys.dont_write_bytecode = True
-from large_shop import DISKS, JOBS, add_disk, add_job, call, run_with_server, sql, technicians_at_work
+from helpers import DISKS, JOBS, add_disk, add_job, call, new_benches, run_with_server, sql, technicians_at_work
 
 WIPES = 850
 COLUMNS = "job_copy (job_id, disk_id, bytes, condition, recorded_by)"
@@ -27,7 +27,7 @@ def expect_to_withdraw_all(method, path, body):
     sql("update job_copy set condition = 'verified' where condition = 'unverified'")
     wipes = [{"action": "wipe", "disk_id": 2 * n} for n in range(1, WIPES + 1)]
     call("POST", "/confirmations", {"steps": wipes})
-    with technicians_at_work():
+    with technicians_at_work(new_benches()):
         call(method, path, body)
     assert call("GET", "/wipes?state=approved")["items"] == []
 

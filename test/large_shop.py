@@ -1,80 +1,14 @@
 #!/usr/bin/env python3
 """Erases jobs from a large shop through the built program, while technicians keep working."""
-import contextlib
-import json
-import os
-import subprocess
-import threading
-import time
-import urllib.error
-import urllib.request
-from concurrent.futures import ThreadPoolExecutor
+import sys
 
-TOKEN = "a token for the large shop"
-DISKS, JOBS = 2_000, 25_000
+sys.dont_write_bytecode = True
+from helpers import DISKS, JOBS, MOST_MOVES, add_disk, add_job, call, run_with_server, sql, technicians_at_work
+
 CROWDED_JOB, SCATTERED_JOB, WIDESPREAD_JOB = 1, 2, JOBS + 1
 SHARING_JOB = 2250  # Both of its disks come through the other erasures.
 SCATTERED_DISKS = 200
 SPARE_DISKS = range(300, DISKS - 10, 2)  # These can all be wiped at once.
-MOST_MOVES = 18_000  # About as many as fit in a request.
-
-
-def call(method, path, body=None, refusal_status=None):
-    data = None if body is None else json.dumps(body).encode()
-    headers = {"authorization": f"Bearer {TOKEN}", "content-type": "application/json"}
-    request = urllib.request.Request(os.environ["URL"] + path, data, headers, method=method)
-    try:
-        with urllib.request.urlopen(request, timeout=60) as reply:
-            return json.load(reply)
-    except urllib.error.HTTPError as refusal:
-        if refusal.code == refusal_status:
-            return json.load(refusal)
-        raise AssertionError(f"{method} {path}: {refusal.code} {refusal.read()}") from None
-
-
-def sql(statement):
-    command = ["psql", "-qAt", "-v", "ON_ERROR_STOP=1", os.environ["DATABASE_URL"], "-c", statement]
-    return subprocess.check_output(command, text=True).strip()
-
-
-def wait_for_server():
-    for _ in range(300):
-        try:
-            return call("GET", "/disks")
-        except OSError:
-            time.sleep(0.1)
-    raise AssertionError("the server didn't start")
-
-
-def add_job():
-    job = {"customer_id": 2, "title": "Job", "retain_until": "9999-01-01T00:00:00Z"}
-    return call("POST", "/jobs", job)["id"]
-
-
-def add_disk(label):
-    return call("POST", "/disks", {"label": label, "shelf": "A", "capacity_bytes": 10**15})["id"]
-
-
-@contextlib.contextmanager
-def technicians_at_work():
-    """Each records and verifies copies of a new job on a new disk. The busiest never pauses."""
-    stop = threading.Event()
-
-    def work(job, disk, pause):
-        while not stop.is_set():
-            copy = call("POST", "/copies", {"job_id": job, "disk_id": disk, "bytes": 1})["id"]
-            call("POST", f"/copies/{copy}/check", {"condition": "verified"})
-            stop.wait(pause)
-
-    benches = [(job := add_job(), add_disk(f"Bench {job}"), pause) for pause in [2, 0.1, 0]]
-    with ThreadPoolExecutor(len(benches)) as pool:
-        technicians = [pool.submit(work, *bench) for bench in benches]
-        try:
-            yield
-        finally:
-            stop.set()
-    for technician in technicians:
-        technician.result()  # This raises if any of their writes failed.
 
 
 def fill_shop():
@@ -120,8 +54,7 @@ def confirm_hundreds_of_wipes():
 
 def try_largest_confirmations():
     """Each ends with a step that's refused, so all of it is checked and none is saved."""
-    disk = {"shelf": "A", "capacity_bytes": 10**15}
-    targets = [call("POST", "/disks", {**disk, "label": f"Vast {n}"})["id"] for n in range(2)]
+    targets = [add_disk(f"Vast {n}") for n in range(2)]
     moves = [
         {"action": "move", "job_id": job, "from_disk_id": 2 + job % (DISKS - 1),
          "to_disk_id": targets[job % 2], "bytes": 10**11}
@@ -206,48 +139,26 @@ def erase_among_jobs_that_keep_two():
     assert set(short_jobs()) <= set(short[1:])
 
 
-def keep_recording(disk, stop, failures):
-    while not stop.wait(0.2):
-        try:
-            call("POST", "/copies", {"job_id": JOBS, "disk_id": disk, "bytes": 1})
-        except Exception as failure:
-            failures.append(failure)
-
-
 def main():
     fill_shop()
     try_largest_confirmations()
     withdraw_hundreds_of_wipes()
-    stop, failures = threading.Event(), []
-    for disk in range(DISKS - 3, DISKS + 1):
-        threading.Thread(target=keep_recording, args=(disk, stop, failures), daemon=True).start()
+    with technicians_at_work([(JOBS, disk, 0.2) for disk in range(DISKS - 3, DISKS + 1)]):
+        confirm_hundreds_of_wipes()
+        call("POST", "/copies", {"job_id": CROWDED_JOB, "disk_id": 1, "bytes": 10**15, "found": True})
+        assert len(erase(CROWDED_JOB)["wiped_copies"]) == 2
+        call("POST", f"/jobs/{SCATTERED_JOB}/erasure")
+        plan = call("GET", f"/jobs/{SCATTERED_JOB}/plan")
+        assert sum(step["action"] == "wipe" for step in plan["steps"]) == SCATTERED_DISKS
+        call("POST", "/confirmations", {"steps": plan["ready"]})
 
-    confirm_hundreds_of_wipes()
-    call("POST", "/copies", {"job_id": CROWDED_JOB, "disk_id": 1, "bytes": 10**15, "found": True})
-    assert len(erase(CROWDED_JOB)["wiped_copies"]) == 2
-    call("POST", f"/jobs/{SCATTERED_JOB}/erasure")
-    plan = call("GET", f"/jobs/{SCATTERED_JOB}/plan")
-    assert sum(step["action"] == "wipe" for step in plan["steps"]) == SCATTERED_DISKS
-    call("POST", "/confirmations", {"steps": plan["ready"]})
-    stop.set()
-
-    assert not failures, failures
     erase_among_jobs_that_keep_two()
+
+    # Each active job still has a safe copy. The technicians' 1-byte ones mustn't pass for that.
     assert sql("""
         select count(*) from job where state = 'active' and not exists (
           select 1 from job_copy where job_id = job.id and condition = 'verified' and wipe_id is null
-            and disk_id not in (select disk_id from wipe where state = 'approved'))""") == "0"
+            and bytes > 1 and disk_id not in (select disk_id from wipe where state = 'approved'))""") == "0"
 
 
-def run_with_server(scene):
-    server = subprocess.Popen([os.environ["PROGRAM"]], env={**os.environ, "ADMIN_TOKEN": TOKEN})
-    try:
-        wait_for_server()
-        scene()
-    finally:
-        server.terminate()
-        server.wait()
-
-
-if __name__ == "__main__":
-    run_with_server(main)
+run_with_server(main)
