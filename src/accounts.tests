@@ -18,6 +18,17 @@ test "only staff add accounts, and a new token ends the last one" {
   })
 }
 
+test "each request for a token gets a new one, even if it repeats an idempotency key" {
+  with_server(() => {
+    ann = add_person("ann", "customer")
+    client = manager().with_header("idempotency-key", "k")
+    replies = [1, 2].map(_ => client.post("/accounts/{ann.id}/token", ""))
+    expect replies.map(reply => reply.status()) == [201, 201]
+    holders = replies.map(reply => helpers.with_token("ann", reply.text_at("token")))
+    expect holders.map(holder => holder.get("/jobs").status()) == [401, 200]
+  })
+}
+
 test "a technician can't become a manager" {
   with_server(() => {
     tom = add_person("tom", "technician")

@@ -1,3 +1,4 @@
+import json
 import keys
 import tasks
 import server/scenarios { Reply }
@@ -102,6 +103,23 @@ test "a refusal names the first step that's refused, and the job that a wipe wou
     expect helpers.confirm(manager(), [helpers.wipe_step(z), move, move]).contains("at step 3.")
     expect post_copy(jobs[0], x, 201).text_at("error")
       == "The disk doesn't have room for that copy."
+  })
+}
+
+test "a confirmation may have no steps, but none that's a technician's" {
+  with_server(() => {
+    b = add_job(add_person("ann", "customer"))
+    (x, y) = (add_disk("X", 1000), add_disk("Y", 1000))
+    _ = add_copy(b, x, 400)
+    nothing = helpers.confirm(manager(), [])
+    expect nothing.status() == 201 and nothing.body == `{"copy_ids":[],"wipe_ids":[]}`
+
+    finish_wipe = json.object().put("action", "finish_wipe").put("disk_id", x).finish()
+    for step in [helpers.check_step(b, x), finish_wipe] {
+      expect helpers.confirm(manager(), [helpers.wipe_step(y), step]).status() == 400
+    }
+
+    expect helpers.listed("/wipes", "id") == []
   })
 }
 

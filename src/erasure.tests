@@ -149,6 +149,20 @@ test "a plan tops up a job that was already short before it wipes its disk" {
   })
 }
 
+test "a plan can need more empty disks than any job keeps, if several jobs are short" {
+  with_server(() => {
+    ann = add_person("ann", "customer")
+    (a, b, c) = (add_job(ann), helpers.add_job_keeping(ann, 2), helpers.add_job_keeping(ann, 2))
+    (x, y) = (add_disk("X", 1000), add_disk("Y", 1000))
+    _ = (add_copy(a, x, 100), add_copy(b, x, 600), add_copy(a, y, 100), add_copy(c, y, 600))
+    erase(a)
+    for at, stuck in ["[{x},{y}]", "[{y}]", "[]"] {
+      _ = add_disk("Empty {at}", 1000)
+      expect manager().get("/jobs/{a}/plan").json_at("stuck_disk_ids") == stuck
+    }
+  })
+}
+
 test "lowering a job's number frees a plan that was stuck for want of a disk" {
   with_server(() => {
     ann = add_person("ann", "customer")

@@ -23,7 +23,7 @@ pub fn with_upgraded_server(old_steps: Size, rows: [Sql], scene: fn()) {
   test_db.run(server.main, database.Migrations.steps[..old_steps], inserts: rows, scene)
 }
 
-fn with_token(name: Str, token: Str) -> TestClient {
+pub fn with_token(name: Str, token: Str) -> TestClient {
   as_user(name).with_header("authorization", "Bearer {token}")
 }
 
@@ -41,8 +41,8 @@ pub fn add_person(name: Str, role: Str) -> Person {
   Person { id, client: with_token(name, token) }
 }
 
-pub fn post_disk(label: Str, capacity: Int) -> Reply {
-  body = json.object().put("label", label).put("shelf", "A").put("capacity_bytes", capacity)
+pub fn post_disk(label: Str, capacity: Int, shelf: Str = "A") -> Reply {
+  body = json.object().put("label", label).put("shelf", shelf).put("capacity_bytes", capacity)
   manager().post("/disks", body.finish())
 }
 

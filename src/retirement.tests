@@ -126,6 +126,21 @@ test "a move to a disk that's then retired is written off, and can't be verified
   })
 }
 
+test "a move from a disk that's then retired is still expected, and its job's repair checks it" {
+  with_server(() => {
+    b = add_job(add_person("ann", "customer"))
+    (x, y) = (add_disk("X", 1000), add_disk("Y", 1000))
+    _ = (add_copy(b, x, 400), helpers.confirm(manager(), [move_step(b, x, y, 400)]))
+    retire(x)
+    expect listed("/copies?disk_id={x}", "condition") == ["unusable"]
+    expect listed("/copies?disk_id={y}", "condition") == ["expected"]
+    expect manager().get("/shortfalls").json_at("items")
+      == `[{"job_id":1,"keep_copies":1,"safe_copies":0}]`
+    expect manager().get("/jobs/{b}/repair").body
+      == "\{\"steps\":[{check_step(b, y)}],\"ready\":[],\"missing\":0}"
+  })
+}
+
 test "a disk that's put back in service counts once its copy has been checked again" {
   with_server(() => {
     b = add_job_keeping(add_person("ann", "customer"), 2)

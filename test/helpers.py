@@ -14,9 +14,11 @@ DISKS, JOBS = 2_000, 25_000  # The size of a large shop.
 MOST_MOVES = 18_000  # About as many as fit in a request.
 
 
-def call(method, path, body=None, refusal_status=None):
+def call(method, path, body=None, refusal_status=None, key=None):
     data = None if body is None else json.dumps(body).encode()
     headers = {"authorization": f"Bearer {TOKEN}", "content-type": "application/json"}
+    if key:
+        headers["idempotency-key"] = key
     request = urllib.request.Request(os.environ["URL"] + path, data, headers, method=method)
     try:
         with urllib.request.urlopen(request, timeout=60) as reply:
