@@ -5,10 +5,19 @@
 // The choices here are heuristics. Each step is tried on a copy of the shelves, under the rules
 // that its confirmation will meet, so a mistake here is a panic and never an unsafe plan.
 import json { Json }
-import ./shelves { JobCopy, KeepCopies, Move, Order, Shelves, Wipe }
+import ./placement {
+  Need, Place, Space, best_copy, choose_spares, place_copies, places_by_job, spaces_in,
+}
+import ./shelves { Move, Order, Shelves, Wipe }
 
 // A technician reports on the job's copies on the disk that are expected or unverified.
 pub data Check { job_id: Int, disk_id: Int }
+
+// The check that a copy needs before it can be relied on.
+fn check_of(place: Place) -> Check? {
+  if place.held.condition == :verified { return none }
+  Check { job_id: place.held.job_id, disk_id: place.disk_id }
+}
 
 // A `finish_wipe` has been approved already.
 pub type Step = check(Check) | move(Move) | wipe(Wipe) | finish_wipe(Wipe)
@@ -154,7 +163,9 @@ fn next_stage(shop: Shelves, job: Int, priority: Priority) -> List<Step>? {
   places = places_by_job(shop)
   clearings = holding
     .map(id => clearing_of(shop, places, id))
-    .sorted_by(clearing => clearing.to_move.sum(need => i128(need.held.bytes) * need.move_count()))
+    .sorted_by(
+      clearing => clearing.to_move.sum(need => i128(need.source.held.bytes) * need.move_count())
+    )
 
   anywhere = spaces_in(shop)
   match priority {
@@ -178,27 +189,6 @@ fn clear_first(clearings: [Clearing], spaces: [Space]) -> List<Step>? {
   none
 }
 
-data Place { disk_id: Int, held: JobCopy }
-
-// Each active job's usable copies, apart from those on sealed disks, with the oldest disk first.
-fn places_by_job(shop: Shelves) -> Map<Int, List<Place>> {
-  var places = Map<Int, List<Place>>()
-  for disk_id, disk in shop.disks {
-    if disk.is_sealed { continue }
-    for held in disk.copies {
-      if held.condition == :unusable or shop.inactive.has(held.job_id) { continue }
-      places.get_or_insert(held.job_id, []).push(Place { disk_id, held })
-    }
-  }
-
-  places
-}
-
-// A copy that's wanted on more disks than have it.
-data Need { held: JobCopy, wanted: KeepCopies, spare_disk_ids: List<Int> }
-
-fn Need.move_count(self) -> Int { @wanted - @spare_disk_ids.size }
-
 // What has to be done before a disk can be wiped.
 data Clearing { disk_id: Int, checks: List<Check>, to_move: List<Need> }
 
@@ -215,43 +205,18 @@ fn clearing_of(shop: Shelves, places: Map<Int, List<Place>>, disk_id: Int) -> Cl
   for job_id, bytes in largest {
     copies = places.get(job_id) else continue
     wanted = shop.copies_to_keep(job_id)
-    var spare_disk_ids = List<Int>()
-    while spare_disk_ids.size < wanted {
-      // The copy here always qualifies, so no smaller one is chosen, and no disk twice. Checking a
-      // copy that's already elsewhere takes no room, so it's better than a move.
-      best = copies.min_by(
-        place => (
-          place.held.bytes < bytes or spare_disk_ids.has(place.disk_id),
-          place.disk_id == disk_id,
-          place.held.condition != :verified,
-          -place.held.bytes,
-        )
-      ) else panic("a job is only listed along with a copy")
-      if best.held.condition != :verified { checks.add(Check { job_id, disk_id: best.disk_id }) }
-      if best.disk_id == disk_id {
-        to_move.push(Need { held: best.held, wanted, spare_disk_ids })
-        break
-      }
-
-      spare_disk_ids.push(best.disk_id)
+    spares = choose_spares(copies, bytes, wanted, apart_from_disk_id: disk_id)
+    for spare in spares {
+      if check_of(spare) is some(check) { checks.add(check) }
     }
+
+    if spares.size == wanted { continue }
+    source = best_copy(copies, bytes, id => id == disk_id) else panic("its copy here is listed")
+    if check_of(source) is some(check) { checks.add(check) }
+    to_move.push(Need { source, wanted, spares })
   }
 
   Clearing { disk_id, checks: checks.keys(), to_move }
-}
-
-// A disk is due for a wipe if it holds any job that's being erased.
-data Space { disk_id: Int, room: Int, is_due: Bool }
-
-fn spaces_in(shop: Shelves) -> List<Space> {
-  shop.disks.filter_map((disk_id, disk) => {
-    if disk.is_sealed or disk.is_retired { return none }
-    Space {
-      disk_id,
-      room: disk.room(),
-      is_due: disk.copies.any(held => shop.inactive.has(held.job_id)),
-    }
-  })
 }
 
 // Jobs that keep the most copies go first, since they have the least choice of disks. Among those
@@ -259,35 +224,13 @@ fn spaces_in(shop: Shelves) -> List<Space> {
 fn pack(clearing: Clearing, offered: [Space]) -> List<Move>? {
   var spaces = offered.filter(space => space.disk_id != clearing.disk_id)
   var moves = List<Move>()
-  for need in clearing.to_move.sorted_by(need => (-need.wanted, -need.held.bytes)) {
-    placed = place_copies(edit spaces, clearing.disk_id, need)
+  for need in clearing.to_move.sorted_by(need => (-need.wanted, -need.source.held.bytes)) {
+    placed = place_copies(edit spaces, need)
     if placed.size < need.move_count() { return none }
     moves.extend(placed)
   }
 
   moves
-}
-
-// Makes as many of the moves as there's room for. Each goes where it leaves the least room, and
-// only to a disk that's due for a wipe if no other will do.
-fn place_copies(edit spaces: [Space], from_disk_id: Int, need: Need) -> List<Move> {
-  JobCopy { job_id, bytes, .. } = need.held
-  var moves = List<Move>(), taken = copy need.spare_disk_ids
-  while moves.size < need.move_count() {
-    at = spaces.find_min_by(space => (not space.suits(bytes, taken), space.is_due, space.room))
-      else break
-    edit space = spaces[at]
-    if not space.suits(bytes, taken) { break }
-    space.room -= bytes
-    taken.push(space.disk_id)
-    moves.push(Move { job_id, from_disk_id, to_disk_id: space.disk_id, bytes })
-  }
-
-  moves
-}
-
-fn Space.suits(self, bytes: Int, taken: [Int]) -> Bool {
-  @room >= bytes and not taken.has(@disk_id)
 }
 
 // ## Repairing a job
@@ -312,22 +255,10 @@ pub fn repair(shop: Shelves, job: Int) -> Repair {
 fn repair_steps(shop: Shelves, job: Int) -> List<Step> {
   bytes = shop.full_size(job) else return []
   places = places_by_job(shop)
-  full = (places.get(job) else return [])
-    .filter(place => place.held.bytes == bytes)
-    .sorted_by(place => place.held.condition != :verified)
-  source = full.first() else return []
-
   wanted = shop.copies_to_keep(job)
-  var checks = List<Step>(), spare_disk_ids = List<Int>()
-  for Place { disk_id, held } in full {
-    if spare_disk_ids.size == wanted { break }
-    if spare_disk_ids.has(disk_id) { continue }
-    spare_disk_ids.push(disk_id)
-    if held.condition != :verified { checks.push(:check(Check { job_id: job, disk_id })) }
-  }
-
+  spares = choose_spares(places.get(job) else return [], bytes, wanted)
+  source = spares.first() else return []
   var spaces = spaces_in(shop)
-  moves =
-    place_copies(edit spaces, source.disk_id, Need { held: source.held, wanted, spare_disk_ids })
-  checks + moves.map(move => Step.move(move))
+  moves = place_copies(edit spaces, Need { source, wanted, spares })
+  spares.filter_map(check_of).map(check => Step.check(check)) + moves.map(move => Step.move(move))
 }

@@ -1,5 +1,5 @@
 import random { Rng }
-import ./shelves { ByteCount, Condition, Disk, KeepCopies }
+import ./shelves { ByteCount, Condition, Disk, JobCopy, KeepCopies }
 
 const gone = 0       // The job that's planned for.
 const also_gone = 9  // Another that's being erased.
