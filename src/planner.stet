@@ -23,6 +23,10 @@ fn check_of(place: Place) -> Check? {
 pub type Step = check(Check) | move(Move) | wipe(Wipe) | finish_wipe(Wipe)
 pub Step is Json { tag = :member("action") }
 
+fn steps_of(checks: [Check], moves: [Move]) -> List<Step> {
+  checks.map(check => Step.check(check)) + moves.map(move => Step.move(move))
+}
+
 pub data Plan is Json {
   steps: List<Step>,
   ready: List<Order>,         // The steps that a manager can confirm now.
@@ -34,163 +38,107 @@ pub fn plan(shop: Shelves, job: Int, begun: Int? = none) -> Plan {
   require shop.inactive.has(job)
 
   Schedule { steps, stuck_disk_ids } = schedule(shop, job, begun)
-  var confirmed = copy shop
-  (in_turn, early) = confirm_ready(edit confirmed, steps)
-
-  // A move that's confirmed early changes how the next plan packs those that it passed.
-  may_go_early = early.last() is some(:move(move))
-    and stuck_disk_ids.size >= schedule(confirmed, job, move.from_disk_id).stuck_disk_ids.size
-  Plan { steps, ready: if may_go_early { in_turn + early } else { in_turn }, stuck_disk_ids }
+  Plan { steps, ready: ready_in_plan(shop, job, steps, stuck_disk_ids.size), stuck_disk_ids }
 }
+
+// ## Which disk goes next
 
 data Schedule { steps: List<Step>, stuck_disk_ids: List<Int> }
 
-// A disk's moves can make another look easier to clear, which would waste them and may lead
-// nowhere. Going on with the same disk finds the rest of the plan that they came from.
+// The disk that was begun goes first, unless starting afresh leaves fewer stuck. Its moves can make
+// another disk look easier to clear, which would waste them and may lead nowhere.
 fn schedule(shop: Shelves, job: Int, begun: Int?) -> Schedule {
-  resumed = resume(shop, job, begun) else return schedule_afresh(shop, job)
+  disk_id = begun else return schedule_afresh(shop, job)
+  var draft = Draft(shop, job)
+  if not draft.wipe_next(:only(disk_id)) { return schedule_afresh(shop, job) }
+
+  rest = schedule_afresh(draft.shop, job)
+  resumed = Schedule { steps: draft.steps + rest.steps, stuck_disk_ids: rest.stuck_disk_ids }
   if resumed.stuck_disk_ids.is_empty() { return resumed }
   afresh = schedule_afresh(shop, job)
   if afresh.stuck_disk_ids.size < resumed.stuck_disk_ids.size { afresh } else { resumed }
 }
 
-// Finishes the job's approved wipes, and then clears the disk that was begun, if it can.
-fn resume(shop: Shelves, job: Int, begun: Int?) -> Schedule? {
-  holding = disks_holding(shop, job)
-  disk_id = try holding.first_where(id => some(id) == begun and not shop.disks[id].is_sealed)
-  finishes =
-    holding.filter(id => shop.disks[id].is_sealed).map(id => Step.finish_wipe(Wipe { disk_id: id }))
-  var after = copy shop
-  rehearse_all(edit after, finishes)
-  stage = try clear_first([clearing_of(after, places_by_job(after), disk_id)], spaces_in(after))
-  rehearse_all(edit after, stage)
-  rest = schedule_afresh(after, job)
-  Schedule { steps: finishes + stage + rest.steps, stuck_disk_ids: rest.stuck_disk_ids }
-}
-
-// Which disk is cleared first. Starting with the least to move saves work, but can use up room that
-// a larger disk needs. Once the largest is wiped, each of the rest fits on the one before it.
-type Priority = least_to_move | largest_disk
-
-// Copies that can't share a disk are harder to pack, so an easier order may stop working when only
+// Starting with the least to move saves work, but can use up room that a larger disk needs. Once
+// the largest is wiped, each of the rest fits on the one before it. So if one order is stuck, the
+// other is used.
+//
+// Copies that can't share a disk are harder to pack, so the easier order may stop working when only
 // some of its moves have been confirmed. Where there are such copies, the largest disk goes first.
 fn schedule_afresh(shop: Shelves, job: Int) -> Schedule {
   keeps_several = disks_holding(shop, job).any(id => {
     shop.disks[id].copies.any(held => shop.copies_to_keep(held.job_id) > 1)
   })
 
-  order: [Priority; 2] = if keeps_several {
+  choices: [Choice; 2] = if keeps_several {
     [:largest_disk, :least_to_move]
   } else {
     [:least_to_move, :largest_disk]
   }
 
-  first = schedule_by(shop, job, order[0])
-  if first.stuck_disk_ids.is_empty() { first } else { schedule_by(shop, job, order[1]) }
-}
-
-fn schedule_by(take shop: Shelves, job: Int, priority: Priority) -> Schedule {
-  var steps = List<Step>()
-  while next_stage(shop, job, priority) is some(stage) {
-    rehearse_all(edit shop, stage)
-    steps.extend(stage)
-  }
-
-  Schedule { steps, stuck_disk_ids: disks_holding(shop, job) }
+  first = Draft(shop, job).wipe_all(choices[0])
+  if first.stuck_disk_ids.is_empty() { first } else { Draft(shop, job).wipe_all(choices[1]) }
 }
 
 fn disks_holding(shop: Shelves, job: Int) -> List<Int> {
   shop.disks.keys().filter(id => shop.disks[id].copies.any(held => held.job_id == job))
 }
 
-fn rehearse_all(edit shop: Shelves, steps: [Step]) {
-  for step in steps {
-    rehearse(edit shop, step) catch _ { panic("the planner only proposes safe steps") }
-  }
-}
+// The steps so far, the shelves as those would leave them, and the disks that would still hold the
+// job.
+type Draft { steps: List<Step>, shop: Shelves, disks_left: List<Int> }
 
-// Takes a step, supposing that the technician's part goes well.
-fn rehearse(edit shop: Shelves, step: Step) {
-  match step {
-    :check(check) => shop.assume_verified(check.disk_id, check.job_id)
-    :move(move) => {
-      shop.confirm(:move(move))
-
-      // The target may have smaller copies of the job, and nobody has checked those.
-      shop.assume_verified(move.to_disk_id, move.job_id, at_least: move.bytes)
-    }
-    :wipe(wipe) => {
-      shop.confirm(:wipe(wipe))
-      shop.assume_wiped(wipe.disk_id)
-    }
-    :finish_wipe(wipe) => shop.assume_wiped(wipe.disk_id)
-  }
-}
-
-// Confirms what it can now. Returns the orders up to the first that has to wait, and those after
-// it. Whatever follows a wipe may rely on it, so nothing is ready beyond a wipe that has to wait.
-fn confirm_ready(edit shop: Shelves, steps: [Step]) -> (List<Order>, List<Order>) {
-  var in_turn = List<Order>(), early = List<Order>(), has_skipped = false
-  for step in steps {
-    order: Order = match step {
-      :move(move) => :move(move)
-      :wipe(wipe) => :wipe(wipe)
-      :check(_) | :finish_wipe(_) => continue
-    }
-
-    shop.confirm(order) catch _ {
-      if order is :wipe(_) { break }
-      has_skipped = true
-      continue
-    }
-
-    if has_skipped { early.push(order) } else { in_turn.push(order) }
-  }
-
-  (in_turn, early)
-}
-
-// ## Clearing one disk
-
-// The steps up to the next wipe. It's none once the job is gone, or if no disk of its can be
-// cleared.
-fn next_stage(shop: Shelves, job: Int, priority: Priority) -> List<Step>? {
+// Every draft begins by finishing those of the job's wipes that are already approved.
+fn Draft.new(take shop: Shelves, job: Int) -> Draft {
   holding = disks_holding(shop, job)
-  if holding.first_where(id => shop.disks[id].is_sealed) is some(disk_id) {
-    return [:finish_wipe(Wipe { disk_id })]
-  }
+  disks_left = holding.filter(id => not shop.disks[id].is_sealed)
+  steps =
+    holding.filter(id => shop.disks[id].is_sealed).map(id => Step.finish_wipe(Wipe { disk_id: id }))
+  rehearse_all(edit shop, steps)
+  Draft { steps, shop, disks_left }
+}
 
-  places = places_by_job(shop)
-  clearings = holding
-    .map(id => clearing_of(shop, places, id))
-    .sorted_by(
-      clearing => clearing.to_move.sum(need => i128(need.source.held.bytes) * need.move_count())
-    )
+type Choice = only(disk_id: Int) | least_to_move | largest_disk
 
-  anywhere = spaces_in(shop)
-  match priority {
+// Clears and wipes the disk that's chosen from those that there's room to clear. Returns false if
+// there's none.
+fn Draft.wipe_next(edit self, choice: Choice) -> Bool {
+  candidates = @disks_left.filter(id => choice is not :only(_) or choice == :only(id))
+  if candidates.is_empty() { return false }
+
+  places = places_by_job(@shop)
+  clearings =
+    candidates.map(id => clearing_of(@shop, places, id)).sorted_by(each => each.bytes_to_move())
+  anywhere = spaces_in(@shop)
+  chosen = match choice {
+    :only(_) => clear_first(clearings, anywhere)
     // A copy that's moved to a disk which is due for a wipe has to move again, so that comes last.
     :least_to_move => clear_first(clearings, anywhere.filter(space => not space.is_due))
       else clear_first(clearings, anywhere)
     :largest_disk =>
-      clear_first(clearings.sorted_by(clearing => -shop.disks[clearing.disk_id].capacity), anywhere)
-  }
-}
-
-// The steps for the first of the disks that there's room to clear.
-fn clear_first(clearings: [Clearing], spaces: [Space]) -> List<Step>? {
-  for clearing in clearings {
-    moves = pack(clearing, spaces) else continue
-    return clearing.checks.map(check => Step.check(check))
-      + moves.map(move => Step.move(move))
-      + [Step.wipe(Wipe { disk_id: clearing.disk_id })]
+      clear_first(clearings.sorted_by(each => -@shop.disks[each.disk_id].capacity), anywhere)
   }
 
-  none
+  stage = chosen else return false
+  rehearse_all(edit @shop, stage.steps)
+  @steps.extend(stage.steps)
+  @disks_left.retain(id => id != stage.disk_id)
+  true
 }
+
+fn Draft.wipe_all(take self, choice: Choice) -> Schedule {
+  while @wipe_next(choice) {}
+  Schedule { steps: @steps, stuck_disk_ids: @disks_left }
+}
+
+// ## Clearing one disk
 
 // What has to be done before a disk can be wiped.
 data Clearing { disk_id: Int, checks: List<Check>, to_move: List<Need> }
+
+fn Clearing.bytes_to_move(self) -> i128 {
+  @to_move.sum(need => i128(need.source.held.bytes) * need.move_count())
+}
 
 fn clearing_of(shop: Shelves, places: Map<Int, List<Place>>, disk_id: Int) -> Clearing {
   var checks = Set<Check>(), to_move = List<Need>()
@@ -219,6 +167,20 @@ fn clearing_of(shop: Shelves, places: Map<Int, List<Place>>, disk_id: Int) -> Cl
   Clearing { disk_id, checks: checks.keys(), to_move }
 }
 
+// The steps that clear a disk, and then its wipe.
+data Stage { disk_id: Int, steps: List<Step> }
+
+// The stage for the first of the disks that there's room to clear.
+fn clear_first(clearings: [Clearing], spaces: [Space]) -> Stage? {
+  for clearing in clearings {
+    moves = pack(clearing, spaces) else continue
+    wipe = Step.wipe(Wipe { disk_id: clearing.disk_id })
+    return Stage { disk_id: clearing.disk_id, steps: steps_of(clearing.checks, moves) + [wipe] }
+  }
+
+  none
+}
+
 // Jobs that keep the most copies go first, since they have the least choice of disks. Among those
 // that keep as many, it takes the largest copy first.
 fn pack(clearing: Clearing, offered: [Space]) -> List<Move>? {
@@ -245,11 +207,10 @@ pub fn repair(shop: Shelves, job: Int) -> Repair {
   require not shop.inactive.has(job)
 
   steps = repair_steps(shop, job)
-  var repaired = copy shop, confirmed = copy shop
+  var repaired = copy shop
   rehearse_all(edit repaired, steps)
-  (in_turn, early) = confirm_ready(edit confirmed, steps)
   missing = max(shop.copies_to_keep(job) - repaired.safe_copies(job), 0)
-  Repair { steps, ready: in_turn + early, missing }
+  Repair { steps, ready: ready_in_repair(shop, steps), missing }
 }
 
 fn repair_steps(shop: Shelves, job: Int) -> List<Step> {
@@ -260,5 +221,76 @@ fn repair_steps(shop: Shelves, job: Int) -> List<Step> {
   source = spares.first() else return []
   var spaces = spaces_in(shop)
   moves = place_copies(edit spaces, Need { source, wanted, spares })
-  spares.filter_map(check_of).map(check => Step.check(check)) + moves.map(move => Step.move(move))
+  steps_of(spares.filter_map(check_of), moves)
+}
+
+// ## What a manager can confirm now
+
+// The orders that the rules accept before a technician has done anything.
+data Accepted {
+  in_turn: List<Order>,  // Those up to the first that has to wait.
+  early: List<Order>,    // Those that come after one that has to wait.
+  shop: Shelves,         // The shelves once all of them are confirmed.
+}
+
+// Whatever follows a wipe may rely on it, so nothing is accepted beyond a wipe that has to wait.
+fn accepted_now(take shop: Shelves, steps: [Step]) -> Accepted {
+  var in_turn = List<Order>(), early = List<Order>(), has_skipped = false
+  for step in steps {
+    order: Order = match step {
+      :move(move) => :move(move)
+      :wipe(wipe) => :wipe(wipe)
+      :check(_) | :finish_wipe(_) => continue
+    }
+
+    shop.confirm(order) catch _ {
+      if order is :wipe(_) { break }
+      has_skipped = true
+      continue
+    }
+
+    if has_skipped { early.push(order) } else { in_turn.push(order) }
+  }
+
+  Accepted { in_turn, early, shop }
+}
+
+// A move that's confirmed early changes how the next plan packs those that it passed. So early
+// moves are only ready if that plan would have no more disks stuck than this one.
+fn ready_in_plan(shop: Shelves, job: Int, steps: [Step], stuck_count: Int) -> List<Order> {
+  accepted = accepted_now(shop, steps)
+  may_go_early = accepted.early.last() is some(:move(move))
+    and schedule(accepted.shop, job, move.from_disk_id).stuck_disk_ids.size <= stuck_count
+  if may_go_early { accepted.in_turn + accepted.early } else { accepted.in_turn }
+}
+
+fn ready_in_repair(shop: Shelves, steps: [Step]) -> List<Order> {
+  accepted = accepted_now(shop, steps)
+  accepted.in_turn + accepted.early
+}
+
+// ## Trying steps out
+
+fn rehearse_all(edit shop: Shelves, steps: [Step]) {
+  for step in steps {
+    rehearse(edit shop, step) catch _ { panic("the planner only proposes safe steps") }
+  }
+}
+
+// Takes a step, supposing that the technician's part goes well.
+fn rehearse(edit shop: Shelves, step: Step) {
+  match step {
+    :check(check) => shop.assume_verified(check.disk_id, check.job_id)
+    :move(move) => {
+      shop.confirm(:move(move))
+
+      // The target may have smaller copies of the job, and nobody has checked those.
+      shop.assume_verified(move.to_disk_id, move.job_id, at_least: move.bytes)
+    }
+    :wipe(wipe) => {
+      shop.confirm(:wipe(wipe))
+      shop.assume_wiped(wipe.disk_id)
+    }
+    :finish_wipe(wipe) => shop.assume_wiped(wipe.disk_id)
+  }
 }
