@@ -1,5 +1,7 @@
 // Who is calling, and which rows they may reach. A statement takes each table from one of these
 // functions, and the library adds the owner's condition, so a handler can't forget it.
+//
+// Admitting a caller also takes the lock in turns.stet, which is what makes every write safe.
 
 import error
 import json { Json }
@@ -11,6 +13,7 @@ import server/http
 import server/row_ids
 import server/tables
 import server/verbs
+import ./turns { Turn }
 
 // ## Signing in
 
@@ -47,19 +50,14 @@ fn find_login(take hash: [u8; 32]) -> auth.LookupResult<Login> {
 
 fn caller_name(login: Login) -> Text { "{login.account_id}" }
 
-// Changes take turns, in the order that they ask, across all copies of the server. So what one has
-// read is still true when it commits, and a long one can't lose to short ones. Reads don't wait.
-fn take_turn(edit tx: Tx) {
-  _ = tx.one<Text>("""
-    select pg_advisory_xact_lock(hashtext(current_schema() || ' register'))::text
-    where not current_setting('transaction_read_only')::boolean
-    """)
-}
+// ## Callers
+// A handler's first parameter says who may call it. Only these reach the tables, and each has taken
+// its turn, and had its token checked again.
 
-fn let_in(caller: http.SignedIn<Login>, edit tx: Tx) {
-  take_turn(edit tx)
-
-  // A request signs in before its body has arrived, and its token may be replaced in between.
+// A request signs in before its body has arrived, and its token may be replaced in between, or
+// while it waits for its turn.
+fn take_turn_and_check_token(caller: http.SignedIn<Login>, edit tx: Tx) {
+  _ = turns.take_turn(edit tx)
   hash = caller.id.token_hash else return
   account = Accounts.readable(caller.owner())
   if tx.one<Int>("select id from {account} where token_hash = {hash}") is none {
@@ -67,17 +65,13 @@ fn let_in(caller: http.SignedIn<Login>, edit tx: Tx) {
   }
 }
 
-// ## Callers
-// A handler's first parameter says who may call it. Only these reach the tables, and each has taken
-// its turn, and had its token checked again.
-
 // A technician or a manager.
 pub check Staff { by: http.Staff<Login> }
 
 pub Staff is verbs.Caller<Login> {
   checks = ["token"]
   fn admit(take by: http.Staff<Login>, _given: (), edit tx: Tx) -> Staff {
-    let_in(http.caller_of_staff(by), edit tx)
+    take_turn_and_check_token(http.caller_of_staff(by), edit tx)
     Staff { by }
   }
 }
@@ -88,7 +82,7 @@ pub Manager is verbs.Caller<Login> {
   checks = ["token", "manager"]
   role = Int(Role.manager)
   fn admit(take by: http.Staff<Login>, _given: (), edit tx: Tx) -> Manager {
-    let_in(http.caller_of_staff(by), edit tx)
+    take_turn_and_check_token(http.caller_of_staff(by), edit tx)
     Manager { staff: Staff { by } }
   }
 }
@@ -99,7 +93,7 @@ pub check User { caller: http.SignedIn<Login>, pub readonly staff: Staff? }
 pub User is verbs.Caller<Login> {
   checks = ["token"]
   fn admit(take by: http.MaybeStaff<Login>, _given: (), edit tx: Tx) -> User {
-    let_in(by.caller, edit tx)
+    take_turn_and_check_token(by.caller, edit tx)
     User { caller: by.caller, staff: by.staff.map(staff => Staff { by: staff }) }
   }
 }
@@ -172,8 +166,7 @@ pub fn jobs(staff: Staff) -> sql.Writable<Jobs, sql.Everyone> {
 pub fn own_jobs(user: User) -> sql.Writable<Jobs> { Jobs.writable(user.caller.owner()) }
 
 // Every customer's, with no caller. package.stet lets only erasure.stet call this.
-pub fn jobs_past_retention(edit tx: Tx) -> sql.Writable<Jobs, sql.Everyone> {
-  take_turn(edit tx)
+pub fn jobs_past_retention(_: Turn) -> sql.Writable<Jobs, sql.Everyone> {
   Jobs.whole().shared().where("retain_until <= now()")
 }
 

@@ -11,6 +11,7 @@ import ./jobs { Job, Reason }
 import ./planner { Plan }
 import ./register
 import ./statements
+import ./turns
 
 pub fn add_routes(edit router: http.Router<Login>) {
   router.change("POST /jobs/:id/erasure", request_erasure)
@@ -32,8 +33,8 @@ fn request_erasure(caller: CustomerOrManager, edit tx: Tx, id: Int) -> Job {
 
 fn watch_retention() {
   jobs_sql.every("end retention periods", 1m, tx => {
-    due = access.jobs_past_retention(edit tx)
-    begin(edit tx, due, :retention_ended, started_by: none)
+    turn = turns.take_turn(edit tx)
+    begin(edit tx, access.jobs_past_retention(turn), :retention_ended, started_by: none)
   })
 }
 

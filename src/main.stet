@@ -48,7 +48,7 @@ fn main() {
   // Check the settings first, since a migration can't be undone.
   http_config.validate(host)
 
-  // Changes take turns (access.take_turn), and each has to see what was saved while it waited.
+  // Changes take turns (turns.stet), and each has to see what was saved while it waited.
   var opened = db.open_from_settings(db.all_read_committed())
   opened.migrate<database.Migrations>()
 
