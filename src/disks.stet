@@ -2,15 +2,14 @@
 import error
 import json { Json }
 import sql { Row }
-import unicode
 import server/db { Page, Tx }
 import server/http { Created }
 import server/owned
-import server/row
 import server/row_ids { Id }
 import server/verbs { Verbs }
 import ./access { Disks, Login, Manager, Staff }
 import ./copies
+import ./labels { Label }
 import ./shelves { ByteCount }
 
 pub fn add_routes(edit router: http.Router<Login>) {
@@ -49,48 +48,16 @@ fn show_disk(staff: Staff, edit tx: Tx, id: Int) -> Disk {
   error.found(tx.find<Disk>(with_use(staff), id))
 }
 
-type Label = Text
-  where it.char_count() <= 100 and label_key(it) != "",
-    "must have 1 to 100 characters, and can't be blank"
-
-// What a person reads on the sticker. If one disk were recorded twice, a copy on it could pass for
-// its own spare.
-fn label_key(label: Str) -> Text {
-  var seen = ""
-  for c in label.chars {
-    if c.is_space() or (unicode.is_printable(c) and not unicode.is_default_ignorable(c)) {
-      seen.push_char(c)
-    }
-  }
-
-  // This follows nfkc, which turns other characters into dashes.
-  var plain = ""
-  for c in unicode.nfkc(seen).chars { plain.push_char(read_as(c)) }
-  unicode.name_key(unicode.words(plain).join(" "))
-}
-
-table read_as(c: Char) -> Char {
-  '\u{2010}'..='\u{2015}' or '\u{2212}' => '-'  // Hyphens, dashes and the minus sign.
-  '\u{2800}'                            => ' '  // The braille blank.
-  else                                  => c
-}
-
-pub fn has_label(staff: Staff, edit tx: Tx, id: Int, label: Str) -> Bool {
-  stored = row.required(tx.one<Text>("select label from {access.disks(staff)} where id = {id}"))
-  label_key(label) == label_key(stored)
-}
-
 type Shelf = Text where 1 <= it.char_count() <= 100
 
 data NewDisk is Json { label: Label, shelf: Shelf, capacity_bytes: ByteCount }
 
 fn record_disk(staff: Staff, edit tx: Tx, new: NewDisk) -> Created<Disk> {
-  (disks, key) = (access.disks(staff), label_key(new.label))
   taken = error.conflict("Another disk has that label.", code: "label_taken")
-  if tx.all<Text>("select label from {disks}").any(label => label_key(label) == key) { fail taken }
+  if labels.is_taken(staff, edit tx, new.label) { fail taken }
 
   id = tx.execute_one<Int>("""
-    insert into {disks} (label, shelf, capacity_bytes)
+    insert into {access.disks(staff)} (label, shelf, capacity_bytes)
     values ({new.label}, {new.shelf}, {new.capacity_bytes})
     on conflict do nothing returning id
     """)

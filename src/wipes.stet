@@ -8,7 +8,7 @@ import server/owned
 import server/row
 import server/verbs { Verbs }
 import ./access { Login, Manager, Staff }
-import ./disks
+import ./labels
 import ./register
 import ./statements
 
@@ -66,10 +66,10 @@ fn record_done(staff: Staff, edit tx: Tx, approved: Wipe, report: Report) -> Wip
   // A wipe is only recorded as done if the report names its disk.
   claim before close(_, _, ids, _) {
     ids == [approved.id]
-      and last disks.has_label(id: approved.disk_id, label: report.disk_label) returned true
+      and last labels.has_label(id: approved.disk_id, label: report.disk_label) returned true
   }
 
-  if not disks.has_label(staff, edit tx, approved.disk_id, report.disk_label) {
+  if not labels.has_label(staff, edit tx, approved.disk_id, report.disk_label) {
     fail error.conflict("That isn't the label of this wipe's disk.", code: "wrong_disk")
   }
 
