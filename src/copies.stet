@@ -11,6 +11,7 @@ import server/verbs { Verbs }
 import ./access { Disks, Login, Manager, Staff }
 import ./jobs
 import ./register
+import ./retirement
 import ./shelves { ByteCount, Condition, JobCopy, Move }
 import ./statements
 import ./wipes
@@ -68,28 +69,50 @@ fn list_copies(staff: Staff, filter: Filter, paging: owned.Wanted<100>) -> Page<
 // or retired.
 data NewCopy is Json { job_id: Int, disk_id: Int, bytes: ByteCount, found: Bool = false }
 
+// How each kind of new copy is stored. One that's found on a retired disk is written off like the
+// rest there, so no job counts on it, and it's restored if the disk is put back in service.
+table Arrival           | condition: Condition | is_found: Bool | is_written_off: Bool {
+  ordinary              | :unverified          | false          | false
+  found                 | :unverified          | true           | false
+  found_on_retired_disk | :unusable            | true           | true
+}
+
+fn NewCopy.held(self, arrival: Arrival) -> JobCopy {
+  JobCopy { job_id: @job_id, bytes: @bytes, condition: arrival.condition }
+}
+
 // The job needn't be active. A copy that turns up during its erasure has to be wiped too.
 fn record_copy(staff: Staff, edit tx: Tx, new: NewCopy) -> Created<Listing> {
   _ = jobs.find(staff, edit tx, new.job_id)
-
-  // If the copy is then refused, this is rolled back.
-  if new.found { wipes.unseal(staff, edit tx, new.disk_id) }
-  var disk = register.load_disk(staff, edit tx, new.disk_id)
-  condition: Condition = if disk.is_retired { :unusable } else { :unverified }
-  held = JobCopy { job_id: new.job_id, bytes: new.bytes, condition }
-  (if new.found { disk.add_existing(held) } else { disk.add(held) }) catch refusal {
-    fail register.refuse(refusal)
+  arrival = if new.found {
+    accept_found(staff, edit tx, new)
+  } else {
+    accept_ordinary(staff, edit tx, new)
   }
 
   id = row.required(tx.execute_one<Int>("""
     insert into {access.copies(staff)}
       (job_id, disk_id, bytes, condition, is_found, is_written_off, recorded_by)
-    values ({new.job_id}, {new.disk_id}, {new.bytes}, {condition}, {new.found}, {disk.is_retired},
-      {access.account_id(staff)})
+    values ({new.job_id}, {new.disk_id}, {new.bytes}, {arrival.condition}, {arrival.is_found},
+      {arrival.is_written_off}, {access.account_id(staff)})
     returning id
     """))
   statements.withdraw(staff, edit tx, new.job_id)
   Created(find(staff, edit tx, id))
+}
+
+fn accept_ordinary(staff: Staff, edit tx: Tx, new: NewCopy) -> Arrival {
+  var disk = register.load_disk(staff, edit tx, new.disk_id)
+  disk.add(new.held(:ordinary)) catch refusal { fail register.refuse(refusal) }
+  :ordinary
+}
+
+fn accept_found(staff: Staff, edit tx: Tx, new: NewCopy) -> Arrival {
+  wipes.unseal(staff, edit tx, new.disk_id)  // If the copy is then refused, this is rolled back.
+  var disk = register.load_disk(staff, edit tx, new.disk_id)
+  arrival: Arrival = if disk.is_retired { :found_on_retired_disk } else { :found }
+  disk.add_existing(new.held(arrival)) catch refusal { fail register.refuse(refusal) }
+  arrival
 }
 
 // Returns the id of the copy that the move is to make.
@@ -109,12 +132,10 @@ Finding is Row
 data Check is Json { condition: Finding }
 
 // This is also how a move is reported. A copy may be checked again at any time, and the latest
-// finding counts.
+// finding counts. It replaces a write-off too, so putting the disk back doesn't undo it.
 fn report_check(staff: Staff, edit tx: Tx, id: Int, check: Check) -> Listing {
   held = find(staff, edit tx, id)
-  if check.condition == :verified and is_on_retired_disk(staff, edit tx, held) {
-    fail register.refuse(:disk_retired)
-  }
+  if check.condition == :verified { retirement.check_in_service(staff, edit tx, held.disk_id) }
 
   tx.must_change("""
     update {access.copies(staff)}
@@ -124,30 +145,4 @@ fn report_check(staff: Staff, edit tx: Tx, id: Int, check: Check) -> Listing {
     """)
   wipes.withdraw_if_unsafe(staff, edit tx, [held.job_id])
   find(staff, edit tx, id)
-}
-
-fn is_on_retired_disk(staff: Staff, edit tx: Tx, held: Listing) -> Bool {
-  row.required(tx.one<Bool>("select retired from {access.disks(staff)} where id = {held.disk_id}"))
-}
-
-// Makes each usable copy on the disk unusable, and each move to it, until they're restored.
-pub fn write_off(manager: Manager, edit tx: Tx, disk_id: Int) {
-  staff = manager.staff
-  job_ids = tx.execute_all<Int>("""
-    update {access.copies(staff)}
-    set condition = 'unusable', is_written_off = true,
-      checked_by = {access.account_id(staff)}, checked_at = now()
-    where disk_id = {disk_id} and condition <> 'unusable' returning job_id
-    """)
-  wipes.withdraw_if_unsafe(staff, edit tx, job_ids)
-}
-
-// The disk's written-off copies are protected again, but aren't spares until they've been checked.
-pub fn restore(manager: Manager, edit tx: Tx, disk_id: Int) {
-  job_ids = tx.execute_all<Int>("""
-    update {access.copies(manager.staff)}
-    set condition = 'unverified', is_written_off = false, checked_by = null, checked_at = null
-    where disk_id = {disk_id} and is_written_off returning job_id
-    """)
-  wipes.withdraw_if_unsafe(manager.staff, edit tx, job_ids)
 }

@@ -1,4 +1,4 @@
-// The shared disks, the shelves that they're on, and which have been retired.
+// The shared disks, and the shelves that they're on.
 import error
 import json { Json }
 import sql { Row }
@@ -7,8 +7,7 @@ import server/http { Created }
 import server/owned
 import server/row_ids { Id }
 import server/verbs { Verbs }
-import ./access { Disks, Login, Manager, Staff }
-import ./copies
+import ./access { Disks, Login, Staff }
 import ./labels { Label }
 import ./shelves { ByteCount }
 
@@ -17,12 +16,9 @@ pub fn add_routes(edit router: http.Router<Login>) {
   router.read("GET /disks", list_disks)
   router.query("GET /disks/:id", show_disk)
   router.change("PUT /disks/:id/shelf", reshelve)
-
-  // The spares of all of a disk's jobs are counted without a pause, for every wipe that's approved.
-  router.with(http.Options { cpu: 10s }, long => long.change("PUT /disks/:id/retired", set_retired))
 }
 
-data Disk is Json, Row {
+pub data Disk is Json, Row {
   id: Id<Disks>,
   label: Text,
   shelf: Text,
@@ -44,7 +40,7 @@ fn list_disks(staff: Staff, paging: owned.Wanted<100>) -> Page<Disk> {
   db.page<Disk>(with_use(staff), "id", paging.page())
 }
 
-fn show_disk(staff: Staff, edit tx: Tx, id: Int) -> Disk {
+pub fn show_disk(staff: Staff, edit tx: Tx, id: Int) -> Disk {
   error.found(tx.find<Disk>(with_use(staff), id))
 }
 
@@ -71,17 +67,4 @@ data NewShelf is Json { shelf: Shelf }
 fn reshelve(staff: Staff, edit tx: Tx, id: Int, new: NewShelf) -> Disk {
   tx.must_change("update {access.disks(staff)} set shelf = {new.shelf} where id = {id}")
   show_disk(staff, edit tx, id)
-}
-
-data NewRetired is Json { retired: Bool }
-
-fn set_retired(manager: Manager, edit tx: Tx, id: Int, new: NewRetired) -> Disk {
-  tx.must_change("update {access.disks(manager.staff)} set retired = {new.retired} where id = {id}")
-  if new.retired {
-    copies.write_off(manager, edit tx, id)
-  } else {
-    copies.restore(manager, edit tx, id)
-  }
-
-  show_disk(manager.staff, edit tx, id)
 }

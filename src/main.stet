@@ -16,6 +16,7 @@ import ./database
 import ./disks
 import ./erasure
 import ./jobs
+import ./retirement
 import ./shortfalls
 import ./statements
 import ./wipes
@@ -23,6 +24,7 @@ import ./wipes
 fn add_routes(edit router: http.Router<Login>) {
   accounts.add_routes(edit router)
   disks.add_routes(edit router)
+  retirement.add_routes(edit router)
   jobs.add_routes(edit router)
   erasure.add_routes(edit router)
   copies.add_routes(edit router)
