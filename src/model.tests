@@ -114,7 +114,7 @@ pub fn Model.job_at_risk(self) -> Int? {
 }
 
 // The unsealed disks that have a verified copy of the job that's at least this large.
-fn Model.keepers(self, job: Int, bytes: Int) -> Set<Int> {
+fn Model.safe_holders(self, job: Int, bytes: Int) -> Set<Int> {
   good = @history(job).filter(item => {
     item.wipe is none
       and item.condition == :verified
@@ -132,7 +132,7 @@ fn Model.usable(self, job: Int) -> List<Item> {
 fn Model.full_size(self, job: Int) -> Int? { @usable(job).map(item => item.bytes).max() }
 
 pub fn Model.safe_copies(self, job: Int) -> Int {
-  @keepers(job, @full_size(job) else return 0).size
+  @safe_holders(job, @full_size(job) else return 0).size
 }
 
 // What the job would still lack if every disk that could have a safe copy had one.
@@ -161,7 +161,7 @@ pub fn Model.lacking(self, disk: Int, refusal: Refusal) -> List<Int> {
   @on_disk(disk).filter_map(item => {
     if not @is_active(item.job) or item.condition == :unusable { return none }
     least = if refusal == :last_copy { 1 } else { @jobs[item.job - 1].keep }
-    if @keepers(item.job, item.bytes).count(other => other != disk) < least {
+    if @safe_holders(item.job, item.bytes).count(other => other != disk) < least {
       item.job
     } else {
       none

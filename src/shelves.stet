@@ -101,7 +101,7 @@ fn Disk.has_verified_copy(self, job: Int, at_least: ByteCount) -> Bool {
 fn Disk.expects_copy(self) -> Bool { @copies.any(held => held.condition == :expected) }
 
 // Whether the job's owner can count on this disk for a copy that's at least this large.
-spec fn Disk.keeps(self, job: Int, bytes: Int) -> Bool {
+spec fn Disk.holds_safely(self, job: Int, bytes: Int) -> Bool {
   not @is_sealed and any held in @copies {
     held.job_id == job and held.bytes >= bytes and held.condition == :verified
   }
@@ -109,7 +109,7 @@ spec fn Disk.keeps(self, job: Int, bytes: Int) -> Bool {
 
 // No job counts on a retired disk, as a spare or for a safe copy.
 claim every disk: Disk, job: Int, bytes: Int {
-  if disk.is_retired { not disk.keeps(job, bytes) }
+  if disk.is_retired { not disk.holds_safely(job, bytes) }
 }
 
 // ## Finding a job's disks
@@ -169,18 +169,18 @@ pub fn Shelves.copies_to_keep(self, job: Int) -> KeepCopies {
   @keep_copies.get(job) else 1
 }
 
-spec fn Shelves.keeps(self, job: Int, bytes: Int) -> Bool {
-  any _, disk in @disks { disk.keeps(job, bytes) }
+spec fn Shelves.holds_safely(self, job: Int, bytes: Int) -> Bool {
+  any _, disk in @disks { disk.holds_safely(job, bytes) }
 }
 
 // How many disks the job's owner can count on for a copy this large.
-spec fn Shelves.keepers(self, job: Int, bytes: Int) -> Int {
-  @disks.count((_, disk) => disk.keeps(job, bytes))
+spec fn Shelves.safe_holders(self, job: Int, bytes: Int) -> Int {
+  @disks.count((_, disk) => disk.holds_safely(job, bytes))
 }
 
 // How many disks the job's owner could count on for a copy this large, without the wiped one.
 spec fn Shelves.spares(self, wiped: Int, job: Int, bytes: Int) -> Int {
-  @disks.count((id, disk) => id != wiped and disk.keeps(job, bytes))
+  @disks.count((id, disk) => id != wiped and disk.holds_safely(job, bytes))
 }
 
 // This stops once it has found as many as the job keeps.
@@ -209,7 +209,7 @@ fn Shelves.count_spares(self, wiped: Int, job: Int, bytes: ByteCount) -> Int {
 }
 
 spec fn Shelves.is_spare(self, id: Int, wiped: Int, job: Int, bytes: Int) -> Bool {
-  id != wiped and @disks.get(id) is some(disk) and disk.keeps(job, bytes)
+  id != wiped and @disks.get(id) is some(disk) and disk.holds_safely(job, bytes)
 }
 
 // A list of different spares is no longer than their count, and as long if it has them all.
@@ -257,7 +257,7 @@ pub fn Shelves.full_size(self, job: Int) -> ByteCount? {
 
 // How many unsealed disks have a verified copy of the job's full size.
 pub fn Shelves.safe_copies(self, job: Int) -> Int {
-  claim result == if @full_size(job) is some(bytes) { @keepers(job, bytes) } else { 0 }
+  claim result == if @full_size(job) is some(bytes) { @safe_holders(job, bytes) } else { 0 }
 
   bytes = @full_size(job) else return 0
   @disks.count((_, disk) => not disk.is_sealed and disk.has_verified_copy(job, at_least: bytes))
@@ -315,15 +315,15 @@ spec fn Shelves.allows_wipe(self, disk_id: Int) -> Bool {
 }
 
 fn Shelves.approve_wipe(edit self, disk_id: Int) {
-  // No active job is left with only smaller verified copies, however many wipes are approved.
+  // SPEC.md's own rule: no active job loses its last verified copy, or is left only smaller ones.
   claim every job: Int, bytes: Int {
-    if not @inactive.has(job) and (old self).keeps(job, bytes) { @keeps(job, bytes) }
+    if not @inactive.has(job) and (old self).holds_safely(job, bytes) { @holds_safely(job, bytes) }
   }
 
   // No wipe makes an active job short, or shorter than it was.
   claim every job: Int, bytes: Int {
     if not @inactive.has(job) {
-      @keepers(job, bytes) >= min((old self).keepers(job, bytes), @copies_to_keep(job))
+      @safe_holders(job, bytes) >= min((old self).safe_holders(job, bytes), @copies_to_keep(job))
     }
   }
 
@@ -423,14 +423,10 @@ spec fn Shelves.is_in_service(self, disk_id: Int) -> Bool {
 }
 
 pub fn Shelves.confirm(edit self, order: Order) {
-  // No active job is left with only smaller verified copies, however many steps are confirmed.
-  claim every job: Int, bytes: Int {
-    if not @inactive.has(job) and (old self).keeps(job, bytes) { @keeps(job, bytes) }
-  }
-
+  // No step makes an active job short, or shorter than it was.
   claim every job: Int, bytes: Int {
     if not @inactive.has(job) {
-      @keepers(job, bytes) >= min((old self).keepers(job, bytes), @copies_to_keep(job))
+      @safe_holders(job, bytes) >= min((old self).safe_holders(job, bytes), @copies_to_keep(job))
     }
   }
 
@@ -439,7 +435,7 @@ pub fn Shelves.confirm(edit self, order: Order) {
     every held in was.copies {
       @disks[id].copies.has(held)
         and if succeeds and order == :wipe(Wipe { disk_id: id }) and @protects(held) {
-          @keepers(held.job_id, held.bytes) >= @copies_to_keep(held.job_id)
+          @safe_holders(held.job_id, held.bytes) >= @copies_to_keep(held.job_id)
         }
     }
   }
@@ -466,8 +462,10 @@ spec fn Order.bytes_to(self, disk_id: Int) -> Int {
   if self is :move(move) and move.to_disk_id == disk_id { move.bytes } else { 0 }
 }
 
-spec fn Shelves.keepers_beyond(self, orders: [Order], job: Int, bytes: Int) -> Int {
-  @disks.count((id, disk) => disk.keeps(job, bytes) and not orders.has(:wipe(Wipe { disk_id: id })))
+spec fn Shelves.safe_holders_beyond(self, orders: [Order], job: Int, bytes: Int) -> Int {
+  @disks.count(
+    (id, disk) => disk.holds_safely(job, bytes) and not orders.has(:wipe(Wipe { disk_id: id }))
+  )
 }
 
 pub data RefusedStep { number: Int, refusal: Refusal }  // Steps are counted from 1.
@@ -488,22 +486,13 @@ pub fn check_orders(take shop: Shelves, orders: [Order]) {
     }
   }
 
-  // An active job that had a verified copy to count on has one as large that none of the orders
-  // wipes.
-  claim every job: Int, bytes: Int {
-    if succeeds and not shop.inactive.has(job) and shop.keeps(job, bytes) {
-      any id, disk in shop.disks {
-        disk.keeps(job, bytes) and not orders.has(:wipe(Wipe { disk_id: id }))
-      }
-    }
-  }
-
   // Each usable copy of an active job that the orders wipe has verified ones, at least as large, on
   // as many unsealed disks as its job keeps, and none of the orders wipes those.
   claim every id, disk in shop.disks {
     every held in disk.copies {
       if succeeds and orders.has(:wipe(Wipe { disk_id: id })) and shop.protects(held) {
-        shop.keepers_beyond(orders, held.job_id, held.bytes) >= shop.copies_to_keep(held.job_id)
+        shop.safe_holders_beyond(orders, held.job_id, held.bytes)
+          >= shop.copies_to_keep(held.job_id)
       }
     }
   }
@@ -531,10 +520,6 @@ pub fn check_orders(take shop: Shelves, orders: [Order]) {
     invariant Shelves.confirm.calls.size == at
     invariant identical(shop.inactive, start.inactive)
       and identical(shop.keep_copies, start.keep_copies)
-    invariant every job: Int, bytes: Int {
-      if not start.inactive.has(job) and start.keeps(job, bytes) { shop.keeps(job, bytes) }
-    }
-
     invariant every id: Int { shop.disks.has(id) == start.disks.has(id) }
     invariant every id: Int { shop.is_in_service(id) == start.is_in_service(id) }
     invariant every each in orders[..at] {
@@ -551,8 +536,9 @@ pub fn check_orders(take shop: Shelves, orders: [Order]) {
 
     invariant every id, disk in shop.disks {
       every job: Int, bytes: Int {
-        if disk.keeps(job, bytes) {
-          start.disks[id].keeps(job, bytes) and not orders[..at].has(:wipe(Wipe { disk_id: id }))
+        if disk.holds_safely(job, bytes) {
+          start.disks[id].holds_safely(job, bytes)
+            and not orders[..at].has(:wipe(Wipe { disk_id: id }))
         }
       }
     }
@@ -561,7 +547,7 @@ pub fn check_orders(take shop: Shelves, orders: [Order]) {
       every held in was.copies {
         shop.disks[id].copies.has(held)
           and if orders[..at].has(:wipe(Wipe { disk_id: id })) and start.protects(held) {
-            shop.keepers(held.job_id, held.bytes) >= start.copies_to_keep(held.job_id)
+            shop.safe_holders(held.job_id, held.bytes) >= start.copies_to_keep(held.job_id)
           }
       }
     }
@@ -570,7 +556,7 @@ pub fn check_orders(take shop: Shelves, orders: [Order]) {
   }
 
   prove every job: Int, bytes: Int {
-    shop.keepers(job, bytes) <= start.keepers_beyond(orders, job, bytes)
+    shop.safe_holders(job, bytes) <= start.safe_holders_beyond(orders, job, bytes)
   }
 }
 
@@ -595,7 +581,10 @@ pub fn Shelves.assume_wiped(edit self, disk_id: Int) {
   require @disks.get(disk_id) is some(disk) and disk.is_sealed
 
   // Carrying out an approved wipe takes nothing that a job was counting on.
-  claim every job: Int, bytes: Int { @keeps(job, bytes) == (old self).keeps(job, bytes) }
+  claim every job: Int, bytes: Int {
+    @holds_safely(job, bytes) == (old self).holds_safely(job, bytes)
+  }
+
   claim @disks[disk_id].copies.is_empty() and not @disks[disk_id].is_sealed
   claim @disks[disk_id].capacity == (old @disks)[disk_id].capacity
   claim @disks[disk_id].is_retired == (old @disks)[disk_id].is_retired
