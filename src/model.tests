@@ -1,6 +1,6 @@
-// The register as plain lists, written from SPEC.md and NOTES.md. agreement.tests compares the
-// server with it, so it mustn't use any of the server's code. A row's id is its position, counted
-// from 1.
+// The register as plain lists, written from SPEC.md, README.md and NOTES.md. agreement.tests
+// compares the server with it, so it mustn't use any of the server's code. A row's id is its
+// position, counted from 1.
 
 // The refusals are named as the server's codes are.
 pub type Refusal =
